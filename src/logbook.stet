@@ -1,0 +1,130 @@
+// Reads a log: CSV with a row for each event, as in `2026-03-05,Ingrid,2`.
+import csv
+import time
+import unicode
+import ./rivalry { Points, Rival, Rivalry, Whistle }
+
+pub table Mistake | message: Str {
+  bad_header      | "the header needs one column called when and one called who"
+  wrong_cells     | "expected when, who and perhaps points, with commas between them"
+  uneven_cells    | "the row doesn't have as many cells as the header"
+  bad_time        | "expected a date such as 2026-03-05, or 2026-03-05 21:30"
+  no_name         | "the name is blank"
+  bad_points      | "the points have to be a whole number, 0 or more"
+  too_many        | "there are too many points to add up"
+}
+
+pub type LogError = not_utf8 | no_points | bad_csv(csv.ParseError) | bad_row(line: Int, Mistake)
+
+pub fn LogError.message(self) -> Text {
+  match self {
+    :not_utf8 => "the log isn't UTF-8 text"
+    :no_points => "nobody has scored yet, so there's nothing to draw"
+    :bad_csv(error) => "line {error.line}: {error.kind.message()}"
+    :bad_row(line, mistake) => "line {line}: {mistake.message}"
+  }
+}
+
+// Where each fact is in a row. `width` is the size of the header, if there is one.
+data Columns { when: Size = 0, who: Size = 1, points: Size? = some(2), width: Size? = none }
+
+type Heading = when | who | points | other
+
+table heading_of(word: Str) -> Heading {
+  "when" or "date" or "time"             => :when
+  "who" or "name" or "player" or "rival" => :who
+  "points" or "score"                    => :points
+  else                                   => :other
+}
+
+// A row is a header only if it has a known heading and no date, so a first event with a mistake in
+// it is reported and not skipped.
+fn read_header(row: [Text]) -> Columns? {
+  headings = row.map(cell => heading_of(unicode.name_key(cell)))
+  if headings.all(heading => heading == :other) { return none }
+  if row.any(cell => read_time(unicode.trim(cell)) is not none) { return none }
+
+  for known in [Heading.when, :who, :points] {
+    if headings.count(heading => heading == known) > 1 { fail Mistake.bad_header }
+  }
+
+  Columns {
+    when: headings.find(:when) else fail Mistake.bad_header,
+    who: headings.find(:who) else fail Mistake.bad_header,
+    points: headings.find(:points),
+    width: row.size,
+  }
+}
+
+// Returns the true time and the time on the writer's clock. They differ only if there's an offset.
+fn read_time(text: Str) -> (Moment, Moment)? {
+  stamp = text.replace(" ", "T")
+  (date_text, time_text) = stamp.cut('T')
+  date = try time.Date.parse(date_text)
+  rest = time_text else return (date.start_of_day(), date.start_of_day())
+
+  zone_at = rest.bytes.find_where(byte => byte is 'Z' | '+' | '-') else rest.size
+  clock = date.at(try time.TimeOfDay.parse(rest.bytes[..zone_at]))
+  if zone_at == rest.size { return (clock, clock) }
+
+  at = try time.parse("{date}T{time.time_of_day(clock)}{rest[zone_at..]}")
+  (at, clock)
+}
+
+type Reading {
+  names: List<Text> = [],
+  rivals_by_key: Map<Text, Rival> = Map(),
+  whistles: List<Whistle> = [],
+  total: Int = 0,
+}
+
+fn Reading.rival_named(edit self, name: Str) -> Rival {
+  rival = @rivals_by_key.get_or_insert(unicode.name_key(name), @names.size)
+  if rival == @names.size { @names.push(name) }
+  rival
+}
+
+fn Reading.add_row(edit self, row: [Text], columns: Columns) {
+  match columns.width {
+    some(width) => if row.size != width { fail Mistake.uneven_cells }
+    none => if row.size < 2 or row.size > 3 { fail Mistake.wrong_cells }
+  }
+
+  (at, clock) = read_time(unicode.trim(row[columns.when])) else fail Mistake.bad_time
+  name = unicode.trim(row[columns.who])
+  if name.is_empty() { fail Mistake.no_name }
+
+  var count = 1
+  if columns.points is some(column) and row.get(column) is some(cell) and not cell.is_blank() {
+    count = cell.trim().to_int() else fail Mistake.bad_points
+    if count < 0 { fail Mistake.bad_points }
+  }
+
+  // No score can overflow later, since all of them together fit.
+  @total = @total.checked_add(count) else fail Mistake.too_many
+  rival = @rival_named(name)
+  if Points.of(count) is some(points) { @whistles.push(Whistle { at, clock, rival, points }) }
+}
+
+pub fn read_log(bytes: [u8]) -> Rivalry {
+  text = bytes.utf8() else fail LogError.not_utf8
+  var reader = csv.reader(text, ','), reading = Reading {}, columns: Columns? = none
+  while (reader.next() catch e { fail LogError.bad_csv(e) }) {
+    if reader.row.all(cell => cell.is_blank()) { continue }
+    {
+      if columns is none {
+        columns = read_header(reader.row)
+        if columns is not none { continue }
+        columns = Columns {}
+      }
+
+      reading.add_row(reader.row, columns else Columns {})
+    } catch mistake {
+      fail LogError.bad_row(reader.line, mistake)
+    }
+  }
+
+  if reading.whistles.is_empty() { fail LogError.no_points }
+  reading.whistles.sort_by(whistle => whistle.at)
+  Rivalry { names: reading.names, whistles: reading.whistles }
+}

@@ -1,0 +1,65 @@
+fn scorers(log: Str) -> Text {
+  rivalry = read_log(log)
+  rivalry.whistles.map(whistle => "{rivalry.names[whistle.rival]}+{whistle.points}").join(" ")
+}
+
+test "an event is worth one point unless it says otherwise" {
+  expect scorers("2026-03-05,Ann\n2026-03-06, Bo ,3\n\n,,\n2026-03-07,Ann,") == "Ann+1 Bo+3 Ann+1"
+}
+
+test "events are put in order of time, and those at one time keep the log's order" {
+  expect scorers("2026-03-06,C\n2026-03-05 21:30,B\n2026-03-06,A\n2026-03-05T09:00:05,D")
+    == "D+1 B+1 C+1 A+1"
+}
+
+test "an offset counts for the order, but the date stays as it was written" {
+  rivalry = read_log("2026-03-05T23:30:00-05:00,Ann\n2026-03-06T01:00Z,Bo")
+  expect rivalry.whistles.map(whistle => whistle.rival) == [1, 0]
+  expect "{time.date(rivalry.whistles[1].clock)}" == "2026-03-05"
+}
+
+test "a header can reorder the columns, and others are ignored" {
+  expect scorers("\u{feff}Player,Note,Date,Score\r\n\"Lee, Jr\",lucky,2026-03-05,2\r\n")
+    == "Lee, Jr+2"
+  expect scorers("when,who\n2026-03-05,Ann") == "Ann+1"
+}
+
+test "a rival who is called Player isn't taken for a header" {
+  expect scorers("2026-03-05,Player") == "Player+1"
+}
+
+test "a name is the same in any case" {
+  expect scorers("2026-03-05,Åse\n2026-03-06,åSE") == "Åse+1 Åse+1"
+}
+
+test "a row with no points adds a rival but no whistle" {
+  expect read_log("2026-03-05,Ann,0\n2026-03-05,Bo,2").final_scores() == [0, 2]
+}
+
+test "a mistake is reported with its line" {
+  expect read_log("2026-02-30,Ann") fails :bad_row(1, :bad_time)
+  expect read_log("2026-03-05,Ann\n\n2026-03-05 25:00,Ann") fails :bad_row(3, :bad_time)
+  expect read_log("2026-03-05 Ann") fails :bad_row(1, :wrong_cells)
+  expect read_log("2026-03-05,Ann,1,2") fails :bad_row(1, :wrong_cells)
+  expect read_log("2026-03-05, ") fails :bad_row(1, :no_name)
+  expect read_log("2026-03-05,Ann,-1") fails :bad_row(1, :bad_points)
+  expect read_log("2026-03-05,Ann,0.5") fails :bad_row(1, :bad_points)
+  expect read_log("2026-03-05,A,9223372036854775807\n2026-03-05,B") fails :bad_row(2, :too_many)
+  expect read_log("when,points\n2026-03-05,1") fails :bad_row(1, :bad_header)
+  expect read_log("date,time,who\n2026-03-05,21:30,A") fails :bad_row(1, :bad_header)
+  expect read_log("when,who\n2026-03-05,Ann,2") fails :bad_row(2, :uneven_cells)
+  expect read_log("2026-03-05,\"Ann") fails :bad_csv(_)
+  expect read_log([255]) fails :not_utf8
+}
+
+test "a log with no points is refused" {
+  expect read_log(each("", "when,who\n", "2026-03-05,Ann,0")) fails :no_points
+}
+
+test "a damaged log is read or refused, and never panics" (position: u16, new_byte: u8?) {
+  var log = copy "when,who,points\n2026-03-05T21:30:00+01:00,\"Åse\",2\n2026-03-06,Bo,\n".bytes
+  at = Int(position) % log.size
+  if new_byte is some(byte) { log[at] = byte } else { log.truncate(at) }
+  rivalry = read_log(log) catch _ { return }
+  expect rivalry.final_scores().sum() > 0
+}
