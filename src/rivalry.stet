@@ -16,6 +16,15 @@ pub spec fn true_score(whistles: [Whistle], rival: Int) -> Int {
   whistles.sum(whistle => if whistle.rival == rival { whistle.points } else { 0 })
 }
 
+pub proof fn one_more_whistle(whistles: [Whistle], done: Int) {
+  require 0 <= done < whistles.size
+  claim every rival: Int {
+    true_score(whistles[..done + 1], rival)
+      == true_score(whistles[..done], rival)
+        + (if whistles[done].rival == rival { whistles[done].points } else { 0 })
+  }
+}
+
 // Returns each rival's score once the first `count` whistles have sounded.
 pub fn Rivalry.scores_after(self, count: Size) -> List<Int> {
   require count <= @whistles.size

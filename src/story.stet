@@ -1,0 +1,152 @@
+// Follows the lead through a rivalry, and picks the three moments that get captions.
+import ./rivalry { Rival, Rivalry, Whistle, one_more_whistle, true_score }
+
+// The top of the table after a whistle. `second` is the best score apart from the leader's.
+pub data Standing { leader: Rival, top: Int, second: Int }
+
+// How far a rival with this score is ahead of the best of the others. It's negative if they trail.
+fn Standing.margin(self, rival: Rival, score: Int) -> Int {
+  score - (if rival == @leader { @second } else { @top })
+}
+
+// Returns the standing after each whistle.
+pub fn standings_of(rivalry: Rivalry) -> List<Standing> {
+  claim result.size == rivalry.whistles.size
+  claim every i, standing in result { is_ahead(rivalry.whistles[..i + 1], standing.leader) }
+  claim every i in 1..result.size {
+    kept_or_passed(rivalry.whistles[..i + 1], result[i - 1].leader, result[i].leader)
+  }
+
+  var scores = List.filled(rivalry.names.size, 0), standings = List<Standing>()
+  var now = Standing { leader: rivalry.whistles[0].rival, top: 0, second: 0 }
+  for done, whistle in rivalry.whistles {
+    invariant standings.size == done and (done == 0 or standings[done - 1] == now)
+    invariant now.top == true_score(rivalry.whistles[..done], now.leader)
+    invariant every rival, points in scores {
+      points == true_score(rivalry.whistles[..done], rival)
+    }
+
+    invariant is_ahead(rivalry.whistles[..done], now.leader)
+    invariant every i, past in standings { is_ahead(rivalry.whistles[..i + 1], past.leader) }
+    invariant every i in 1..done {
+      kept_or_passed(rivalry.whistles[..i + 1], standings[i - 1].leader, standings[i].leader)
+    }
+
+    proof one_more_whistle(rivalry.whistles, done)
+    scores[whistle.rival] += whistle.points
+    score = scores[whistle.rival]
+    now = if whistle.rival == now.leader {
+      Standing { ..now, top: score }
+    } else if score > now.top {
+      Standing { leader: whistle.rival, top: score, second: now.top }
+    } else {
+      Standing { ..now, second: max(now.second, score) }
+    }
+
+    standings.push(now)
+  }
+
+  standings
+}
+
+spec fn is_ahead(whistles: [Whistle], leader: Int) -> Bool {
+  every other: Size { true_score(whistles, other) <= true_score(whistles, leader) }
+}
+
+// Drawing level isn't enough to take the lead.
+spec fn kept_or_passed(whistles: [Whistle], before: Int, after: Int) -> Bool {
+  after == before or true_score(whistles, after) > true_score(whistles, before)
+}
+
+// Returns whether each whistle changed the leader. The first one only starts the race.
+pub fn lead_changes(standings: [Standing]) -> List<Bool> {
+  List.filled_by(standings.size, i => i > 0 and standings[i].leader != standings[i - 1].leader)
+}
+
+// `first` and `last` are positions in the list of whistles, here and below. A reign lasts from the
+// whistle that took the lead until the one that took it away, or the end of the log.
+pub data Reign { rival: Rival, first: Size, last: Size, length: Duration }
+
+// A fall from `peak` points ahead to `trough`, which is negative if the rival ended up behind.
+pub data Collapse { rival: Rival, first: Size, last: Size, peak: Int, trough: Int }
+
+pub type Ending = wire_to_wire | ahead_for_good | dead_heat
+pub data Decider { rival: Rival, whistle: Size, ending: Ending }
+
+pub data Story { changes: List<Bool>, reign: Reign, collapse: Collapse?, decider: Decider }
+
+pub fn story_of(rivalry: Rivalry) -> Story {
+  standings = standings_of(rivalry)
+  Story {
+    changes: lead_changes(standings),
+    reign: longest_reign(rivalry.whistles, standings),
+    collapse: worst_collapse(rivalry, standings),
+    decider: decisive_whistle(rivalry.whistles, standings),
+  }
+}
+
+// Longest in time, and then in whistles, which settles a log whose events all have one date.
+fn longest_reign(whistles: [Whistle], standings: [Standing]) -> Reign {
+  var reigns = List<Reign>(), first: Size = 0
+  for last, standing in standings {
+    rival = standings[first].leader
+    if standing.leader != rival {
+      reigns.push(Reign { rival, first, last, length: whistles[last].at - whistles[first].at })
+      first = last
+    }
+  }
+
+  last = whistles.size - 1
+  rival = standings[first].leader
+  reigns.push(Reign { rival, first, last, length: whistles[last].at - whistles[first].at })
+  reigns.max_by(reign => (reign.length, reign.last - reign.first)) else panic("one was just added")
+}
+
+// The best lead that a rival has had, and the latest whistle that gave it to them.
+data Peak { margin: Int, whistle: Size }
+
+// A rival's margin only rises when they score. So its peaks come at their own whistles, and its
+// troughs just before them or at the end, and one pass finds them all however many rivals there
+// are.
+fn worst_collapse(rivalry: Rivalry, standings: [Standing]) -> Collapse? {
+  var scores = List.filled(rivalry.names.size, 0), peaks = Map<Rival, Peak>()
+  var falls = List<Collapse>()
+  for i, whistle in rivalry.whistles {
+    rival = whistle.rival
+    if peaks.get(rival) is some(peak) {
+      falls.push(fall_from(peak, rival, scores[rival], standings[..i]))
+    }
+
+    scores[rival] += whistle.points
+    margin = standings[i].margin(rival, scores[rival])
+    if margin >= (peaks.get(rival)?.margin else 1) { peaks[rival] = Peak { margin, whistle: i } }
+  }
+
+  for rival, peak in peaks { falls.push(fall_from(peak, rival, scores[rival], standings)) }
+
+  worst = try falls.max_by(fall => fall.peak - fall.trough)
+  if worst.peak == worst.trough { none } else { worst }
+}
+
+// The fall from a peak to the last of these standings, since when the rival has had this score.
+fn fall_from(peak: Peak, rival: Rival, score: Int, standings: [Standing]) -> Collapse {
+  trough = standings[standings.size - 1].margin(rival, score)
+
+  // The best of the others' scores never drops, so a search finds when it got there.
+  since_peak = standings[peak.whistle..]
+  last = peak.whistle + since_peak.partition_point(each => each.margin(rival, score) > trough)
+  Collapse { rival, first: peak.whistle, last, peak: peak.margin, trough }
+}
+
+// The whistle after which the winner was never caught, or the one that made the final tie.
+fn decisive_whistle(whistles: [Whistle], standings: [Standing]) -> Decider {
+  end = standings[standings.size - 1]
+  is_tied = end.top == end.second
+  undecided = standings.find_last_where(standing => {
+    standing.leader != end.leader or (standing.top == standing.second) != is_tied
+  })
+
+  before = undecided else return Decider { rival: end.leader, whistle: 0, ending: :wire_to_wire }
+  ending: Ending = if is_tied { :dead_heat } else { :ahead_for_good }
+  Decider { rival: whistles[before + 1].rival, whistle: before + 1, ending }
+}

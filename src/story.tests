@@ -1,0 +1,90 @@
+import ./examples { Turn, Turns, daily, rivalry_of }
+
+test "drawing level doesn't change the leader, but passing does" {
+  expect story_of(daily("ABBAA")).changes == [false, false, true, false, true]
+}
+
+test "the longest reign is measured in time" {
+  turns = [
+    Turn { rival: 0, points: 1, days_later: 0 },
+    Turn { rival: 1, points: 2, days_later: 30 },
+    Turn { rival: 1, points: 1, days_later: 1 },
+    Turn { rival: 1, points: 1, days_later: 1 },
+  ]
+
+  expect story_of(rivalry_of(turns)).reign == Reign { rival: 0, first: 0, last: 1, length: 720h }
+}
+
+test "the worst collapse runs from the peak of a lead to the bottom of the fall" {
+  expect story_of(daily("AAABBBBBCCA")).collapse
+    == Collapse { rival: 0, first: 2, last: 7, peak: 3, trough: -2 }
+  expect story_of(daily("AAAA")).collapse is none
+}
+
+test "the decisive whistle is the one after which the winner was never caught" {
+  expect story_of(daily("AAB")).decider == Decider { rival: 0, whistle: 0, ending: :wire_to_wire }
+  expect story_of(daily("ABBABB")).decider
+    == Decider { rival: 1, whistle: 4, ending: :ahead_for_good }
+  expect story_of(daily("AABBC")).decider == Decider { rival: 1, whistle: 3, ending: :dead_heat }
+}
+
+// The rest compares the story with a slow model, which recounts the scores for every question.
+fn margin_after(rivalry: Rivalry, rival: Size, whistle: Size) -> Int {
+  var scores = rivalry.scores_after(whistle + 1)
+  own = scores.remove(rival)
+  own - (scores.max() else 0)
+}
+
+test "no fall is worse than the worst collapse" (turns: Turns) {
+  rivalry = rivalry_of(turns)
+  var worst = 0
+  for rival in 0..4 {
+    margins = List.filled_by(turns.size, i => margin_after(rivalry, rival, i))
+    for first, peak in margins {
+      for trough in margins[first..] {
+        if peak > 0 { worst = max(worst, peak - trough) }
+      }
+    }
+  }
+
+  fall = story_of(rivalry).collapse else {
+    expect worst == 0
+    return
+  }
+
+  expect fall.peak - fall.trough == worst and fall.first < fall.last
+  expect fall.peak == margin_after(rivalry, fall.rival, fall.first)
+  expect fall.trough == margin_after(rivalry, fall.rival, fall.last)
+}
+
+test "nobody stayed on top for longer than the longest reign" (turns: Turns) {
+  rivalry = rivalry_of(turns)
+  reign = story_of(rivalry).reign
+  expect margin_after(rivalry, reign.rival, reign.first) > 0
+  for i in reign.first..reign.last { expect margin_after(rivalry, reign.rival, i) >= 0 }
+  expect reign.length == rivalry.whistles[reign.last].at - rivalry.whistles[reign.first].at
+
+  for rival in 0..4 {
+    var since: Moment? = none
+    for i, whistle in rivalry.whistles {
+      if since is some(start) { expect whistle.at - start <= reign.length }
+      margin = margin_after(rivalry, rival, i)
+      if margin < 0 { since = none } else if margin > 0 and since is none { since = whistle.at }
+    }
+  }
+}
+
+test "the result never changes after the decisive whistle" (turns: Turns) {
+  rivalry = rivalry_of(turns)
+  decider = story_of(rivalry).decider
+  outcome = if decider.ending == :dead_heat { 0 } else { 1 }
+  expect rivalry.whistles[decider.whistle].rival == decider.rival
+  expect (decider.ending == :wire_to_wire) == (decider.whistle == 0)
+  for i in decider.whistle..turns.size {
+    expect margin_after(rivalry, decider.rival, i).sign() == outcome
+  }
+
+  if decider.whistle > 0 {
+    expect margin_after(rivalry, decider.rival, decider.whistle - 1).sign() < outcome
+  }
+}
