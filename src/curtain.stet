@@ -1,0 +1,125 @@
+// The curtain as plain facts: who owns each tile, which are chipped, and where it folds.
+import ./rivalry { Rival, Rivalry }
+import ./shares
+import ./timeline
+
+pub const row_count = 48  // Two, three, four or six rivals who are level get equal bands.
+pub const chip_life = 8   // A stolen tile keeps its chip for this many columns.
+
+// What's left of a tile's old color. `age` is the number of columns since it was stolen.
+pub data Chip { victim: Rival, age: Size }
+pub data Stone { owner: Rival, chip: Chip? = none }
+
+pub data Column {
+  heard: Size,  // how many whistles have sounded
+  folds: Size,  // how many changes of leader there have been since the column before
+  is_flipped: Bool,
+  counts: List<Int>,    // each rival's number of tiles
+  stones: List<Stone>,  // in the order of their owners
+}
+
+// Rows count up from the hem. Each fold turns the curtain over, and so reverses its bands.
+pub fn Column.stone_in(self, row: Size) -> Stone {
+  @stones[if @is_flipped { @stones.size - 1 - row } else { row }]
+}
+
+spec fn tiles_of(stones: [Stone], rival: Int) -> Int { stones.count(stone => stone.owner == rival) }
+
+spec fn holds(stones: [Stone], counts: [Int]) -> Bool {
+  every rival, count in counts { tiles_of(stones, rival) == count }
+}
+
+pub fn weave(rivalry: Rivalry, changes: [Bool]) -> List<Column> {
+  claim result.size == timeline.column_count
+  claim result[result.size - 1].heard == rivalry.whistles.size
+  claim every i in 1..result.size { result[i - 1].heard <= result[i].heard }
+  claim every column in result {
+    shares.is_closest(rivalry.scores_after(column.heard), column.counts, row_count)
+  }
+
+  claim every column in result {
+    holds(column.stones, column.counts) and column.stones.size == row_count
+  }
+
+  var columns = List<Column>()
+  for heard in timeline.heard_by_column(rivalry.whistles, changes) {
+    counts = shares.divide(rivalry.scores_after(heard), row_count)
+    column = match columns.last() {
+      some(previous) => next_column(previous, heard, counts, changes)
+      none => Column { heard, folds: 0, is_flipped: false, counts, stones: fresh_stones(counts) }
+    }
+
+    columns.push(column)
+  }
+
+  columns
+}
+
+fn fresh_stones(counts: [Int]) -> List<Stone> {
+  require every count in counts { count >= 0 }
+  claim holds(result, counts) and result.size == counts.sum()
+
+  var stones = List<Stone>()
+  for owner, count in counts {
+    invariant holds(stones, counts[..owner]) and stones.size == counts[..owner].sum()
+    invariant every stone in stones { stone.owner < owner }
+
+    stones.grow_by(count, Stone { owner })
+  }
+
+  stones
+}
+
+fn next_column(previous: Column, heard: Size, counts: [Int], changes: [Bool]) -> Column {
+  proved require holds(previous.stones, previous.counts)
+  claim result.heard == heard and result.counts == counts
+  claim holds(result.stones, counts) and result.stones.size == previous.stones.size
+
+  folds = changes[previous.heard..heard].count(changed => changed)
+  var stones = previous.stones.map(stone => Stone { ..stone, chip: worn(stone.chip) })
+  var held = copy previous.counts
+  while held != counts {
+    invariant holds(stones, held) and stones.size == previous.stones.size
+
+    thief = first_above(counts, held) else panic("both columns have as many tiles")
+    victim = first_above(held, counts) else panic("both columns have as many tiles")
+    steal(edit stones, thief, victim)
+    held[thief] += 1
+    held[victim] -= 1
+  }
+
+  Column { heard, folds, is_flipped: previous.is_flipped != (folds % 2 == 1), counts, stones }
+}
+
+fn worn(chip: Chip?) -> Chip? {
+  older = Chip { victim: (try chip).victim, age: (try chip).age + 1 }
+  if older.age < chip_life { older } else { none }
+}
+
+fn first_above(counts: [Int], others: [Int]) -> Rival? {
+  for rival, count in counts {
+    if count > others[rival] { return rival }
+  }
+
+  none
+}
+
+// The tile leaves the victim's band on the side that faces the thief, and joins the thief's on the
+// side that faces the victim. A band that lies between them shifts, but gets no chip.
+fn steal(edit stones: List<Stone>, thief: Rival, victim: Rival) {
+  claim stones.size == old stones.size
+  claim every rival: Int {
+    tiles_of(stones, rival) - tiles_of(old stones, rival)
+      == (if rival == thief { 1 } else { 0 }) - (if rival == victim { 1 } else { 0 })
+  }
+
+  lost = if thief > victim {
+    stones.find_last_where(stone => stone.owner == victim)
+  } else {
+    stones.find_where(stone => stone.owner == victim)
+  }
+
+  _ = stones.remove(lost else panic("the victim has a tile to spare"))
+  place = stones.count(stone => stone.owner < thief or (stone.owner == thief and thief < victim))
+  stones.insert(place, Stone { owner: thief, chip: Chip { victim, age: 0 } })
+}
