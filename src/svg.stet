@@ -1,0 +1,24 @@
+// Writes a mosaic as SVG: one rectangle of mortar, and one polygon for each tile.
+import markup
+import ./color { mortar }
+import ./mosaic { Mosaic, Tile }
+
+// `width` and `height` are in the mosaic's own units, of which there are ten to a pixel.
+pub fn svg_of(mosaic: Mosaic, width: Int, height: Int, title: Str, description: Str) -> Text {
+  polygons = mosaic.tiles.map(tile => polygon_of(tile))
+  page: Html = """
+    <svg xmlns="http://www.w3.org/2000/svg" width="{width / 10}" height="{height / 10}" viewBox="0 0 {width} {height}" role="img">
+    <title>{title}</title>
+    <desc>{description}</desc>
+    <rect width="{width}" height="{height}" fill="{mortar.hex()}"/>
+    {polygons}</svg>
+
+    """
+
+  page.xml()
+}
+
+fn polygon_of(tile: Tile) -> Html {
+  points = tile.corners.map(corner => "{corner.x},{corner.y}").join(" ")
+  "<polygon points=\"{points}\" fill=\"{tile.color.hex()}\"/>\n"
+}
