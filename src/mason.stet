@@ -1,0 +1,105 @@
+// Lays tiles as a mosaicist would: whatever matters most goes down first, and each later tile is
+// nipped until it fits between its neighbors.
+import random
+import ./color { Color }
+import ./mosaic { Bounds, Coordinate, Corner, Mosaic, Tile }
+import ./shape { Cut, Point, Shape, point, respaced, row_along }
+
+pub const units_per_pixel = 10
+
+// The mortar between two tiles is about this wide, and less between small ones.
+const widest_joint = 1.5
+const least_girth = 0.9  // Anything thinner is a crumb, and is thrown away.
+
+// The generator has a fixed seed, so that a log always makes the same poster.
+pub type Mason { pub readonly mosaic: Mosaic = Mosaic.new(), rng: random.Rng = random.new(1) }
+
+pub fn Mason.new() -> Mason { Mason {} }
+
+pub fn Mason.between(edit self, low: F64, high: F64) -> F64 { low + (high - low) * @rng.float() }
+
+// Lays a whole tile in a place that's known to be free. The curtain's tiles stand for scores, so
+// losing one of them would be a bug.
+pub fn Mason.set(edit self, place: Shape, color: Color) {
+  if not @lay(@dressed(place), color) { panic("a tile's place was taken, or too small for it") }
+}
+
+// Lays as much of a tile as fits, and fills in around it with smaller ones if that's not much.
+pub fn Mason.fit(edit self, place: Shape, color: Color) {
+  laid = @fit_piece(place, color)
+  if laid < 0.55 * place.area() and place.girth() > 3.5 {
+    for quarter in place.quarters() { _ = @fit_piece(quarter, color) }
+  }
+}
+
+// Lays a row of tiles along a path, apart from those at whose centers `paint` gives no color.
+pub fn Mason.course(edit self, path: [Point], width: F64, length: F64, paint: fn(Point) -> Color?) {
+  for place in row_along(respaced(path, length), width) {
+    if paint(place.center()) is some(color) { @fit(place, color) }
+  }
+}
+
+// Returns the area that it covered.
+fn Mason.fit_piece(edit self, place: Shape, color: Color) -> F64 {
+  if place.girth() < least_girth { return 0 }
+  clearance = 0.7 * joint_for(place)
+  var piece = @dressed(place)
+  for i in @mosaic.near(bounds_around(place)) {
+    piece = clear_of(piece, outline_of(@mosaic.tiles[i]), clearance)
+    if piece.girth() < least_girth { return 0 }
+  }
+
+  if @lay(piece, color) { piece.area() } else { 0 }
+}
+
+fn joint_for(place: Shape) -> F64 { min(0.28 * place.girth(), widest_joint) }
+
+// Trims each side by half a joint, and a little unevenly, as if the stone had been cut by hand.
+fn Mason.dressed(edit self, place: Shape) -> Shape {
+  joint = joint_for(place)
+  var stone = copy place
+  for side in place.sides() {
+    normal =
+      (side.normal + side.normal.perpendicular().scale(@between(-0.045, 0.045))).normalize_or_zero()
+    depth = joint * @between(0.35, 0.6)
+    askew = Cut { normal, reach: place.reach(normal) - depth - 0.2 * joint }
+    stone = stone.cut(side.deeper(0.25 * joint)).cut(askew)
+  }
+
+  stone
+}
+
+// Makes the one straight cut that clears the neighbor and wastes the least stone.
+fn clear_of(piece: Shape, neighbor: Shape, clearance: F64) -> Shape {
+  normals = neighbor.sides().map(side => -side.normal) + piece.sides().map(side => side.normal)
+  cuts = normals.map(normal => Cut { normal, reach: -neighbor.reach(-normal) - clearance })
+  if cuts.any(cut => piece.reach(cut.normal) <= cut.reach) { return piece }
+  cuts.map(cut => piece.cut(cut)).max_by(rest => rest.area()) else panic("a piece has sides")
+}
+
+// No two stones are quite the same color.
+fn Mason.lay(edit self, stone: Shape, color: Color) -> Bool {
+  var corners = stone.corners.map(corner => Corner { x: units(corner.x), y: units(corner.y) })
+  corners.dedup()
+  shade = color.lit(@between(0.86, 1.02))
+  tile = Tile.of(corners, shade) else return false
+  @mosaic.lay(tile)
+}
+
+fn units(pixels: F64) -> Coordinate {
+  (pixels * F64(units_per_pixel)).round().to_int(0, 100_000) else panic("a tile is on the poster")
+}
+
+fn bounds_around(place: Shape) -> Bounds {
+  Bounds {
+    left: units(max(-place.reach(point(-1, 0)) - widest_joint, 0)),
+    top: units(max(-place.reach(point(0, -1)) - widest_joint, 0)),
+    right: units(place.reach(point(1, 0)) + widest_joint),
+    bottom: units(place.reach(point(0, 1)) + widest_joint),
+  }
+}
+
+pub fn outline_of(tile: Tile) -> Shape {
+  scale = 1 / F64(units_per_pixel)
+  Shape.of(tile.corners.map(corner => point(F64(corner.x), F64(corner.y)).scale(scale)))
+}
