@@ -4,7 +4,7 @@ import ./shares
 import ./timeline
 
 pub const row_count = 48  // Two, three, four or six rivals who are level get equal bands.
-pub const chip_life = 8   // A stolen tile keeps its chip for this many columns.
+pub const chip_life = 12  // A stolen tile keeps its chip for this many columns.
 
 // What's left of a tile's old color. `age` is the number of columns since it was stolen.
 pub data Chip { victim: Rival, age: Size }

@@ -20,7 +20,7 @@ test "a comeback has a chip of every rival that it ate" {
 }
 
 test "chips wear off" {
-  columns = curtain_of(daily("AB"))
+  columns = curtain_of(daily("ABC"))
   stolen_at = first_column_with(columns, 2)
   expect chips_of(columns[stolen_at + chip_life - 1], 1, 0) == 24
   expect chips_of(columns[stolen_at + chip_life], 1, 0) == 0

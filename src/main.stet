@@ -1,8 +1,9 @@
-// The command: reads a log, and prints the scores.
+// The command: reads a log, and prints its poster.
 import cli
 import io
 import system
 import ./logbook
+import ./poster
 
 // Turns a log of who scored and when into a mosaic poster of northern lights.
 data Options {
@@ -21,9 +22,8 @@ fn read_input(options: Options) -> List<u8> {
 fn run(options: Options) {
   input = read_input(options) catch e { fail Failure.cannot_read("{e}") }
   rivalry = logbook.read_log(input) catch e { fail Failure.bad_log(e.message()) }
-  for rival, score in rivalry.final_scores() {
-    io.write_stdout("{rivalry.names[rival]} {score}\n") catch e { fail Failure.cannot_write("{e}") }
-  }
+  picture = poster.draw(rivalry, "Whistling for the Sky")
+  io.write_stdout(picture) catch e { fail Failure.cannot_write("{e}") }
 }
 
 fn report(exit_code: u8, message: Str) -> u8 {

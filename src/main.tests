@@ -9,8 +9,10 @@ fn with_tool(scene: fn()) {
 
 test "the log comes from a file or from standard input" with scenarios {
   with_tool(() => {
-    expect run_command("log.csv") == CommandResult { stdout: "Ann 1\nBo 2\n" }
-    expect run_command("", input: small_log) == CommandResult { stdout: "Ann 1\nBo 2\n" }
+    printed = run_command("log.csv")
+    expect printed.exit_code == 0 and printed.stderr == ""
+    expect printed.stdout.starts_with("<svg") and printed.stdout.contains("Ann 1, Bo 2.")
+    expect run_command("", input: small_log) == printed
   })
 }
 

@@ -8,8 +8,9 @@ import ./shape { Cut, Point, Shape, point, respaced, row_along }
 pub const units_per_pixel = 10
 
 // The mortar between two tiles is about this wide, and less between small ones.
-const widest_joint = 1.5
-const least_girth = 0.9  // Anything thinner is a crumb, and is thrown away.
+const widest_joint = 1.4
+const narrowest_joint = 0.4  // Rounding the corners can't close this.
+const least_girth = 0.9      // Anything thinner is a crumb, and is thrown away.
 
 // The generator has a fixed seed, so that a log always makes the same poster.
 pub type Mason { pub readonly mosaic: Mosaic = Mosaic.new(), rng: random.Rng = random.new(1) }
@@ -52,7 +53,7 @@ fn Mason.fit_piece(edit self, place: Shape, color: Color) -> F64 {
   if @lay(piece, color) { piece.area() } else { 0 }
 }
 
-fn joint_for(place: Shape) -> F64 { min(0.28 * place.girth(), widest_joint) }
+fn joint_for(place: Shape) -> F64 { (0.22 * place.girth()).clamp(narrowest_joint, widest_joint) }
 
 // Trims each side by half a joint, and a little unevenly, as if the stone had been cut by hand.
 fn Mason.dressed(edit self, place: Shape) -> Shape {
@@ -62,8 +63,8 @@ fn Mason.dressed(edit self, place: Shape) -> Shape {
     normal =
       (side.normal + side.normal.perpendicular().scale(@between(-0.045, 0.045))).normalize_or_zero()
     depth = joint * @between(0.35, 0.6)
-    askew = Cut { normal, reach: place.reach(normal) - depth - 0.2 * joint }
-    stone = stone.cut(side.deeper(0.25 * joint)).cut(askew)
+    askew = Cut { normal, reach: place.reach(normal) - depth - 0.1 * joint }
+    stone = stone.cut(side.deeper(0.3 * joint)).cut(askew)
   }
 
   stone
@@ -86,7 +87,7 @@ fn Mason.lay(edit self, stone: Shape, color: Color) -> Bool {
   @mosaic.lay(tile)
 }
 
-fn units(pixels: F64) -> Coordinate {
+pub fn units(pixels: F64) -> Coordinate {
   (pixels * F64(units_per_pixel)).round().to_int(0, 100_000) else panic("a tile is on the poster")
 }
 

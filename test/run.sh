@@ -19,9 +19,8 @@ expect_text() {
 }
 
 printf '2026-03-05,Ann\n' > in
-printf 'Ann 1\n' > expected
 expect_exit 0 "$PROGRAM" in
-diff expected out
+expect_text out 'Final score: Ann 1.'
 
 expect_exit 2 "$PROGRAM" missing
 expect_text err 'no such file or folder'

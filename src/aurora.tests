@@ -1,0 +1,67 @@
+import ./curtain
+import ./drape
+import ./examples { Turns, daily, rivalry_of }
+import ./mason { outline_of }
+import ./palette
+import ./rivalry { Rivalry }
+import ./story
+
+fn aurora_of(rivalry: Rivalry) -> Aurora {
+  columns = curtain.weave(rivalry, story.story_of(rivalry).changes)
+  colors = palette.colors_of(rivalry.final_scores())
+  Aurora { drape: drape.hang(columns, rivalry.whistles), columns, colors }
+}
+
+// Lighting leaves the order of a color's channels alone, and that's different for gold and for each
+// of the first four rivals.
+fn hue(color: Color) -> (Bool, Bool, Bool) {
+  (color.red > color.green, color.green > color.blue, color.blue > color.red)
+}
+
+// Goes through the tiles that were really laid, and checks the place and color of each.
+fn expect_true_tiles(rivalry: Rivalry) {
+  aurora = aurora_of(rivalry)
+  var mason = Mason.new(), laid = 0
+  aurora.lay(edit mason)
+  for i, strip in aurora.drape.strips {
+    expect not strip.is_seam or aurora.columns[strip.column].folds > 0
+    for row in 0..row_count {
+      stone = aurora.columns[strip.column].stone_in(row)
+      var colors: List<Color> = [if strip.is_seam { gold } else { aurora.colors[stone.owner] }]
+      if not strip.is_seam and stone.chip is some(chip) { colors.push(aurora.colors[chip.victim]) }
+      for color in colors {
+        tile = mason.mosaic.tiles[laid]
+        expect hue(tile.color) == hue(color)
+        expect outline_of(tile).within(aurora.drape.cell(i, row)).area()
+          > 0.99 * outline_of(tile).area()
+        laid += 1
+      }
+    }
+  }
+
+  expect aurora.drape.strips.count(strip => strip.is_seam)
+    == aurora.columns.count(column => column.folds > 0)
+}
+
+test "every stone, chip and seam is laid in its own place and color" {
+  expect_true_tiles(
+    daily(each("A", "ABBCCCDDDDAAAA", "AB" + "BAAB".repeat(18), "AB" + "BAAB".repeat(300)))
+  )
+}
+
+test "the curtain of any rivalry can be laid" (turns: Turns) {
+  expect_true_tiles(rivalry_of(turns))
+}
+
+test "a whistle's ripple bends every row, and moves right as it climbs" {
+  aurora = aurora_of(daily("AAA"))
+  start = aurora.columns.find_where(column => column.heard == 2) else panic("it has a column")
+  crests = List.filled_by(row_count, row => {
+    heights = List.filled_by(20, i => aurora.drape.ripple_at(start - 5 + i, row))
+    expect heights.any(height => height > 0.5)
+    heights.find_max_by(height => height) else panic("there are 20")
+  })
+
+  expect crests.is_sorted() and crests[0] < crests[row_count - 1]
+  expect aurora.drape.ripple_at(start - 20, 0) == 0
+}

@@ -1,0 +1,12 @@
+// Where things go on the poster, in pixels from its top left.
+
+pub const width = 2400.0
+pub const height = 1920.0
+pub const margin = 44.0  // The frame takes up this much on each side.
+pub const left = margin
+pub const right = width - margin
+
+pub const curtain_middle = 665.0
+pub const curtain_height = 560.0
+pub const horizon = 1200.0
+pub const panel_top = 1660.0  // The lake ends here, and the captions begin.
