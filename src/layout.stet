@@ -6,6 +6,7 @@ pub const margin = 44.0  // The frame takes up this much on each side.
 pub const left = margin
 pub const right = width - margin
 
+pub const title_middle = 128.0
 pub const curtain_middle = 665.0
 pub const curtain_height = 560.0
 pub const horizon = 1200.0

@@ -10,7 +10,6 @@ pub const units_per_pixel = 10
 // The mortar between two tiles is about this wide, and less between small ones.
 const widest_joint = 1.4
 const narrowest_joint = 0.4  // Rounding the corners can't close this.
-const least_girth = 0.9      // Anything thinner is a crumb, and is thrown away.
 
 // The generator has a fixed seed, so that a log always makes the same poster.
 pub type Mason { pub readonly mosaic: Mosaic = Mosaic.new(), rng: random.Rng = random.new(1) }
@@ -28,7 +27,7 @@ pub fn Mason.set(edit self, place: Shape, color: Color) {
 // Lays as much of a tile as fits, and fills in around it with smaller ones if that's not much.
 pub fn Mason.fit(edit self, place: Shape, color: Color) {
   laid = @fit_piece(place, color)
-  if laid < 0.55 * place.area() and place.girth() > 3.5 {
+  if laid < 0.55 * place.area() {
     for quarter in place.quarters() { _ = @fit_piece(quarter, color) }
   }
 }
@@ -42,12 +41,13 @@ pub fn Mason.course(edit self, path: [Point], width: F64, length: F64, paint: fn
 
 // Returns the area that it covered.
 fn Mason.fit_piece(edit self, place: Shape, color: Color) -> F64 {
-  if place.girth() < least_girth { return 0 }
+  if place.girth() < narrowest_joint { return 0 }
+  crumb = min(0.3 * place.girth(), 1)  // Anything thinner is thrown away.
   clearance = 0.7 * joint_for(place)
   var piece = @dressed(place)
   for i in @mosaic.near(bounds_around(place)) {
     piece = clear_of(piece, outline_of(@mosaic.tiles[i]), clearance)
-    if piece.girth() < least_girth { return 0 }
+    if piece.girth() < crumb { return 0 }
   }
 
   if @lay(piece, color) { piece.area() } else { 0 }

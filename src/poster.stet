@@ -1,11 +1,14 @@
 // Puts the poster together. What's laid first stays whole, and the rest is cut to fit around it.
 import ./aurora { Aurora }
+import ./color { ivory }
 import ./curtain
 import ./drape
 import ./layout
+import ./lettering
 import ./mason { Mason, units }
 import ./palette
 import ./rivalry { Rivalry }
+import ./shape { point }
 import ./story
 import ./svg
 
@@ -17,6 +20,8 @@ pub fn draw(rivalry: Rivalry, title: Str) -> Text {
 
   var mason = Mason.new()
   aurora.lay(edit mason)
+  title_style = lettering.Style { height: 76, max_width: 2100, color: ivory }
+  lettering.write(edit mason, title, point(layout.width / 2, layout.title_middle), title_style)
   svg.svg_of(mason.mosaic, units(layout.width), units(layout.height), title, description(rivalry))
 }
 

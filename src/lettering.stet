@@ -1,0 +1,63 @@
+// Lays words in tiles that follow the strokes of each letter.
+import unicode
+import ./alphabet { cap_height, spell }
+import ./color { Color }
+import ./mason { Mason }
+import ./shape { Point, point, respaced, row_along }
+
+const least_height = 16.0  // Smaller letters would crumble.
+const pen_width = 2.1      // on the alphabet's grid
+
+pub data Style { height: F64, max_width: F64, color: Color }
+
+pub fn width_of(text: Str, height: F64) -> F64 {
+  (spell(text).width + pen_width) * height / cap_height
+}
+
+// Text that's too wide is made smaller, and if that isn't enough it's cut short.
+fn fitted(text: Str, style: Style) -> (Text, F64) {
+  height = style.height * style.max_width / width_of(text, style.height)
+  if height >= least_height { return (text, min(height, style.height)) }
+
+  var kept = ""
+  for letter in unicode.graphemes(text) {
+    if width_of("{kept}{letter}…", least_height) > style.max_width { break }
+    kept += letter
+  }
+
+  ("{kept.trim_end()}…", least_height)
+}
+
+pub fn write(edit mason: Mason, text: Str, center: Point, style: Style) {
+  (words, height) = fitted(text, style)
+  line = spell(words)
+  scale = height / cap_height
+  origin = center - point(line.width, cap_height).scale(scale / 2)
+  for stroke in line.strokes {
+    lay_stroke(
+      edit mason,
+      stroke.map(at => origin + at.scale(scale)),
+      pen_width * scale,
+      style.color,
+    )
+  }
+}
+
+// Lays a row of tiles through each of these points, with square ends. One point makes a dot.
+pub fn lay_stroke(edit mason: Mason, points: [Point], width: F64, color: Color) {
+  last = points.size - 1
+  var corners = copy points
+  if last == 0 {
+    corners = [points[0] - point(0, width / 2), points[0] + point(0, width / 2)]
+  } else {
+    corners[0] += (points[0] - points[1]).normalize_or_zero().scale(width / 2)
+    corners[last] += (points[last] - points[last - 1]).normalize_or_zero().scale(width / 2)
+  }
+
+  var joints: List<Point> = [corners[0]]
+  for i in 1..corners.size {
+    joints.extend(respaced(corners[i - 1..i + 1], max(1.15 * width, 8))[1..])
+  }
+
+  for place in row_along(joints, width) { mason.fit(place, color) }
+}
