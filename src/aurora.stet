@@ -83,3 +83,11 @@ fn Aurora.lay_chipped(self, edit mason: Mason, cell: Shape, shade: Color, chip: 
   mason.set(cell.cut(break_line.opposite()), shade)
   mason.set(piece, @colors[chip.victim].lit(1.15))
 }
+
+// The color of the curtain at some height from 0 at the hem to 1 at the top, for the light that it
+// casts on the sky and the ice.
+pub fn Aurora.color_at(self, x: F64, height: F64) -> Color {
+  row = (height * F64(row_count)).to_int_clamped(0, row_count - 1)
+  strip = @drape.strip_at(x, row)
+  if strip.is_seam { gold } else { @colors[@columns[strip.column].stone_in(row).owner] }
+}

@@ -140,3 +140,8 @@ pub fn Drape.cell(self, strip: Size, row: Size) -> Shape {
 
 // The line along the bottom of a row, from left to right.
 pub fn Drape.line(self, row: Size) -> List<Point> { @edges.map(edge => edge[row]) }
+
+// The strip that's nearest to x in this row.
+pub fn Drape.strip_at(self, x: F64, row: Size) -> Strip {
+  @strips[@edges[1..@strips.size].partition_point(edge => edge[row].x < x)]
+}

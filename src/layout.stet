@@ -6,8 +6,9 @@ pub const margin = 44.0  // The frame takes up this much on each side.
 pub const left = margin
 pub const right = width - margin
 
-pub const title_middle = 128.0
-pub const curtain_middle = 665.0
-pub const curtain_height = 560.0
-pub const horizon = 1200.0
+pub const title_middle = 122.0
+pub const heading_bottom = 225.0
+pub const curtain_middle = 660.0
+pub const curtain_height = 600.0
+pub const horizon = 1210.0
 pub const panel_top = 1660.0  // The lake ends here, and the captions begin.

@@ -1,5 +1,6 @@
 // Lays tiles as a mosaicist would: whatever matters most goes down first, and each later tile is
 // nipped until it fits between its neighbors.
+import math { pi }
 import random
 import ./color { Color }
 import ./mosaic { Bounds, Coordinate, Corner, Mosaic, Tile }
@@ -37,6 +38,45 @@ pub fn Mason.course(edit self, path: [Point], width: F64, length: F64, paint: fn
   for place in row_along(respaced(path, length), width) {
     if paint(place.center()) is some(color) { @fit(place, color) }
   }
+}
+
+// Covers a shape with level rows of tiles, staggered like bricks.
+pub fn Mason.pave(edit self, area: Shape, size: F64, paint: fn(Point) -> Color) {
+  (left, right) = (-area.reach(point(-1, 0)), area.reach(point(1, 0)))
+  rows = respaced([point(0, -area.reach(point(0, -1))), point(0, area.reach(point(0, 1)))], size)
+  for i in 1..rows.size {
+    var x = left - @between(0, size)
+    while x < right {
+      length = size * @between(0.9, 1.4)
+      place = Shape.box(x, rows[i - 1].y, x + length, rows[i].y).within(area)
+      if place.area() > 0 { @fit(place, paint(place.center())) }
+      x += length
+    }
+  }
+}
+
+// Fills the holes that are left in an area, where rows met at a sharp angle, with small tiles.
+pub fn Mason.patch(edit self, area: Shape, paint: fn(Point) -> Color) {
+  (left, right) = (-area.reach(point(-1, 0)), area.reach(point(1, 0)))
+  for row in respaced(
+    [point(left, -area.reach(point(0, -1))), point(left, area.reach(point(0, 1)))],
+    4,
+  ) {
+    for at in respaced([row, point(right, row.y)], 4) {
+      if @is_bare(at) {
+        _ = @fit_piece(Shape.regular(at, 7, 4, pi / 4).within(area), paint(at))
+      }
+    }
+  }
+}
+
+// Whether a point is in a hole, and not just in a joint.
+fn Mason.is_bare(self, at: Point) -> Bool {
+  @mosaic.near(bounds_around(Shape.regular(at, 1, 4))).all(i => {
+    outline_of(@mosaic.tiles[i])
+      .sides()
+      .any(side => at.dot(side.normal) > side.reach + widest_joint)
+  })
 }
 
 // Returns the area that it covered.

@@ -28,6 +28,16 @@ test "a course leaves out the tiles that have no color" {
   expect mason.mosaic.tiles.size == 4
 }
 
+test "paving covers a shape, and stays inside it" {
+  var mason = Mason.new()
+  area = Shape.regular(point(100, 100), 80, 5)
+  mason.pave(area, 12, _ => gold)
+  expect covered(mason) > 0.75 * area.area()
+  for tile in mason.mosaic.tiles {
+    expect outline_of(tile).within(area).area() > 0.99 * outline_of(tile).area()
+  }
+}
+
 test "tiles that are dropped in a heap never share any area" (drops: List<(u8, u8, u8)>) {
   var mason = Mason.new()
   for (x, y, turn) in drops {

@@ -3,16 +3,25 @@ import ./aurora { Aurora }
 import ./color { ivory }
 import ./curtain
 import ./drape
+import ./frame
+import ./land
 import ./layout
 import ./lettering
 import ./mason { Mason, units }
+import ./mosaic { Mosaic }
 import ./palette
 import ./rivalry { Rivalry }
 import ./shape { point }
+import ./sky
 import ./story
 import ./svg
 
 pub fn draw(rivalry: Rivalry, title: Str) -> Text {
+  (width, height) = (units(layout.width), units(layout.height))
+  svg.svg_of(mosaic_of(rivalry, title), width, height, title, description(rivalry))
+}
+
+fn mosaic_of(rivalry: Rivalry, title: Str) -> Mosaic {
   tale = story.story_of(rivalry)
   columns = curtain.weave(rivalry, tale.changes)
   colors = palette.colors_of(rivalry.final_scores())
@@ -22,7 +31,10 @@ pub fn draw(rivalry: Rivalry, title: Str) -> Text {
   aurora.lay(edit mason)
   title_style = lettering.Style { height: 76, max_width: 2100, color: ivory }
   lettering.write(edit mason, title, point(layout.width / 2, layout.title_middle), title_style)
-  svg.svg_of(mason.mosaic, units(layout.width), units(layout.height), title, description(rivalry))
+  frame.lay(edit mason)
+  land.lay(edit mason, aurora)
+  sky.lay(edit mason, aurora)
+  mason.mosaic
 }
 
 // For those who can't see the picture.
