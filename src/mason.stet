@@ -13,11 +13,22 @@ const widest_joint = 1.4
 const narrowest_joint = 0.4  // Rounding the corners can't close this.
 
 // The generator has a fixed seed, so that a log always makes the same poster.
-pub type Mason { pub readonly mosaic: Mosaic = Mosaic.new(), rng: random.Rng = random.new(1) }
+pub type Mason {
+  pub readonly mosaic: Mosaic = Mosaic.new(),
+  rng: random.Rng = random.new(1),
+  joint_limit: F64 = widest_joint,
+}
 
 pub fn Mason.new() -> Mason { Mason {} }
 
 pub fn Mason.between(edit self, low: F64, high: F64) -> F64 { low + (high - low) * @rng.float() }
+
+// Does some work with hairline joints, as a face needs.
+pub fn Mason.finely(edit self, work: fn(edit Mason)) {
+  @joint_limit = narrowest_joint
+  work(edit self)
+  @joint_limit = widest_joint
+}
 
 // Lays a whole tile in a place that's known to be free. The curtain's tiles stand for scores, so
 // losing one of them would be a bug.
@@ -75,7 +86,7 @@ fn Mason.is_bare(self, at: Point) -> Bool {
   @mosaic.near(bounds_around(Shape.regular(at, 1, 4))).all(i => {
     outline_of(@mosaic.tiles[i])
       .sides()
-      .any(side => at.dot(side.normal) > side.reach + widest_joint)
+      .any(side => at.dot(side.normal) > side.reach + @joint_limit)
   })
 }
 
@@ -83,7 +94,7 @@ fn Mason.is_bare(self, at: Point) -> Bool {
 fn Mason.fit_piece(edit self, place: Shape, color: Color) -> F64 {
   if place.girth() < narrowest_joint { return 0 }
   crumb = min(0.3 * place.girth(), 1)  // Anything thinner is thrown away.
-  clearance = 0.7 * joint_for(place)
+  clearance = 0.7 * @joint_for(place)
   var piece = @dressed(place)
   for i in @mosaic.near(bounds_around(place)) {
     piece = clear_of(piece, outline_of(@mosaic.tiles[i]), clearance)
@@ -93,11 +104,13 @@ fn Mason.fit_piece(edit self, place: Shape, color: Color) -> F64 {
   if @lay(piece, color) { piece.area() } else { 0 }
 }
 
-fn joint_for(place: Shape) -> F64 { (0.22 * place.girth()).clamp(narrowest_joint, widest_joint) }
+fn Mason.joint_for(self, place: Shape) -> F64 {
+  (0.22 * place.girth()).clamp(narrowest_joint, @joint_limit)
+}
 
 // Trims each side by half a joint, and a little unevenly, as if the stone had been cut by hand.
 fn Mason.dressed(edit self, place: Shape) -> Shape {
-  joint = joint_for(place)
+  joint = @joint_for(place)
   var stone = copy place
   for side in place.sides() {
     normal =

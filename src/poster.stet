@@ -1,6 +1,8 @@
 // Puts the poster together. What's laid first stays whole, and the rest is cut to fit around it.
 import ./aurora { Aurora }
+import ./cast
 import ./color { ivory }
+import ./contour { Contour }
 import ./curtain
 import ./drape
 import ./frame
@@ -32,6 +34,7 @@ fn mosaic_of(rivalry: Rivalry, title: Str) -> Mosaic {
   title_style = lettering.Style { height: 76, max_width: 2100, color: ivory }
   lettering.write(edit mason, title, point(layout.width / 2, layout.title_middle), title_style)
   frame.lay(edit mason)
+  cast.lay(edit mason, rivalry, aurora.colors, Contour.through(aurora.drape.line(0)))
   land.lay(edit mason, aurora)
   sky.lay(edit mason, aurora)
   mason.mosaic
