@@ -6,7 +6,8 @@ pub const margin = 44.0  // The frame takes up this much on each side.
 pub const left = margin
 pub const right = width - margin
 
-pub const title_middle = 122.0
+pub const title_middle = 116.0
+pub const subtitle_middle = 192.0
 pub const heading_bottom = 225.0
 pub const curtain_middle = 660.0
 pub const curtain_height = 600.0

@@ -1,19 +1,18 @@
 // Puts the poster together. What's laid first stays whole, and the rest is cut to fit around it.
 import ./aurora { Aurora }
+import ./captions
 import ./cast
-import ./color { ivory }
 import ./contour { Contour }
 import ./curtain
 import ./drape
 import ./frame
 import ./land
 import ./layout
-import ./lettering
 import ./mason { Mason, units }
 import ./mosaic { Mosaic }
 import ./palette
+import ./plaque
 import ./rivalry { Rivalry }
-import ./shape { point }
 import ./sky
 import ./story
 import ./svg
@@ -31,9 +30,9 @@ fn mosaic_of(rivalry: Rivalry, title: Str) -> Mosaic {
 
   var mason = Mason.new()
   aurora.lay(edit mason)
-  title_style = lettering.Style { height: 76, max_width: 2100, color: ivory }
-  lettering.write(edit mason, title, point(layout.width / 2, layout.title_middle), title_style)
   frame.lay(edit mason)
+  plaque.lay_heading(edit mason, title, captions.subtitle(rivalry))
+  plaque.lay_captions(edit mason, captions.captions_of(rivalry, tale), aurora.colors)
   cast.lay(edit mason, rivalry, aurora.colors, Contour.through(aurora.drape.line(0)))
   land.lay(edit mason, aurora)
   sky.lay(edit mason, aurora)
@@ -44,5 +43,8 @@ fn mosaic_of(rivalry: Rivalry, title: Str) -> Mosaic {
 fn description(rivalry: Rivalry) -> Text {
   scores = rivalry.final_scores()
   results = List.filled_by(scores.size, rival => "{rivalry.names[rival]} {scores[rival]}")
-  "A mosaic of northern lights. Final score: {results.join(", ")}."
+  told = captions.captions_of(rivalry, story.story_of(rivalry))
+    .map(caption => { "{caption.heading}: {caption.headline}. {caption.detail}." })
+
+  "A mosaic of northern lights. Final score: {results.join(", ")}. {told.join(" ")}"
 }

@@ -65,7 +65,7 @@ pub fn lead_changes(standings: [Standing]) -> List<Bool> {
 
 // `first` and `last` are positions in the list of whistles, here and below. A reign lasts from the
 // whistle that took the lead until the one that took it away, or the end of the log.
-pub data Reign { rival: Rival, first: Size, last: Size, length: Duration }
+pub data Reign { rival: Rival, first: Size, last: Size, length: Duration, whistles: Size }
 
 // A fall from `peak` points ahead to `trough`, which is negative if the rival ended up behind.
 pub data Collapse { rival: Rival, first: Size, last: Size, peak: Int, trough: Int }
@@ -88,18 +88,14 @@ pub fn story_of(rivalry: Rivalry) -> Story {
 // Longest in time, and then in whistles, which settles a log whose events all have one date.
 fn longest_reign(whistles: [Whistle], standings: [Standing]) -> Reign {
   var reigns = List<Reign>(), first: Size = 0
-  for last, standing in standings {
-    rival = standings[first].leader
-    if standing.leader != rival {
-      reigns.push(Reign { rival, first, last, length: whistles[last].at - whistles[first].at })
-      first = last
-    }
+  for run in standings.chunks_by(standing => standing.leader) {
+    last = min(first + run.size, whistles.size - 1)
+    length = whistles[last].at - whistles[first].at
+    reigns.push(Reign { rival: run[0].leader, first, last, length, whistles: run.size })
+    first += run.size
   }
 
-  last = whistles.size - 1
-  rival = standings[first].leader
-  reigns.push(Reign { rival, first, last, length: whistles[last].at - whistles[first].at })
-  reigns.max_by(reign => (reign.length, reign.last - reign.first)) else panic("one was just added")
+  reigns.max_by(reign => (reign.length, reign.whistles)) else panic("somebody has led")
 }
 
 // The best lead that a rival has had, and the latest whistle that gave it to them.

@@ -12,7 +12,8 @@ test "the longest reign is measured in time" {
     Turn { rival: 1, points: 1, days_later: 1 },
   ]
 
-  expect story_of(rivalry_of(turns)).reign == Reign { rival: 0, first: 0, last: 1, length: 720h }
+  expect story_of(rivalry_of(turns)).reign
+    == Reign { rival: 0, first: 0, last: 1, length: 720h, whistles: 1 }
 }
 
 test "the worst collapse runs from the peak of a lead to the bottom of the fall" {

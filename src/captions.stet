@@ -1,0 +1,125 @@
+// The poster's words.
+import time
+import ./cast { tiled_name }
+import ./emblem { Emblem }
+import ./palette
+import ./rivalry { Rival, Rivalry }
+import ./story { Collapse, Decider, Reign, Story }
+
+// `rival` gives the caption its color, and is none if it isn't about anybody.
+pub data Caption { emblem: Emblem, rival: Rival?, heading: Text, headline: Text, detail: Text }
+
+pub fn captions_of(rivalry: Rivalry, story: Story) -> List<Caption> {
+  [
+    reign_caption(rivalry, story.reign),
+    collapse_caption(rivalry, story.collapse),
+    decider_caption(rivalry, story.decider),
+  ]
+}
+
+fn reign_caption(rivalry: Rivalry, reign: Reign) -> Caption {
+  length = if reign.length < 1s {
+    reign.whistles.with_noun("whistle", "whistles")
+  } else {
+    rounded_down(reign.length)
+  }
+
+  Caption {
+    emblem: :crown,
+    rival: reign.rival,
+    heading: "Longest reign",
+    headline: "{tiled_name(rivalry, reign.rival)} rules",
+    detail: "{length}, from {stamp(rivalry, reign.first)}",
+  }
+}
+
+fn collapse_caption(rivalry: Rivalry, collapse: Collapse?) -> Caption {
+  heading = "Worst collapse"
+  fall = collapse else return Caption {
+    emblem: :arrow,
+    rival: none,
+    heading,
+    headline: "Nobody cracks",
+    detail: "No lead ever shrank",
+  }
+
+  verb = if fall.trough < 0 { "sinks" } else { "slips" }
+  Caption {
+    emblem: :arrow,
+    rival: fall.rival,
+    heading,
+    headline: "{tiled_name(rivalry, fall.rival)} {verb}",
+    detail: "From {margin_text(fall.peak)} to {margin_text(fall.trough)}",
+  }
+}
+
+fn margin_text(margin: Int) -> Text {
+  if margin == 0 { return "level" }
+  "{margin.abs().with_commas()} {if margin > 0 { "up" } else { "down" }}"
+}
+
+fn decider_caption(rivalry: Rivalry, decider: Decider) -> Caption {
+  (verb, outcome) = match decider.ending {
+    :wire_to_wire => ("strikes first", "never caught")
+    :ahead_for_good => ("takes the sky", "ahead for good")
+    :dead_heat => ("draws level", "a dead heat")
+  }
+
+  Caption {
+    emblem: :star,
+    rival: decider.rival,
+    heading: "Decisive whistle",
+    headline: "{tiled_name(rivalry, decider.rival)} {verb}",
+    detail: "{stamp(rivalry, decider.whistle)}, {outcome}",
+  }
+}
+
+fn rounded_down(length: Duration) -> Text {
+  seconds = length.seconds()
+  for (size, unit) in [(86_400, "day"), (3600, "hour"), (60, "minute")] {
+    if seconds >= size { return (seconds / size).with_noun(unit, "{unit}s") }
+  }
+
+  seconds.with_noun("second", "seconds")
+}
+
+pub fn subtitle(rivalry: Rivalry) -> Text {
+  (first, last) = (
+    full_date(rivalry.whistles[0].clock),
+    full_date(rivalry.whistles[rivalry.whistles.size - 1].clock),
+  )
+  var parts: List<Text> = [
+    if first == last { first } else { "{first} – {last}" },
+    rivalry.whistles.size.with_noun("whistle", "whistles"),
+  ]
+
+  shown = palette.featured(rivalry.final_scores()).size
+  if shown < rivalry.names.size {
+    parts.push("top {shown} of {rivalry.names.size.with_commas()} rivals on the ice")
+  }
+
+  parts.join(" · ")
+}
+
+// Says when a whistle sounded, in just enough detail to place it within this rivalry.
+pub fn stamp(rivalry: Rivalry, whistle: Size) -> Text {
+  (first, last) = (rivalry.whistles[0], rivalry.whistles[rivalry.whistles.size - 1])
+  clock = rivalry.whistles[whistle].clock
+  hour = time.time_of_day(clock)
+  hour_text = "{hour.hour.zero_pad(2)}:{hour.minute.zero_pad(2)}"
+  if last.at - first.at < 1m { return "whistle {whistle + 1}" }
+  if time.date(first.clock) == time.date(last.clock) { return hour_text }
+  if time.date(first.clock).year != time.date(last.clock).year { return full_date(clock) }
+  if last.at - first.at < 72h and hour_text != "00:00" {
+    return "{day_and_month(clock)} {hour_text}"
+  }
+
+  day_and_month(clock)
+}
+
+fn day_and_month(clock: Moment) -> Text {
+  date = time.date(clock)
+  "{date.day} {time.month_names[date.month - 1].first_bytes(3)}"
+}
+
+fn full_date(clock: Moment) -> Text { "{day_and_month(clock)} {time.date(clock).year}" }

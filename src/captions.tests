@@ -1,0 +1,51 @@
+import ./alphabet
+import ./examples { Turns, daily, rivalry_of }
+import ./logbook { read_log }
+import ./story { story_of }
+
+fn told(rivalry: Rivalry) -> List<Text> {
+  captions_of(rivalry, story_of(rivalry)).map(caption => "{caption.headline}: {caption.detail}")
+}
+
+test "a comeback" {
+  expect told(daily("AAABBBBBCCA")) == [
+    "Ann rules: 6 days, from 2 Jan",
+    "Ann sinks: From 3 up to 2 down",
+    "Bo takes the sky: 8 Jan, ahead for good",
+  ]
+}
+
+test "a dead heat" {
+  expect told(daily("AB")) == [
+    "Ann rules: 1 day, from 2 Jan",
+    "Ann slips: From 1 up to level",
+    "Bo draws level: 3 Jan, a dead heat",
+  ]
+}
+
+test "a log with one date is told in whistles" {
+  expect told(read_log("2026-03-05,Ann\n2026-03-05,Ann")) == [
+    "Ann rules: 2 whistles, from whistle 1",
+    "Nobody cracks: No lead ever shrank",
+    "Ann strikes first: whistle 1, never caught",
+  ]
+}
+
+test "a time has as much detail as the length of the rivalry calls for" {
+  expect stamp(read_log("2026-03-05 09:05,A\n2026-03-05 23:00,A"), 0) == "09:05"
+  expect stamp(read_log("2026-03-05 09:05,A\n2026-03-06 23:00,A"), 0) == "5 Mar 09:05"
+  expect stamp(read_log("2026-03-05 09:05,A\n2026-09-06 23:00,A"), 0) == "5 Mar"
+  expect stamp(read_log("0001-03-05,A\n9999-12-31,A"), 1) == "31 Dec 9999"
+}
+
+test "the subtitle says when some rivals aren't on the lake" {
+  expect subtitle(daily("AB")) == "2 Jan 1970 – 3 Jan 1970 · 2 whistles"
+  crowd = Rivalry { ..daily("A"), names: List.filled_by(14, i => "{i}") }
+  expect subtitle(crowd) == "2 Jan 1970 · 1 whistle · top 10 of 14 rivals on the ice"
+}
+
+test "every caption can be spelled in tiles" (turns: Turns, name: Text) {
+  rivalry = Rivalry { ..rivalry_of(turns), names: [name, "Bo", "Cy", "Di"] }
+  expect told(rivalry).all(line => alphabet.can_spell(line))
+    and alphabet.can_spell(subtitle(rivalry))
+}
