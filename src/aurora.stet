@@ -1,13 +1,23 @@
 // Lays the curtain's tiles: the bands, the chips and the seams of gold.
 import ./color { Color, gold }
-import ./curtain { Chip, Column, chip_life, row_count }
-import ./drape { Drape }
+import ./contour { Contour }
+import ./curtain { Chip, Column, chip_life, row_count, weave }
+import ./drape { Drape, hang }
 import ./mason { Mason }
+import ./palette
+import ./rivalry { Rivalry }
 import ./shape { Point, Shape, respaced, row_along }
+import ./story { Story }
 
 const piping_length = 13  // in strips
 
 pub data Aurora { columns: List<Column>, drape: Drape, colors: List<Color> }
+
+pub fn aurora_of(rivalry: Rivalry, story: Story) -> Aurora {
+  columns = weave(rivalry, story.changes)
+  colors = palette.colors_of(rivalry.final_scores())
+  Aurora { drape: hang(columns, rivalry.whistles), columns, colors }
+}
 
 // This has to come first, while the wall is bare, because none of these tiles may be cut.
 pub fn Aurora.lay(self, edit mason: Mason) {
@@ -83,6 +93,10 @@ fn Aurora.lay_chipped(self, edit mason: Mason, cell: Shape, shade: Color, chip: 
   mason.set(cell.cut(break_line.opposite()), shade)
   mason.set(piece, @colors[chip.victim].lit(1.15))
 }
+
+pub fn Aurora.hem(self) -> Contour { Contour.through(@drape.line(0)) }
+
+pub fn Aurora.top(self) -> Contour { Contour.through(@drape.line(row_count)) }
 
 // The color of the curtain at some height from 0 at the hem to 1 at the top, for the light that it
 // casts on the sky and the ice.

@@ -1,16 +1,6 @@
-import ./curtain
-import ./drape
 import ./examples { Turns, daily, rivalry_of }
 import ./mason { outline_of }
-import ./palette
-import ./rivalry { Rivalry }
-import ./story
-
-fn aurora_of(rivalry: Rivalry) -> Aurora {
-  columns = curtain.weave(rivalry, story.story_of(rivalry).changes)
-  colors = palette.colors_of(rivalry.final_scores())
-  Aurora { drape: drape.hang(columns, rivalry.whistles), columns, colors }
-}
+import ./story { story_of }
 
 // Lighting leaves the order of a color's channels alone, and that's different for gold and for each
 // of the first four rivals.
@@ -20,7 +10,7 @@ fn hue(color: Color) -> (Bool, Bool, Bool) {
 
 // Goes through the tiles that were really laid, and checks the place and color of each.
 fn expect_true_tiles(rivalry: Rivalry) {
-  aurora = aurora_of(rivalry)
+  aurora = aurora_of(rivalry, story_of(rivalry))
   var mason = Mason.new(), laid = 0
   aurora.lay(edit mason)
   for i, strip in aurora.drape.strips {
@@ -54,7 +44,7 @@ test "the curtain of any rivalry can be laid" (turns: Turns) {
 }
 
 test "a whistle's ripple bends every row, and moves right as it climbs" {
-  aurora = aurora_of(daily("AAA"))
+  aurora = aurora_of(daily("AAA"), story_of(daily("AAA")))
   start = aurora.columns.find_where(column => column.heard == 2) else panic("it has a column")
   crests = List.filled_by(row_count, row => {
     heights = List.filled_by(20, i => aurora.drape.ripple_at(start - 5 + i, row))

@@ -28,6 +28,10 @@ pub fn Contour.at(self, x: F64) -> F64 {
   @heights[((x - layout.left) / step).round().to_int_clamped(0, last_sample)]
 }
 
+pub fn Contour.offset(self, distance: F64) -> Contour {
+  Contour { heights: @echo(distance).map(at => at.y) }
+}
+
 // The path that keeps this far below the contour, or above it if the distance is negative.
 pub fn Contour.echo(self, distance: F64) -> List<Point> {
   side = if distance < 0 { -1.0 } else { 1.0 }

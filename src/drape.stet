@@ -145,3 +145,9 @@ pub fn Drape.line(self, row: Size) -> List<Point> { @edges.map(edge => edge[row]
 pub fn Drape.strip_at(self, x: F64, row: Size) -> Strip {
   @strips[@edges[1..@strips.size].partition_point(edge => edge[row].x < x)]
 }
+
+// The point halfway across a column, on the line along the bottom of a row.
+pub fn Drape.middle_of(self, column: Size, row: Size) -> Point {
+  strip = @strips.find(Strip { column, is_seam: false }) else panic("each column has a strip")
+  @edges[strip][row].mix(@edges[strip + 1][row], 0.5)
+}

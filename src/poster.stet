@@ -1,20 +1,17 @@
 // Puts the poster together. What's laid first stays whole, and the rest is cut to fit around it.
-import ./aurora { Aurora }
+import ./aurora { aurora_of }
 import ./captions
 import ./cast
-import ./contour { Contour }
-import ./curtain
-import ./drape
 import ./frame
 import ./land
 import ./layout
+import ./marks
 import ./mason { Mason, units }
 import ./mosaic { Mosaic }
-import ./palette
 import ./plaque
 import ./rivalry { Rivalry }
 import ./sky
-import ./story
+import ./story { story_of }
 import ./svg
 
 pub fn draw(rivalry: Rivalry, title: Str) -> Text {
@@ -23,17 +20,20 @@ pub fn draw(rivalry: Rivalry, title: Str) -> Text {
 }
 
 fn mosaic_of(rivalry: Rivalry, title: Str) -> Mosaic {
-  tale = story.story_of(rivalry)
-  columns = curtain.weave(rivalry, tale.changes)
-  colors = palette.colors_of(rivalry.final_scores())
-  aurora = Aurora { drape: drape.hang(columns, rivalry.whistles), columns, colors }
-
+  story = story_of(rivalry)
+  aurora = aurora_of(rivalry, story)
   var mason = Mason.new()
   aurora.lay(edit mason)
   frame.lay(edit mason)
+
   plaque.lay_heading(edit mason, title, captions.subtitle(rivalry))
-  plaque.lay_captions(edit mason, captions.captions_of(rivalry, tale), aurora.colors)
-  cast.lay(edit mason, rivalry, aurora.colors, Contour.through(aurora.drape.line(0)))
+  plaque.lay_captions(edit mason, captions.captions_of(rivalry, story), aurora.colors)
+  marks.lay_dates(edit mason, aurora, rivalry)
+  marks.lay_fold_counts(edit mason, aurora)
+  marks.lay_emblems(edit mason, aurora, story)
+  marks.lay_beads(edit mason, aurora, rivalry.whistles)
+
+  cast.lay(edit mason, rivalry, aurora.colors, aurora.hem())
   land.lay(edit mason, aurora)
   sky.lay(edit mason, aurora)
   mason.mosaic
@@ -43,7 +43,7 @@ fn mosaic_of(rivalry: Rivalry, title: Str) -> Mosaic {
 fn description(rivalry: Rivalry) -> Text {
   scores = rivalry.final_scores()
   results = List.filled_by(scores.size, rival => "{rivalry.names[rival]} {scores[rival]}")
-  told = captions.captions_of(rivalry, story.story_of(rivalry))
+  told = captions.captions_of(rivalry, story_of(rivalry))
     .map(caption => { "{caption.heading}: {caption.headline}. {caption.detail}." })
 
   "A mosaic of northern lights. Final score: {results.join(", ")}. {told.join(" ")}"

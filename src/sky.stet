@@ -2,7 +2,6 @@
 import ./aurora { Aurora }
 import ./color { Color, ivory, rgb }
 import ./contour { Contour }
-import ./curtain { row_count }
 import ./land
 import ./layout
 import ./mason { Mason }
@@ -11,8 +10,7 @@ import ./shape { Point, Shape, direction, point }
 const tile_size = 13.0
 
 pub fn lay(edit mason: Mason, aurora: Aurora) {
-  top = Contour.through(aurora.drape.line(row_count))
-  hem = Contour.through(aurora.drape.line(0))
+  (top, hem) = (aurora.top(), aurora.hem())
   lay_stars(edit mason, top, hem)
   for row in 0..40 {
     distance = (F64(row) + 0.5) * tile_size
@@ -55,9 +53,9 @@ fn lay_stars(edit mason: Mason, top: Contour, hem: Contour) {
       mason.between(layout.left + 20, layout.right - 20),
       mason.between(layout.margin + 20, layout.horizon),
     )
-    is_above = at.y < top.at(at.x) - 75
+    is_above = at.y < top.at(at.x) - 115
       and (at.y > layout.heading_bottom or (at.x - layout.width / 2).abs() > 1060)
-    is_below = hem.at(at.x) + 90 < at.y < land.ridge(at.x) - 20
+    is_below = hem.at(at.x) + 100 < at.y < land.ridge(at.x) - 20
     if not is_above and not is_below { continue }
 
     mason.fit(Shape.regular(at, mason.between(3, 5.5), 4), ivory)

@@ -1,0 +1,151 @@
+// Marks around the curtain that help to read it: who scored, when, and where each caption points.
+import ./aurora { Aurora }
+import ./captions
+import ./color { Color, gold, ivory }
+import ./contour { Contour }
+import ./curtain { row_count }
+import ./emblem { Emblem }
+import ./layout
+import ./lettering { Style, width_of, write }
+import ./mason { Mason }
+import ./rivalry { Rival, Rivalry, Whistle }
+import ./shape { Point, Shape, point, respaced }
+import ./story { Story }
+import ./timeline
+
+const emblem_size = 50.0
+const date_height = 19.0
+
+// The place on a row's edge that stands for a whistle.
+fn x_of(aurora: Aurora, whistle: Size, row: Size) -> F64 {
+  column = timeline.column_of(aurora.columns.map(each => each.heard), whistle)
+  aurora.drape.middle_of(column, row).x
+}
+
+// A bead hangs below each column in which somebody scored, in the color of whoever scored most.
+pub fn lay_beads(edit mason: Mason, aurora: Aurora, whistles: [Whistle]) {
+  below = aurora.hem().offset(20)
+  var heard = 0
+  for i, column in aurora.columns {
+    if top_scorer(whistles[heard..column.heard]) is some(rival) {
+      x = aurora.drape.middle_of(i, 0).x
+      bead = [(0.0, -9.0), (6.5, 0.0), (0.0, 9.0), (-6.5, 0.0)].map(
+        ((dx, dy)) => point(x + dx, below.at(x) + dy)
+      )
+      mason.fit(Shape.of(bead), aurora.colors[rival].lit(1.2))
+    }
+
+    heard = column.heard
+  }
+}
+
+fn top_scorer(whistles: [Whistle]) -> Rival? {
+  var points = Map<Rival, Int>()
+  for whistle in whistles { points.get_or_insert(whistle.rival, 0) += whistle.points }
+  points.entry_list().max_by(entry => entry.value)?.key
+}
+
+// A seam that's shared says how many changes of leader it holds.
+pub fn lay_fold_counts(edit mason: Mason, aurora: Aurora) {
+  top = aurora.drape.line(row_count)
+  above = aurora.top().offset(-34)
+  for i, strip in aurora.drape.strips {
+    folds = aurora.columns[strip.column].folds
+    if not strip.is_seam or folds == 1 { continue }
+    x = inside_frame(top[i].x, 40)
+    write(edit mason, "×{brief(folds)}", point(x, above.at(x)), Style {
+      height: 19,
+      max_width: 84,
+      color: gold,
+    })
+  }
+}
+
+fn brief(count: Int) -> Text {
+  if count < 10_000 {
+    "{count}"
+  } else if count < 1_000_000 {
+    "{count / 1000}K"
+  } else {
+    "{count / 1_000_000}M"
+  }
+}
+
+fn inside_frame(x: F64, half_width: F64) -> F64 {
+  x.clamp(layout.left + half_width + 8, layout.right - half_width - 8)
+}
+
+// Each caption's emblem is repeated beside the curtain, with a dotted line for as long as it
+// lasted.
+pub fn lay_emblems(edit mason: Mason, aurora: Aurora, story: Story) {
+  above = aurora.top().offset(-70)
+  star_x = inside_frame(x_of(aurora, story.decider.whistle, row_count), emblem_size / 2)
+  star = point(star_x, above.at(star_x))
+  Emblem.star.lay(edit mason, star, emblem_size, aurora.colors[story.decider.rival].lit(1.3))
+
+  reign = story.reign
+  from = x_of(aurora, reign.first, row_count)
+  is_unbeaten = reign.first + reign.whistles == story.changes.size
+  to = if is_unbeaten { layout.right } else { x_of(aurora, reign.last, row_count) }
+  var crown_x = inside_frame((from + to) / 2, emblem_size / 2)
+  if (crown_x - star_x).abs() < 60 {
+    crown_x = star_x + (if star_x < layout.width / 2 { 60.0 } else { -60.0 })
+  }
+
+  crown = point(crown_x, above.at(crown_x))
+  Emblem.crown.lay(edit mason, crown, emblem_size, aurora.colors[reign.rival].lit(1.3))
+  lay_dots(edit mason, above, from, to, [star, crown], aurora.colors[reign.rival].lit(1.3))
+
+  fall = story.collapse else return
+  below = aurora.hem().offset(60)
+  end = inside_frame(x_of(aurora, fall.last, 0), emblem_size / 2)
+  arrow = point(end, below.at(end))
+  Emblem.arrow.lay(edit mason, arrow, emblem_size, aurora.colors[fall.rival].lit(1.3))
+  lay_dots(
+    edit mason,
+    below,
+    x_of(aurora, fall.first, 0),
+    end,
+    [arrow],
+    aurora.colors[fall.rival].lit(1.3),
+  )
+}
+
+fn lay_dots(edit mason: Mason, line: Contour, from: F64, to: F64, emblems: [Point], color: Color) {
+  path = respaced([point(from, 0), point(to, 0)], 4).map(at => point(at.x, line.at(at.x)))
+  for at in respaced(path, 19) {
+    if emblems.all(emblem => (emblem - at).length() > 0.7 * emblem_size) {
+      mason.fit(Shape.regular(at, 4.6, 6), color)
+    }
+  }
+}
+
+// A date on the far shore, with its tick below the column where that whistle sounded.
+data DateMark { text: Text, tick: F64, middle: F64 }
+
+// Works from left to right, and marks a whistle whenever there's room to say something new.
+fn date_marks(aurora: Aurora, rivalry: Rivalry) -> List<DateMark> {
+  var marks = List<DateMark>(), free_from = 0.0, heard = 0
+  for i, column in aurora.columns {
+    if column.heard == heard { continue }
+    text = captions.stamp(rivalry, heard)
+    heard = column.heard
+    half_width = width_of(text, date_height) / 2
+    tick = aurora.drape.middle_of(i, 0).x
+    middle = inside_frame(tick, half_width)
+    if middle - half_width < free_from or marks.last()?.text == text { continue }
+    marks.push(DateMark { text, tick, middle })
+    free_from = middle + half_width + 90
+  }
+
+  marks
+}
+
+pub fn lay_dates(edit mason: Mason, aurora: Aurora, rivalry: Rivalry) {
+  style = Style { height: date_height, max_width: layout.width, color: ivory }
+  for mark in date_marks(aurora, rivalry) {
+    write(edit mason, mark.text, point(mark.middle, layout.dates_middle), style)
+    foot = point(mark.tick, layout.dates_middle - 17)
+    mason.fit(Shape.of([foot - point(6, 0), foot - point(0, 17), foot + point(6, 0)]), ivory)
+  }
+}
