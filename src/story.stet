@@ -70,6 +70,10 @@ pub data Reign { rival: Rival, first: Size, last: Size, length: Duration, whistl
 // A fall from `peak` points ahead to `trough`, which is negative if the rival ended up behind.
 pub data Collapse { rival: Rival, first: Size, last: Size, peak: Int, trough: Int }
 
+// Points behind count only up to the size of the lead that was blown. Otherwise the worst collapse
+// would always go to a straggler who happened to score first. The whole fall settles a tie.
+fn Collapse.severity(self) -> (Int, Int) { (@peak - max(@trough, -@peak), @peak - @trough) }
+
 pub type Ending = wire_to_wire | ahead_for_good | dead_heat
 pub data Decider { rival: Rival, whistle: Size, ending: Ending }
 
@@ -120,7 +124,7 @@ fn worst_collapse(rivalry: Rivalry, standings: [Standing]) -> Collapse? {
 
   for rival, peak in peaks { falls.push(fall_from(peak, rival, scores[rival], standings)) }
 
-  worst = try falls.max_by(fall => fall.peak - fall.trough)
+  worst = try falls.max_by(fall => fall.severity())
   if worst.peak == worst.trough { none } else { worst }
 }
 

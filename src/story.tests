@@ -22,6 +22,11 @@ test "the worst collapse runs from the peak of a lead to the bottom of the fall"
   expect story_of(daily("AAAA")).collapse is none
 }
 
+test "a blown lead is a worse collapse than a straggler's long drift" {
+  expect story_of(daily("C" + "A".repeat(9) + "B".repeat(20))).collapse?.rival == 0
+  expect story_of(daily("C" + "A".repeat(90) + "B".repeat(5))).collapse?.rival == 0
+}
+
 test "the decisive whistle is the one after which the winner was never caught" {
   expect story_of(daily("AAB")).decider == Decider { rival: 0, whistle: 0, ending: :wire_to_wire }
   expect story_of(daily("ABBABB")).decider
@@ -38,22 +43,23 @@ fn margin_after(rivalry: Rivalry, rival: Size, whistle: Size) -> Int {
 
 test "no fall is worse than the worst collapse" (turns: Turns) {
   rivalry = rivalry_of(turns)
-  var worst = 0
+  var worst = (0, 0)
   for rival in 0..4 {
     margins = List.filled_by(turns.size, i => margin_after(rivalry, rival, i))
     for first, peak in margins {
       for trough in margins[first..] {
-        if peak > 0 { worst = max(worst, peak - trough) }
+        severity = (min(peak - trough, 2 * peak), peak - trough)
+        if peak > 0 and severity > worst { worst = severity }
       }
     }
   }
 
   fall = story_of(rivalry).collapse else {
-    expect worst == 0
+    expect worst == (0, 0)
     return
   }
 
-  expect fall.peak - fall.trough == worst and fall.first < fall.last
+  expect fall.severity() == worst and fall.first < fall.last
   expect fall.peak == margin_after(rivalry, fall.rival, fall.first)
   expect fall.trough == margin_after(rivalry, fall.rival, fall.last)
 }
