@@ -9,8 +9,6 @@ import ./rivalry { Rivalry }
 import ./shape { Point, Shape, respaced, row_along }
 import ./story { Story }
 
-const piping_length = 13  // in strips
-
 pub data Aurora { columns: List<Column>, drape: Drape, colors: List<Color> }
 
 pub fn aurora_of(rivalry: Rivalry, story: Story) -> Aurora {
@@ -45,15 +43,16 @@ pub fn Aurora.lay(self, edit mason: Mason) {
   (hem, top) = (@drape.line(0), @drape.line(row_count))
   for i, strip in @drape.strips {
     if not strip.is_seam { continue }
-    lay_piping(edit mason, hem[..i + 2].reversed())
-    lay_piping(edit mason, top[i..])
+    length = if @columns[strip.column].folds == 1 { 13 } else { 5 }  // A shared seam has a number.
+    lay_piping(edit mason, hem[..i + 2].last_items(length).reversed())
+    lay_piping(edit mason, top[i..].first_items(length))
   }
 }
 
 // The seam is the curtain's own edge, seen as it crosses over. So the gold comes in along the hem,
 // and goes out along the top, thinning as it goes.
 fn lay_piping(edit mason: Mason, edge: [Point]) {
-  path = respaced(edge.first_items(piping_length), 11)
+  path = respaced(edge, 11)
   for i in 1..path.size {
     width = 3 + 11 * (1 - F64(i) / F64(path.size))
     outward = -(path[i] - path[i - 1]).normalize_or_zero().perpendicular().scale(width / 2 + 0.6)

@@ -42,7 +42,7 @@ pub fn lay(edit mason: Mason, rivalry: Rivalry, colors: [Color], hem: Contour) {
       },
     }
 
-    style = Style { height: 30, max_width: room - 16, color: colors[rival].lit(1.2) }
+    style = Style { height: 30, max_width: room - 34, color: colors[rival].lit(1.2) }
     write(edit mason, tiled_name(rivalry, rival), point(x, feet_y + 36), style)
     write(edit mason, scores[rival].with_commas(), point(x, feet_y + 80), Style {
       ..style,

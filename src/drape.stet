@@ -96,6 +96,7 @@ fn hang_edge(x: F64, fullness: F64, lift: fn(F64) -> F64) -> List<Point> {
 
 // A column's ripple grows with the points scored in it. If every column rippled equally, the waves
 // would cancel out, so each is damped by a stronger neighbor, and chance breaks the ties.
+// A ripple that has the sky to itself can be larger.
 fn ripple_strengths(columns: [Column], whistles: [Whistle]) -> List<F64> {
   var rng = random.new(2), raw = List<F64>(), heard = 0
   for column in columns {
@@ -108,13 +109,15 @@ fn ripple_strengths(columns: [Column], whistles: [Whistle]) -> List<F64> {
   List.filled_by(raw.size, i => {
     if raw[i] == 0 { return 0.0 }
     nearby = largest(raw[max(i - 2, 0)..min(i + 3, raw.size)])
-    (0.4 + 0.6 * raw[i] / strongest) * (0.12 + 0.88 * (raw[i] / nearby).powi(24))
+    is_alone = raw[max(i - 5, 0)..min(i + 6, raw.size)].count(other => other > 0) == 1
+    size = (0.4 + 0.6 * raw[i] / strongest) * (if is_alone { 1.8 } else { 1.0 })
+    size * (0.12 + 0.88 * (raw[i] / nearby).powi(24))
   })
 }
 
 fn largest(values: [F64]) -> F64 { values.max_by(value => value) else panic("there's a column") }
 
-// The height of all the ripples together at one place, from about -1 to 1.
+// The height of all the ripples together at one place, from about -1.5 to 1.5.
 fn ripple(strengths: [F64], column: F64, row: F64) -> F64 {
   climbed = row / F64(row_count)
   var sum = 0.0
@@ -126,7 +129,7 @@ fn ripple(strengths: [F64], column: F64, row: F64) -> F64 {
       * (-(past_crest / spread).powi(2)).exp()
   }
 
-  1.3 * (sum / 1.1).tanh()
+  1.8 * (sum / 1.7).tanh()
 }
 
 pub fn Drape.ripple_at(self, column: Size, row: Size) -> F64 {

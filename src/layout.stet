@@ -9,8 +9,8 @@ pub const right = width - margin
 pub const title_middle = 116.0
 pub const subtitle_middle = 192.0
 pub const heading_bottom = 225.0
-pub const curtain_middle = 660.0
-pub const curtain_height = 600.0
+pub const curtain_middle = 672.0
+pub const curtain_height = 580.0
 pub const dates_middle = 1184.0
 pub const horizon = 1210.0
 pub const panel_top = 1660.0  // The lake ends here, and the captions begin.

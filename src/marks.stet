@@ -48,7 +48,7 @@ fn top_scorer(whistles: [Whistle]) -> Rival? {
 // A seam that's shared says how many changes of leader it holds.
 pub fn lay_fold_counts(edit mason: Mason, aurora: Aurora) {
   top = aurora.drape.line(row_count)
-  above = aurora.top().offset(-34)
+  above = aurora.top().offset(-38)
   for i, strip in aurora.drape.strips {
     folds = aurora.columns[strip.column].folds
     if not strip.is_seam or folds == 1 { continue }
@@ -78,7 +78,7 @@ fn inside_frame(x: F64, half_width: F64) -> F64 {
 // Each caption's emblem is repeated beside the curtain, with a dotted line for as long as it
 // lasted.
 pub fn lay_emblems(edit mason: Mason, aurora: Aurora, story: Story) {
-  above = aurora.top().offset(-70)
+  above = aurora.top().offset(-72)
   star_x = inside_frame(x_of(aurora, story.decider.whistle, row_count), emblem_size / 2)
   star = point(star_x, above.at(star_x))
   Emblem.star.lay(edit mason, star, emblem_size, aurora.colors[story.decider.rival].lit(1.3))
