@@ -1,5 +1,6 @@
 // The rivals on the lake, each with their name, their score and a whistle that climbs to the sky.
 import math { pi }
+import unicode
 import ./alphabet
 import ./color { Color, ivory, rgb }
 import ./contour { Contour }
@@ -15,9 +16,18 @@ import ./whistler { Pose, Whistler }
 const feet_y = 1548.0
 const skins = [rgb(0xf4cba6), rgb(0xc98e62), rgb(0xe8b48a), rgb(0xa8704a)]
 
-// A name that the alphabet can't spell is replaced by the rival's number.
+// Symbols that the alphabet lacks are left out. If it lacks letters, the rival gets a number.
 pub fn tiled_name(rivalry: Rivalry, rival: Rival) -> Text {
-  if alphabet.can_spell(rivalry.names[rival]) { rivalry.names[rival] } else { "Rival {rival + 1}" }
+  var kept = ""
+  for letter in rivalry.names[rival].chars {
+    if alphabet.can_spell("{letter}") {
+      kept.push_char(letter)
+    } else if unicode.is_letter(letter) {
+      return "Rival {rival + 1}"
+    }
+  }
+
+  if kept.is_blank() { "Rival {rival + 1}" } else { kept.trim() }
 }
 
 pub fn lay(edit mason: Mason, rivalry: Rivalry, colors: [Color], hem: Contour) {

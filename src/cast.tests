@@ -2,8 +2,9 @@ import ./examples { daily }
 import ./mason { outline_of }
 
 test "a name that can't be spelled in tiles is replaced by a number" {
-  rivalry = Rivalry { ..daily("AB"), names: ["Zoë", "李雷"] }
+  rivalry = Rivalry { ..daily("AB"), names: ["Zoë", "李雷", "Bo 🎉", "🎉"] }
   expect tiled_name(rivalry, 0) == "Zoë" and tiled_name(rivalry, 1) == "Rival 2"
+  expect tiled_name(rivalry, 2) == "Bo" and tiled_name(rivalry, 3) == "Rival 4"
 }
 
 test "however many rivals there are, they stay inside the picture" {

@@ -1,29 +1,75 @@
-// The command: reads a log, and prints its poster.
+// The command: reads a log, and prints or saves its poster.
 import cli
 import io
 import system
+import ./alphabet
+import ./cast
 import ./logbook
 import ./poster
+import ./rivalry { Rivalry }
 
-// Turns a log of who scored and when into a mosaic poster of northern lights.
+const sample_log: [u8] = embed "../samples/dishes.csv"
+
+// Turns a log of who scored and when into an SVG mosaic of northern lights. The log is CSV, with
+// rows such as 2026-03-05,Ingrid or 2026-03-05 21:30,Ingrid,2 for two points.
 data Options {
-  log: cli.FileOrDash?,  // CSV rows of when,who or when,who,points. The default is standard input
+  log: cli.FileOrDash?,  // the log, which is read from standard input if it isn't named
+  out: cli.FileOrDash?,  // save the poster to this file, and don't print it
+  title: Title = "Whistling for the Sky",  // the words across the top
+  sample: Bool,  // draw an invented year of washing dishes, in place of a log
+} where not sample or log is none, "--sample takes the place of a log"
+
+type Title = Text
+  where alphabet.can_spell(it), "can only have Latin letters, digits and common punctuation"
+
+Options is cli.Cli {
+  log as "LOG", out as "-o --out FILE", title as "-t --title TEXT"
 }
 
-Options is cli.Cli { log as "LOG" }
+type Failure = bad_log(Text) | cannot_start(Text) | cannot_write(Text)
 
-type Failure = bad_log(Text) | cannot_read(Text) | cannot_write(Text)
+type WouldOverwrite {}
 
+// Refuses to go on if the log and the output are one file, even by way of `< log.csv`.
 fn read_input(options: Options) -> List<u8> {
-  reader = io.reader_or_stdin(options.log?.path())
-  reader.read_all()
+  if options.sample { return sample_log }
+  out = options.out?.path()
+  if options.log?.path() is some(path) {
+    if out is some(target) and io.is_same_file(path, target) { fail WouldOverwrite {} }
+    return io.reader(path).read_all()
+  }
+
+  file = io.open_stdin() else return io.read_stdin()
+  if out is some(target) and io.stat(target) is some(found) and found.is_same_file(file.stat()) {
+    fail WouldOverwrite {}
+  }
+
+  file.read_all()
+}
+
+fn warn_of_renamed(rivalry: Rivalry) {
+  for rival, name in rivalry.names {
+    tiled = cast.tiled_name(rivalry, rival)
+    if tiled != name {
+      Log.line("whistle: {name} can't be spelled in tiles, and appears as {tiled}")
+    }
+  }
 }
 
 fn run(options: Options) {
-  input = read_input(options) catch e { fail Failure.cannot_read("{e}") }
+  input = read_input(options) catch e {
+    fail Failure.cannot_start(match e {
+      WouldOverwrite(_) => "the poster would overwrite the log"
+      io.Error(error) => "{error}"
+    })
+  }
+
   rivalry = logbook.read_log(input) catch e { fail Failure.bad_log(e.message()) }
-  picture = poster.draw(rivalry, "Whistling for the Sky")
-  io.write_stdout(picture) catch e { fail Failure.cannot_write("{e}") }
+  warn_of_renamed(rivalry)
+  picture = poster.draw(rivalry, options.title)
+  io.save_or_print(options.out?.path(), add => add(picture)) catch e {
+    fail Failure.cannot_write("{e}")
+  }
 }
 
 fn report(exit_code: u8, message: Str) -> u8 {
@@ -35,7 +81,7 @@ fn main() -> u8 {
   run(options) catch failure {
     return match failure {
       :bad_log(message) => report(1, message)
-      :cannot_read(message) => report(2, message)
+      :cannot_start(message) => report(2, message)
       :cannot_write(message) => report(3, message)
     }
   }

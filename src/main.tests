@@ -1,5 +1,5 @@
 // These tests run the real main on a simulated machine.
-import server/scenarios { CommandResult, run_command }
+import server/scenarios { CommandResult, read_file, run_command }
 
 const small_log = "2026-03-05,Ann\n2026-03-06,Bo,2\n"
 
@@ -22,5 +22,42 @@ test "a mistake in the log exits with 1, and a missing log with 2" with scenario
       == CommandResult { exit_code: 1, stderr: "whistle: line 3: the name is blank\n" }
     expect run_command("x")
       == CommandResult { exit_code: 2, stderr: "whistle: \"x\": no such file or folder\n" }
+  })
+}
+
+test "the poster can be saved, with a title" with scenarios {
+  with_tool(() => {
+    expect run_command("log.csv -o cards.svg --title 'Cards & Co'") == CommandResult {}
+    expect (read_file("cards.svg") else "").contains("<title>Cards &amp; Co</title>")
+  })
+}
+
+test "the log is never overwritten, and a bad log leaves the output alone" with scenarios {
+  with_tool(() => {
+    expect run_command("log.csv -o ./log.csv")
+      == CommandResult { exit_code: 2, stderr: "whistle: the poster would overwrite the log\n" }
+    expect run_command("-o log.csv", input: "nonsense").exit_code == 1
+    expect read_file("log.csv") == small_log
+  })
+}
+
+test "a poster that can't be saved exits with 3" with scenarios {
+  with_tool(() => {
+    expect run_command("log.csv -o nowhere/a.svg").exit_code == 3
+  })
+}
+
+test "the sample needs no log, and takes none" with scenarios {
+  with_tool(() => {
+    expect run_command("--sample").stdout.contains("Aputi takes the sky. 12 Nov, ahead for good.")
+    expect run_command("--sample log.csv").exit_code == 2
+  })
+}
+
+test "a title that can't be tiled is refused, and such a name gets a warning" with scenarios {
+  with_tool(() => {
+    expect run_command("log.csv --title 李雷").exit_code == 2
+    drawn = run_command("", input: "2026-03-05,李雷")
+    expect drawn.exit_code == 0 and drawn.stderr.contains("appears as \"Rival 1\"")
   })
 }

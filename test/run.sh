@@ -18,12 +18,32 @@ expect_text() {
   grep -qF -- "$2" "$1" || { echo "expected '$2' in $1, but got: $(cat "$1")"; exit 1; }
 }
 
-printf '2026-03-05,Ann\n' > in
-expect_exit 0 "$PROGRAM" in
+expect_exit 0 "$PROGRAM" --sample -o sample.svg
+expect_text sample.svg 'Final score: Aputi 50, Tomás 20, Ingrid 27, Maja 43.'
+expect_exit 0 "$PROGRAM" --sample
+cmp out sample.svg
+
+printf '2026-03-05,Ann\n' > log.csv
+expect_exit 0 "$PROGRAM" < log.csv
 expect_text out 'Final score: Ann 1.'
+
+expect_exit 2 "$PROGRAM" -o log.csv < log.csv
+expect_text log.csv '2026-03-05,Ann'
 
 expect_exit 2 "$PROGRAM" missing
 expect_text err 'no such file or folder'
 
 expect_exit 0 "$PROGRAM" --help
 expect_text out usage
+
+# 200,000 events, in which the lead changes at every other one, make a poster of the usual size.
+awk 'BEGIN {
+  for (i = 0; i < 200000; i++) printf "%d-01-01,%s\n", 2000 + i / 1000, substr("ABBA", i % 4 + 1, 1)
+}' > long.csv
+expect_exit 0 "$PROGRAM" long.csv
+expect_text out 'Final score: A 100000, B 100000.'
+tiles=$(grep -c '<polygon' out)
+if [ "$tiles" -lt 30000 ] || [ "$tiles" -gt 45000 ]; then
+  echo "expected 30,000 to 45,000 tiles, but got $tiles"
+  exit 1
+fi
