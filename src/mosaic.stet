@@ -7,7 +7,8 @@ pub data Corner { x: Coordinate, y: Coordinate }
 pub data Bounds { left: Coordinate, top: Coordinate, right: Coordinate, bottom: Coordinate }
 
 // Tiles are filed in square cells by the top left of their bounds, and none is larger than a cell.
-pub const cell_size = 480
+// The tallest tiles are on a steep ripple beside a seam, and reach about 450.
+pub const cell_size = 800
 
 pub type Tile { pub readonly corners: List<Corner>, pub readonly color: Color, bounds: Bounds }
   claim every corner in @corners {
