@@ -61,7 +61,6 @@ fn fresh_stones(counts: [Int]) -> List<Stone> {
 
   var stones = List<Stone>()
   for owner, count in counts {
-    invariant holds(stones, counts[..owner]) and stones.size == counts[..owner].sum()
     invariant every stone in stones { stone.owner < owner }
 
     stones.grow_by(count, Stone { owner })

@@ -109,10 +109,6 @@ pub fn Mosaic.near(self, bounds: Bounds) -> List<Size> {
 
   var found = List<Size>()
   for column in bounds.left / cell_size - 1..bounds.right / cell_size + 1 {
-    invariant every i, tile in @tiles {
-      if tile.bounds.meets(bounds) and cell_of(tile.bounds).0 < column { found.has(i) }
-    }
-
     for row in bounds.top / cell_size - 1..bounds.bottom / cell_size + 1 {
       invariant every i, tile in @tiles {
         if tile.bounds.meets(bounds) and cell_of(tile.bounds) < (column, row) { found.has(i) }

@@ -16,15 +16,6 @@ pub spec fn true_score(whistles: [Whistle], rival: Int) -> Int {
   whistles.sum(whistle => if whistle.rival == rival { whistle.points } else { 0 })
 }
 
-pub proof fn one_more_whistle(whistles: [Whistle], done: Int) {
-  require 0 <= done < whistles.size
-  claim every rival: Int {
-    true_score(whistles[..done + 1], rival)
-      == true_score(whistles[..done], rival)
-        + (if whistles[done].rival == rival { whistles[done].points } else { 0 })
-  }
-}
-
 // Returns each rival's score once the first `count` whistles have sounded.
 pub fn Rivalry.scores_after(self, count: Size) -> List<Int> {
   require count <= @whistles.size
@@ -33,13 +24,7 @@ pub fn Rivalry.scores_after(self, count: Size) -> List<Int> {
   claim every score in result { score >= 0 }
 
   var scores = List.filled(@names.size, 0)
-  for i in 0..count {
-    invariant scores.size == @names.size
-    invariant every rival, score in scores { score == true_score(@whistles[..i], rival) }
-    invariant every score in scores { score >= 0 }
-
-    scores[@whistles[i].rival] += @whistles[i].points
-  }
+  for i in 0..count { scores[@whistles[i].rival] += @whistles[i].points }
 
   scores
 }

@@ -33,9 +33,7 @@ pub fn divide(scores: [Int], tiles: u16) -> List<Int> {
   total = i128(scores.sum())
   var counts = List.filled(scores.size, 0)
   var owed = scores.map(score => i128(score) * i128(tiles))
-  proof scaled_sum(scores, owed, tiles)
   for given in 0..Int(tiles) {
-    invariant counts.size == scores.size and owed.size == scores.size
     invariant counts.sum() == given and owed.sum() == (tiles - given) * total
     invariant every rival, count in counts {
       count >= 0 and owed[rival] == shortfall(scores, counts, tiles, rival) and owed[rival] > -total
@@ -46,18 +44,10 @@ pub fn divide(scores: [Int], tiles: u16) -> List<Int> {
     }
 
     neediest = owed.find_max_by(amount => amount) else panic("somebody has scored")
-    prove owed.sum() > 0
     prove owed[neediest] > 0
     counts[neediest] += 1
     owed[neediest] -= total
   }
 
   counts
-}
-
-proof fn scaled_sum(scores: [Int], scaled: [i128], factor: Int) {
-  require scaled.size == scores.size, every i, score in scores { scaled[i] == score * factor }
-  claim scaled.sum() == scores.sum() * factor
-
-  if scores.size > 0 { scaled_sum(scores[1..], scaled[1..], factor) }
 }

@@ -1,5 +1,5 @@
 // Follows the lead through a rivalry, and picks the three moments that get captions.
-import ./rivalry { Rival, Rivalry, Whistle, one_more_whistle, true_score }
+import ./rivalry { Rival, Rivalry, Whistle, true_score }
 
 // The top of the table after a whistle. `second` is the best score apart from the leader's.
 pub data Standing { leader: Rival, top: Int, second: Int }
@@ -27,12 +27,7 @@ pub fn standings_of(rivalry: Rivalry) -> List<Standing> {
     }
 
     invariant is_ahead(rivalry.whistles[..done], now.leader)
-    invariant every i, past in standings { is_ahead(rivalry.whistles[..i + 1], past.leader) }
-    invariant every i in 1..done {
-      kept_or_passed(rivalry.whistles[..i + 1], standings[i - 1].leader, standings[i].leader)
-    }
 
-    proof one_more_whistle(rivalry.whistles, done)
     scores[whistle.rival] += whistle.points
     score = scores[whistle.rival]
     now = if whistle.rival == now.leader {

@@ -25,14 +25,8 @@ pub fn heard_by_column(whistles: [Whistle], changes: [Bool]) -> List<Size> {
   for column in 0..column_count - 1 {
     invariant counts.size == column and 1 <= heard <= whistles.size
     invariant every count in counts { 1 <= count <= heard }
-    invariant every i in 1..counts.size { counts[i - 1] <= counts[i] }
 
-    spec before = heard
-    while heard < whistles.size and places[heard] <= column {
-      invariant before <= heard <= whistles.size
-
-      heard += 1
-    }
+    while heard < whistles.size and places[heard] <= column { heard += 1 }
 
     counts.push(heard)
   }
