@@ -2,7 +2,7 @@
 
 ## Open questions about the spec
 - **Must a thousand changes of leader have a thousand seams?** They can't, on a readable poster. When there are too many to give each its own, neighbors share a seam that says how many it holds, and the curtain turns over once for each.
-- **Is time to scale?** The spec only says that it runs left to right. Here it's elastic, so that one busy night or a scramble for the lead still has room, and dates are marked along the top.
+- **Is time to scale?** The spec only says that it runs left to right. Here it's elastic, so that one busy night or a scramble for the lead still has room, and dates are marked along the far shore.
 - **Does a tie change the leader?** Here it doesn't: the leader has to be passed.
 
 ## Rules that must always hold
