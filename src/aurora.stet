@@ -2,16 +2,20 @@
 import ./color { Color, gold }
 import ./contour { Contour }
 import ./curtain { Chip, Column, chip_life, row_count, weave }
-import ./drape { Drape, hang }
+import ./drape { Drape, are_strips_of, hang }
 import ./mason { Mason }
 import ./palette
 import ./rivalry { Rivalry }
 import ./shape { Point, Shape, respaced, row_along }
-import ./story { Story }
+import ./story { Story, are_true_changes }
 
 pub data Aurora { columns: List<Column>, drape: Drape, colors: List<Color> }
 
 pub fn aurora_of(rivalry: Rivalry, story: Story) -> Aurora {
+  proved require are_true_changes(rivalry.whistles, story.changes)
+  claim result.columns == weave(rivalry, story.changes)
+  claim are_strips_of(result.drape.strips, result.columns)
+
   columns = weave(rivalry, story.changes)
   colors = palette.colors_of(rivalry.final_scores())
   Aurora { drape: hang(columns, rivalry.whistles), columns, colors }

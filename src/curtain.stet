@@ -1,6 +1,7 @@
 // The curtain as plain facts: who owns each tile, which are chipped, and where it folds.
 import ./rivalry { Rival, Rivalry }
 import ./shares
+import ./story { are_true_changes, change_count, changes_add_up, true_leader }
 import ./timeline
 
 pub const row_count = 48  // Two, three, four or six rivals who are level get equal bands.
@@ -30,6 +31,7 @@ spec fn holds(stones: [Stone], counts: [Int]) -> Bool {
 }
 
 pub fn weave(rivalry: Rivalry, changes: [Bool]) -> List<Column> {
+  proved require are_true_changes(rivalry.whistles, changes)
   claim result.size == timeline.column_count
   claim result[result.size - 1].heard == rivalry.whistles.size
   claim every i in 1..result.size { result[i - 1].heard <= result[i].heard }
@@ -41,8 +43,32 @@ pub fn weave(rivalry: Rivalry, changes: [Bool]) -> List<Column> {
     holds(column.stones, column.counts) and column.stones.size == row_count
   }
 
+  // Every change of leader is a fold, just before the first column that shows it, and nothing else
+  // is.
+  claim result[0].heard == 1 and result[0].folds == 0
+  claim every i in 1..result.size {
+    result[i].folds
+      == change_count(rivalry.whistles, result[i].heard)
+        - change_count(rivalry.whistles, result[i - 1].heard)
+  }
+
+  claim every column in result {
+    column.is_flipped == (change_count(rivalry.whistles, column.heard) % 2 == 1)
+  }
+
+  // Nobody comes into the lead unseen.
+  claim every i in 1..result.size {
+    result[i].folds > 0
+      or true_leader(rivalry.whistles[..result[i].heard])
+        == true_leader(rivalry.whistles[..result[i - 1].heard])
+  }
+
   var columns = List<Column>()
   for heard in timeline.heard_by_column(rivalry.whistles, changes) {
+    proof if columns.last() is some(previous) {
+      changes_add_up(rivalry.whistles, changes, previous.heard, heard)
+    }
+
     counts = shares.divide(rivalry.scores_after(heard), row_count)
     column = match columns.last() {
       some(previous) => next_column(previous, heard, counts, changes)
@@ -72,6 +98,8 @@ fn fresh_stones(counts: [Int]) -> List<Stone> {
 fn next_column(previous: Column, heard: Size, counts: [Int], changes: [Bool]) -> Column {
   proved require holds(previous.stones, previous.counts)
   claim result.heard == heard and result.counts == counts
+  claim result.folds == changes[previous.heard..heard].count(changed => changed)
+  claim result.is_flipped == (previous.is_flipped != (result.folds % 2 == 1))
   claim holds(result.stones, counts) and result.stones.size == previous.stones.size
 
   folds = changes[previous.heard..heard].count(changed => changed)

@@ -19,9 +19,25 @@ pub type Drape {
   strengths: List<F64>,      // of the ripple that starts in each column
 }
 
+// Each column has one strip, in order. It has a seam just before it if it folds, and not otherwise.
+pub spec fn are_strips_of(strips: [Strip], columns: [Column]) -> Bool {
+  if columns.size == 0 { return strips.size == 0 }
+  last = columns.size - 1
+  width = if columns[last].folds > 0 { 2 } else { 1 }
+  strips.size >= width
+    and (every i, strip in strips[strips.size - width..] {
+      strip.column == last and strip.is_seam == (i < width - 1)
+    })
+    and are_strips_of(strips[..strips.size - width], columns[..last])
+}
+
 pub fn hang(columns: [Column], whistles: [Whistle]) -> Drape {
+  claim are_strips_of(result.strips, columns)
+
   var strips = List<Strip>()
   for i, column in columns {
+    invariant are_strips_of(strips, columns[..i])
+
     if column.folds > 0 { strips.push(Strip { column: i, is_seam: true }) }
     strips.push(Strip { column: i, is_seam: false })
   }

@@ -9,9 +9,53 @@ fn Standing.margin(self, rival: Rival, score: Int) -> Int {
   score - (if rival == @leader { @second } else { @top })
 }
 
+// Who leads after these whistles: the first to score, until somebody passes them. It's -1 if nobody
+// has scored.
+pub spec fn true_leader(whistles: [Whistle]) -> Int {
+  last = whistles.last() else return -1
+  earlier = true_leader(whistles[..whistles.size - 1])
+  if true_score(whistles, last.rival) > true_score(whistles, earlier) {
+    last.rival
+  } else {
+    earlier
+  }
+}
+
+// The first whistle only starts the race.
+spec fn changes_leader(whistles: [Whistle], at: Int) -> Bool {
+  0 < at < whistles.size and true_leader(whistles[..at + 1]) != true_leader(whistles[..at])
+}
+
+pub spec fn are_true_changes(whistles: [Whistle], changes: [Bool]) -> Bool {
+  changes.size == whistles.size
+    and every at, changed in changes { changed == changes_leader(whistles, at) }
+}
+
+// How often the leader changed in the first `count` whistles.
+pub spec fn change_count(whistles: [Whistle], count: Int) -> Int {
+  claim result >= 0
+
+  if count <= 0 { return 0 }
+  change_count(whistles, count - 1) + Int(changes_leader(whistles, count - 1))
+}
+
+pub proof fn changes_add_up(whistles: [Whistle], changes: [Bool], from: Int, to: Int) {
+  require are_true_changes(whistles, changes), 0 <= from <= to <= changes.size
+  claim changes[from..to].count(changed => changed)
+    == change_count(whistles, to) - change_count(whistles, from)
+  claim if from > 0 and change_count(whistles, to) == change_count(whistles, from) {
+    true_leader(whistles[..to]) == true_leader(whistles[..from])
+  }
+
+  decreases to
+
+  if from < to { changes_add_up(whistles, changes, from, to - 1) }
+}
+
 // Returns the standing after each whistle.
 pub fn standings_of(rivalry: Rivalry) -> List<Standing> {
   claim result.size == rivalry.whistles.size
+  claim every i, standing in result { standing.leader == true_leader(rivalry.whistles[..i + 1]) }
   claim every i, standing in result { is_ahead(rivalry.whistles[..i + 1], standing.leader) }
   claim every i in 1..result.size {
     kept_or_passed(rivalry.whistles[..i + 1], result[i - 1].leader, result[i].leader)
@@ -27,6 +71,8 @@ pub fn standings_of(rivalry: Rivalry) -> List<Standing> {
     }
 
     invariant is_ahead(rivalry.whistles[..done], now.leader)
+    invariant now.leader
+      == if done == 0 { rivalry.whistles[0].rival } else { true_leader(rivalry.whistles[..done]) }
 
     scores[whistle.rival] += whistle.points
     score = scores[whistle.rival]
@@ -75,6 +121,8 @@ pub data Decider { rival: Rival, whistle: Size, ending: Ending }
 pub data Story { changes: List<Bool>, reign: Reign, collapse: Collapse?, decider: Decider }
 
 pub fn story_of(rivalry: Rivalry) -> Story {
+  claim are_true_changes(rivalry.whistles, result.changes)
+
   standings = standings_of(rivalry)
   Story {
     changes: lead_changes(standings),

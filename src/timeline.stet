@@ -15,15 +15,16 @@ const shared_seam_spacing = 8
 pub fn heard_by_column(whistles: [Whistle], changes: [Bool]) -> List<Size> {
   require whistles.size > 0, changes.size == whistles.size
   claim result.size == column_count and result[column_count - 1] == whistles.size
+  claim result[0] == 1
   claim every heard in result { 1 <= heard <= whistles.size }
   claim every column in 1..column_count { result[column - 1] <= result[column] }
 
   var places = spread_out(whistles, changes)
   if changes.count(changed => changed) > most_single_seams { share_seams(edit places, changes) }
 
-  var counts = List<Size>(), heard: Size = 1
-  for column in 0..column_count - 1 {
-    invariant counts.size == column and 1 <= heard <= whistles.size
+  var counts: List<Size> = [1], heard: Size = 1
+  for column in 1..column_count - 1 {
+    invariant counts.size == column and counts[0] == 1 and 1 <= heard <= whistles.size
     invariant every count in counts { 1 <= count <= heard }
 
     while heard < whistles.size and places[heard] <= column { heard += 1 }
