@@ -21,6 +21,8 @@ pub data Column {
 
 // Rows count up from the hem. Each fold turns the curtain over, and so reverses its bands.
 pub fn Column.stone_in(self, row: Size) -> Stone {
+  claim result == (if @is_flipped { @stones.reversed() } else { @stones })[row]
+
   @stones[if @is_flipped { @stones.size - 1 - row } else { row }]
 }
 
@@ -28,6 +30,13 @@ spec fn tiles_of(stones: [Stone], rival: Int) -> Int { stones.count(stone => sto
 
 spec fn holds(stones: [Stone], counts: [Int]) -> Bool {
   every rival, count in counts { tiles_of(stones, rival) == count }
+}
+
+// Each rival's tiles lie together, and the bands are in the order of the log.
+spec fn is_banded(stones: [Stone]) -> Bool {
+  every j in 0..stones.size {
+    every i in 0..j { stones[i].owner <= stones[j].owner }
+  }
 }
 
 pub fn weave(rivalry: Rivalry, changes: [Bool]) -> List<Column> {
@@ -40,8 +49,14 @@ pub fn weave(rivalry: Rivalry, changes: [Bool]) -> List<Column> {
   }
 
   claim every column in result {
+    column.counts == shares.divide(rivalry.scores_after(column.heard), row_count)
+  }
+
+  claim every column in result {
     holds(column.stones, column.counts) and column.stones.size == row_count
   }
+
+  claim every column in result { is_banded(column.stones) }
 
   // Every change of leader is a fold, just before the first column that shows it, and nothing else
   // is.
@@ -84,10 +99,12 @@ pub fn weave(rivalry: Rivalry, changes: [Bool]) -> List<Column> {
 fn fresh_stones(counts: [Int]) -> List<Stone> {
   require every count in counts { count >= 0 }
   claim holds(result, counts) and result.size == counts.sum()
+  claim is_banded(result)
 
   var stones = List<Stone>()
   for owner, count in counts {
     invariant every stone in stones { stone.owner < owner }
+    invariant is_banded(stones)
 
     stones.grow_by(count, Stone { owner })
   }
@@ -96,7 +113,8 @@ fn fresh_stones(counts: [Int]) -> List<Stone> {
 }
 
 fn next_column(previous: Column, heard: Size, counts: [Int], changes: [Bool]) -> Column {
-  proved require holds(previous.stones, previous.counts)
+  proved require holds(previous.stones, previous.counts) and is_banded(previous.stones)
+  claim is_banded(result.stones)
   claim result.heard == heard and result.counts == counts
   claim result.folds == changes[previous.heard..heard].count(changed => changed)
   claim result.is_flipped == (previous.is_flipped != (result.folds % 2 == 1))
@@ -107,6 +125,7 @@ fn next_column(previous: Column, heard: Size, counts: [Int], changes: [Bool]) ->
   var held = copy previous.counts
   while held != counts {
     invariant holds(stones, held) and stones.size == previous.stones.size
+    invariant is_banded(stones)
 
     thief = first_above(counts, held) else panic("both columns have as many tiles")
     victim = first_above(held, counts) else panic("both columns have as many tiles")
@@ -134,7 +153,8 @@ fn first_above(counts: [Int], others: [Int]) -> Rival? {
 // The tile leaves the victim's band on the side that faces the thief, and joins the thief's on the
 // side that faces the victim. A band that lies between them shifts, but gets no chip.
 fn steal(edit stones: List<Stone>, thief: Rival, victim: Rival) {
-  claim stones.size == old stones.size
+  proved require is_banded(stones)
+  claim stones.size == old stones.size and is_banded(stones)
   claim every rival: Int {
     tiles_of(stones, rival) - tiles_of(old stones, rival)
       == (if rival == thief { 1 } else { 0 }) - (if rival == victim { 1 } else { 0 })
@@ -147,6 +167,22 @@ fn steal(edit stones: List<Stone>, thief: Rival, victim: Rival) {
   }
 
   _ = stones.remove(lost else panic("the victim has a tile to spare"))
+  prove is_banded(stones)
+  proof low_owners_come_first(stones, if thief < victim { thief + 1 } else { thief })
+  proof count_same(
+    stones,
+    stone => stone.owner < thief or (stone.owner == thief and thief < victim),
+    stone => stone.owner < (if thief < victim { thief + 1 } else { thief }),
+  )
   place = stones.count(stone => stone.owner < thief or (stone.owner == thief and thief < victim))
   stones.insert(place, Stone { owner: thief, chip: Chip { victim, age: 0 } })
+}
+
+proof fn low_owners_come_first(stones: [Stone], limit: Int) {
+  require is_banded(stones)
+  claim every i, stone in stones {
+    (stone.owner < limit) == (i < stones.count(other => other.owner < limit))
+  }
+
+  if stones.size > 0 { low_owners_come_first(stones[..stones.size - 1], limit) }
 }

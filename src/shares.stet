@@ -30,6 +30,23 @@ pub fn divide(scores: [Int], tiles: u16) -> List<Int> {
   // Nobody has a whole tile too many, so a rival with no points has no tiles.
   claim every rival, count in result { (count - 1) * scores.sum() < scores[rival] * tiles }
 
+  // Nobody is a whole tile short, and a higher score never gets a narrower band.
+  claim every rival, count in result { (count + 1) * scores.sum() > scores[rival] * tiles }
+  claim every high, score in scores {
+    every low, other in scores {
+      if score > other { result[high] >= result[low] }
+    }
+  }
+
+  // A tile that two rivals deserve equally goes to the one who came first.
+  claim every later, count in result {
+    every earlier in 0..later {
+      count == 0
+        or shortfall(scores, result, tiles, earlier) - shortfall(scores, result, tiles, later)
+          < scores.sum()
+    }
+  }
+
   total = i128(scores.sum())
   var counts = List.filled(scores.size, 0)
   var owed = scores.map(score => i128(score) * i128(tiles))
@@ -41,6 +58,10 @@ pub fn divide(scores: [Int], tiles: u16) -> List<Int> {
 
     invariant every giver, count in counts {
       every amount in owed { count == 0 or amount - owed[giver] <= total }
+    }
+
+    invariant every later, count in counts {
+      every earlier in 0..later { count == 0 or owed[earlier] - owed[later] < total }
     }
 
     neediest = owed.find_max_by(amount => amount) else panic("somebody has scored")
