@@ -39,6 +39,40 @@ spec fn is_banded(stones: [Stone]) -> Bool {
   }
 }
 
+spec fn is_fresh(stone: Stone) -> Bool { stone.chip is some(chip) and chip.age == 0 }
+
+spec fn stolen_by(stones: [Stone], rival: Int) -> Int {
+  stones.count(stone => is_fresh(stone) and stone.owner == rival)
+}
+
+spec fn stolen_from(stones: [Stone], rival: Int) -> Int {
+  stones.count(stone => is_fresh(stone) and stone.chip?.victim == rival)
+}
+
+// Each tile that a rival gained has a fresh chip, and each that they lost leaves one in their
+// color.
+spec fn shows_thefts(stones: [Stone], before: [Int], after: [Int]) -> Bool {
+  before.size == after.size and every rival in 0..after.size {
+    stolen_by(stones, rival) == max(after[rival] - before[rival], 0)
+      and stolen_from(stones, rival) == max(before[rival] - after[rival], 0)
+  }
+}
+
+spec fn is_theft(thief: Int, victim: Int, before: [Int], after: [Int]) -> Bool {
+  (after.get(thief) else 0) > (before.get(thief) else 0)
+    and (after.get(victim) else 0) < (before.get(victim) else 0)
+}
+
+// If this stone in column `at` has a chip, then as many columns ago as its age says, its owner's
+// band grew and its victim's shrank.
+spec fn has_true_chip(stone: Stone, columns: [Column], at: Int) -> Bool {
+  chip = stone.chip else return true
+  stolen_at = at - chip.age
+  chip.age < chip_life
+    and 0 < stolen_at <= at < columns.size
+    and is_theft(stone.owner, chip.victim, columns[stolen_at - 1].counts, columns[stolen_at].counts)
+}
+
 pub fn weave(rivalry: Rivalry, changes: [Bool]) -> List<Column> {
   proved require are_true_changes(rivalry.whistles, changes)
   claim result.size == timeline.column_count
@@ -57,6 +91,14 @@ pub fn weave(rivalry: Rivalry, changes: [Bool]) -> List<Column> {
   }
 
   claim every column in result { is_banded(column.stones) }
+
+  claim every i in 1..result.size {
+    shows_thefts(result[i].stones, result[i - 1].counts, result[i].counts)
+  }
+
+  claim every i, column in result {
+    every stone in column.stones { has_true_chip(stone, result, i) }
+  }
 
   // Every change of leader is a fold, just before the first column that shows it, and nothing else
   // is.
@@ -99,11 +141,11 @@ pub fn weave(rivalry: Rivalry, changes: [Bool]) -> List<Column> {
 fn fresh_stones(counts: [Int]) -> List<Stone> {
   require every count in counts { count >= 0 }
   claim holds(result, counts) and result.size == counts.sum()
-  claim is_banded(result)
+  claim is_banded(result) and every stone in result { stone.chip is none }
 
   var stones = List<Stone>()
   for owner, count in counts {
-    invariant every stone in stones { stone.owner < owner }
+    invariant every stone in stones { stone.owner < owner and stone.chip is none }
     invariant is_banded(stones)
 
     stones.grow_by(count, Stone { owner })
@@ -112,9 +154,25 @@ fn fresh_stones(counts: [Int]) -> List<Stone> {
   stones
 }
 
+// A chip is either from a theft in this column, or one that the column before had, a little older.
+spec fn follows(stone: Stone, previous: Column, counts: [Int]) -> Bool {
+  chip = stone.chip else return true
+  if chip.age == 0 {
+    return is_theft(stone.owner, chip.victim, previous.counts, counts)
+  }
+
+  chip.age < chip_life and any earlier in previous.stones {
+    earlier.owner == stone.owner
+      and earlier.chip is some(was)
+      and was.victim == chip.victim
+      and was.age == chip.age - 1
+  }
+}
+
 fn next_column(previous: Column, heard: Size, counts: [Int], changes: [Bool]) -> Column {
   proved require holds(previous.stones, previous.counts) and is_banded(previous.stones)
-  claim is_banded(result.stones)
+  claim is_banded(result.stones) and shows_thefts(result.stones, previous.counts, counts)
+  claim every stone in result.stones { follows(stone, previous, counts) }
   claim result.heard == heard and result.counts == counts
   claim result.folds == changes[previous.heard..heard].count(changed => changed)
   claim result.is_flipped == (previous.is_flipped != (result.folds % 2 == 1))
@@ -125,7 +183,13 @@ fn next_column(previous: Column, heard: Size, counts: [Int], changes: [Bool]) ->
   var held = copy previous.counts
   while held != counts {
     invariant holds(stones, held) and stones.size == previous.stones.size
-    invariant is_banded(stones)
+    invariant is_banded(stones) and shows_thefts(stones, previous.counts, held)
+    invariant every stone in stones { follows(stone, previous, counts) }
+    invariant every rival, count in held {
+      rival >= counts.size
+        or previous.counts[rival] <= count <= counts[rival]
+        or counts[rival] <= count <= previous.counts[rival]
+    }
 
     thief = first_above(counts, held) else panic("both columns have as many tiles")
     victim = first_above(held, counts) else panic("both columns have as many tiles")
@@ -153,7 +217,16 @@ fn first_above(counts: [Int], others: [Int]) -> Rival? {
 // The tile leaves the victim's band on the side that faces the thief, and joins the thief's on the
 // side that faces the victim. A band that lies between them shifts, but gets no chip.
 fn steal(edit stones: List<Stone>, thief: Rival, victim: Rival) {
-  proved require is_banded(stones)
+  proved require is_banded(stones) and stolen_by(stones, victim) == 0
+  claim every rival: Int {
+    stolen_by(stones, rival) == stolen_by(old stones, rival) + Int(rival == thief)
+      and stolen_from(stones, rival) == stolen_from(old stones, rival) + Int(rival == victim)
+  }
+
+  claim every stone in stones {
+    (old stones).has(stone) or stone == Stone { owner: thief, chip: Chip { victim, age: 0 } }
+  }
+
   claim stones.size == old stones.size and is_banded(stones)
   claim every rival: Int {
     tiles_of(stones, rival) - tiles_of(old stones, rival)
@@ -166,7 +239,9 @@ fn steal(edit stones: List<Stone>, thief: Rival, victim: Rival) {
     stones.find_where(stone => stone.owner == victim)
   }
 
-  _ = stones.remove(lost else panic("the victim has a tile to spare"))
+  at = lost else panic("the victim has a tile to spare")
+  prove not is_fresh(stones[at])
+  _ = stones.remove(at)
   prove is_banded(stones)
   proof low_owners_come_first(stones, if thief < victim { thief + 1 } else { thief })
   proof count_same(
