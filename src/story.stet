@@ -1,4 +1,6 @@
 // Follows the lead through a rivalry, and picks the three moments that get captions.
+part proofs/story
+
 import ./rivalry { Rival, Rivalry, Whistle, true_score }
 
 // The top of the table after a whistle. `second` is the best score apart from the leader's.
@@ -39,23 +41,45 @@ pub spec fn change_count(whistles: [Whistle], count: Int) -> Int {
   change_count(whistles, count - 1) + Int(changes_leader(whistles, count - 1))
 }
 
-pub proof fn changes_add_up(whistles: [Whistle], changes: [Bool], from: Int, to: Int) {
-  require are_true_changes(whistles, changes), 0 <= from <= to <= changes.size
-  claim changes[from..to].count(changed => changed)
-    == change_count(whistles, to) - change_count(whistles, from)
-  claim if from > 0 and change_count(whistles, to) == change_count(whistles, from) {
-    true_leader(whistles[..to]) == true_leader(whistles[..from])
+// The best score of anybody but this rival.
+spec fn best_of_others(whistles: [Whistle], rival: Int) -> Int {
+  claim result >= 0
+  claim every other: Size { other == rival or true_score(whistles, other) <= result }
+  claim result == 0 or any whistle in whistles {
+    whistle.rival != rival and true_score(whistles, whistle.rival) == result
   }
 
-  decreases to
+  last = whistles.last() else return 0
+  earlier = best_of_others(whistles[..whistles.size - 1], rival)
+  if last.rival == rival { earlier } else { max(earlier, true_score(whistles, last.rival)) }
+}
 
-  if from < to { changes_add_up(whistles, changes, from, to - 1) }
+// How far a rival was ahead of everybody else, just after whistle `at`.
+spec fn true_margin(whistles: [Whistle], rival: Int, at: Int) -> Int {
+  if at < 0 or at >= whistles.size { return 0 }
+  true_score(whistles[..at + 1], rival) - best_of_others(whistles[..at + 1], rival)
+}
+
+spec fn is_true_standing(whistles: [Whistle], standing: Standing) -> Bool {
+  standing.top == true_score(whistles, standing.leader)
+    and standing.second <= standing.top
+    and standing.second == best_of_others(whistles, standing.leader)
+    and every rival: Size {
+      rival == standing.leader or best_of_others(whistles, rival) == standing.top
+    }
+}
+
+spec fn are_true_standings(whistles: [Whistle], standings: [Standing]) -> Bool {
+  standings.size == whistles.size and every i, standing in standings {
+    standing.leader == true_leader(whistles[..i + 1])
+      and is_true_standing(whistles[..i + 1], standing)
+  }
 }
 
 // Returns the standing after each whistle.
 pub fn standings_of(rivalry: Rivalry) -> List<Standing> {
   claim result.size == rivalry.whistles.size
-  claim every i, standing in result { standing.leader == true_leader(rivalry.whistles[..i + 1]) }
+  claim are_true_standings(rivalry.whistles, result)
   claim every i, standing in result { is_ahead(rivalry.whistles[..i + 1], standing.leader) }
   claim every i in 1..result.size {
     kept_or_passed(rivalry.whistles[..i + 1], result[i - 1].leader, result[i].leader)
@@ -65,7 +89,8 @@ pub fn standings_of(rivalry: Rivalry) -> List<Standing> {
   var now = Standing { leader: rivalry.whistles[0].rival, top: 0, second: 0 }
   for done, whistle in rivalry.whistles {
     invariant standings.size == done and (done == 0 or standings[done - 1] == now)
-    invariant now.top == true_score(rivalry.whistles[..done], now.leader)
+    invariant is_true_standing(rivalry.whistles[..done], now)
+    invariant are_true_standings(rivalry.whistles[..done], standings)
     invariant every rival, points in scores {
       points == true_score(rivalry.whistles[..done], rival)
     }
@@ -122,6 +147,8 @@ pub data Story { changes: List<Bool>, reign: Reign, collapse: Collapse?, decider
 
 pub fn story_of(rivalry: Rivalry) -> Story {
   claim are_true_changes(rivalry.whistles, result.changes)
+  claim is_longest_reign(rivalry.whistles, result.reign)
+  claim is_decisive(rivalry.whistles, result.decider)
 
   standings = standings_of(rivalry)
   Story {
@@ -132,17 +159,83 @@ pub fn story_of(rivalry: Rivalry) -> Story {
   }
 }
 
+// Nobody took the lead after whistle `first` and before whistle `end`.
+spec fn is_unbroken(whistles: [Whistle], first: Int, end: Int) -> Bool {
+  0 <= first < end <= whistles.size
+    and every at in first + 1..end { not changes_leader(whistles, at) }
+}
+
+spec fn is_reign(whistles: [Whistle], reign: Reign) -> Bool {
+  end = reign.first + reign.whistles
+  is_unbroken(whistles, reign.first, end)
+    and reign.rival == true_leader(whistles[..reign.first + 1])
+    and (reign.first == 0 or changes_leader(whistles, reign.first))
+    and (if end == whistles.size {
+      reign.last == end - 1
+    } else {
+      reign.last == end and changes_leader(whistles, end)
+    })
+    and reign.length == whistles[reign.last].at - whistles[reign.first].at
+}
+
+// No spell in the lead that ended by whistle `until` was longer than this reign.
+spec fn outlasts_all(whistles: [Whistle], reign: Reign, until: Int) -> Bool {
+  every end in 1..=until {
+    every first in 0..end {
+      if is_unbroken(whistles, first, end) {
+        length = whistles[min(end, whistles.size - 1)].at - whistles[first].at
+        length < reign.length or (length == reign.length and end - first <= reign.whistles)
+      }
+    }
+  }
+}
+
+spec fn is_longest_reign(whistles: [Whistle], reign: Reign) -> Bool {
+  is_reign(whistles, reign) and outlasts_all(whistles, reign, whistles.size)
+}
+
 // Longest in time, and then in whistles, which settles a log whose events all have one date.
 fn longest_reign(whistles: [Whistle], standings: [Standing]) -> Reign {
-  var reigns = List<Reign>(), first: Size = 0
-  for run in standings.chunks_by(standing => standing.leader) {
-    last = min(first + run.size, whistles.size - 1)
+  proved require are_true_standings(whistles, standings)
+  proved require every i in 1..whistles.size { whistles[i - 1].at <= whistles[i].at }
+  claim is_longest_reign(whistles, result)
+
+  var longest: Reign? = none, first: Size = 0
+  for at, standing in standings {
+    invariant first <= at and (first == at or is_unbroken(whistles, first, at))
+    invariant if at == whistles.size {
+      first == at
+    } else {
+      first == 0 or changes_leader(whistles, first)
+    }
+
+    invariant at == whistles.size or is_unbroken(whistles, first, at + 1)
+    invariant at == whistles.size or standings[at].leader == standings[first].leader
+    invariant if longest is some(best) {
+      is_reign(whistles, best) and outlasts_all(whistles, best, first)
+    } else {
+      first == 0
+    }
+
+    end = at + 1
+    if standings.get(end)?.leader == standing.leader { continue }
+
+    last = min(end, whistles.size - 1)
     length = whistles[last].at - whistles[first].at
-    reigns.push(Reign { rival: run[0].leader, first, last, length, whistles: run.size })
-    first += run.size
+    reign = Reign { rival: standing.leader, first, last, length, whistles: end - first }
+    prove is_reign(whistles, reign)
+    proof time_runs_on(whistles)
+    if longest is some(best) and (length, reign.whistles) <= (best.length, best.whistles) {
+      prove outlasts_all(whistles, best, end)
+    } else {
+      prove outlasts_all(whistles, reign, end)
+      longest = reign
+    }
+
+    first = end
   }
 
-  reigns.max_by(reign => (reign.length, reign.whistles)) else panic("somebody has led")
+  longest else panic("somebody has led")
 }
 
 // The best lead that a rival has had, and the latest whistle that gave it to them.
@@ -181,8 +274,25 @@ fn fall_from(peak: Peak, rival: Rival, score: Int, standings: [Standing]) -> Col
   Collapse { rival, first: peak.whistle, last, peak: peak.margin, trough }
 }
 
+// From this whistle to the end its scorer was alone in front, or level at the top in a dead heat.
+// Just before it, they weren't.
+spec fn is_decisive(whistles: [Whistle], decider: Decider) -> Bool {
+  least = if decider.ending == :dead_heat { 0 } else { 1 }
+  decider.whistle < whistles.size
+    and decider.rival == whistles[decider.whistle].rival
+    and (decider.ending == :wire_to_wire) == (decider.whistle == 0)
+    and (decider.whistle == 0 or true_margin(whistles, decider.rival, decider.whistle - 1) < least)
+    and every at in decider.whistle..whistles.size {
+      margin = true_margin(whistles, decider.rival, at)
+      if decider.ending == :dead_heat { margin == 0 } else { margin > 0 }
+    }
+}
+
 // The whistle after which the winner was never caught, or the one that made the final tie.
 fn decisive_whistle(whistles: [Whistle], standings: [Standing]) -> Decider {
+  proved require are_true_standings(whistles, standings)
+  claim is_decisive(whistles, result)
+
   end = standings[standings.size - 1]
   is_tied = end.top == end.second
   undecided = standings.find_last_where(standing => {
@@ -190,6 +300,22 @@ fn decisive_whistle(whistles: [Whistle], standings: [Standing]) -> Decider {
   })
 
   before = undecided else return Decider { rival: end.leader, whistle: 0, ending: :wire_to_wire }
+  prove before + 1 < whistles.size
+  spec scorer = whistles[before + 1].rival
+  prove if not is_tied { scorer == end.leader }
+  prove if not is_tied { true_margin(whistles, scorer, before) < 1 }
+  prove if is_tied { true_margin(whistles, scorer, before) < 0 }
+  prove if is_tied {
+    true_score(whistles[..before + 2], scorer) == standings[before + 1].top
+  }
+
+  prove every at in before + 1..whistles.size {
+    if is_tied { true_margin(whistles, scorer, at) == 0 }
+  } by {
+    a_tie_lasts(whistles, standings, before + 1, at)
+    nothing_drops(whistles, scorer, before + 2, at + 1)
+  }
+
   ending: Ending = if is_tied { :dead_heat } else { :ahead_for_good }
   Decider { rival: whistles[before + 1].rival, whistle: before + 1, ending }
 }
