@@ -148,6 +148,7 @@ pub data Story { changes: List<Bool>, reign: Reign, collapse: Collapse?, decider
 pub fn story_of(rivalry: Rivalry) -> Story {
   claim are_true_changes(rivalry.whistles, result.changes)
   claim is_longest_reign(rivalry.whistles, result.reign)
+  claim is_worst_collapse(rivalry.whistles, rivalry.names.size, result.collapse)
   claim is_decisive(rivalry.whistles, result.decider)
 
   standings = standings_of(rivalry)
@@ -238,39 +239,159 @@ fn longest_reign(whistles: [Whistle], standings: [Standing]) -> Reign {
   longest else panic("somebody has led")
 }
 
-// The best lead that a rival has had, and the latest whistle that gave it to them.
-data Peak { margin: Int, whistle: Size }
+spec fn is_collapse(whistles: [Whistle], fall: Collapse) -> Bool {
+  fall.first < fall.last < whistles.size
+    and fall.peak == true_margin(whistles, fall.rival, fall.first)
+    and fall.trough == true_margin(whistles, fall.rival, fall.last)
+    and fall.peak > 0
+    and fall.trough < fall.peak
+}
+
+// Going from a margin of `peak` to `trough` is no worse than this collapse, or is no collapse at
+// all.
+spec fn is_no_worse(peak: Int, trough: Int, worst: Collapse?) -> Bool {
+  if peak <= 0 or trough >= peak { return true }
+  fall = worst else return false
+  (blown, most_blown) = (min(peak - trough, 2 * peak), min(fall.peak - fall.trough, 2 * fall.peak))
+  blown < most_blown or (blown == most_blown and peak - trough <= fall.peak - fall.trough)
+}
+
+spec fn is_worst_collapse(whistles: [Whistle], rivals: Int, worst: Collapse?) -> Bool {
+  (if worst is some(fall) { is_collapse(whistles, fall) })
+    and every rival in 0..rivals { has_no_worse_fall(whistles, rival, worst) }
+}
+
+spec fn has_no_worse_fall(whistles: [Whistle], rival: Int, worst: Collapse?) -> Bool {
+  every last in 0..whistles.size {
+    every first in 0..=last {
+      is_no_worse(true_margin(whistles, rival, first), true_margin(whistles, rival, last), worst)
+    }
+  }
+}
+
+// The best lead that a rival has had, the latest whistle that gave it to them, and their latest of
+// all.
+data Peak { margin: Int, whistle: Size, latest: Size }
 
 // A rival's margin only rises when they score. So its peaks come at their own whistles, and its
 // troughs just before them or at the end, and one pass finds them all however many rivals there
 // are.
 fn worst_collapse(rivalry: Rivalry, standings: [Standing]) -> Collapse? {
+  proved require are_true_standings(rivalry.whistles, standings)
+  claim is_worst_collapse(rivalry.whistles, rivalry.names.size, result)
+
   var scores = List.filled(rivalry.names.size, 0), peaks = Map<Rival, Peak>()
-  var falls = List<Collapse>()
+  var worst: Collapse? = none
   for i, whistle in rivalry.whistles {
+    invariant if worst is some(fall) { is_collapse(rivalry.whistles, fall) }
+    invariant every each, points in scores { points == true_score(rivalry.whistles[..i], each) }
+    invariant every each in 0..rivalry.names.size {
+      is_followed(rivalry.whistles, i, each, peaks.get(each), worst)
+    }
+
+    invariant every each, _ in peaks { each < rivalry.names.size }
+
     rival = whistle.rival
+    spec (peaks_before, worst_before) = (peaks, worst)
     if peaks.get(rival) is some(peak) {
-      falls.push(fall_from(peak, rival, scores[rival], standings[..i]))
+      worst = worse_of(
+        worst,
+        fall_from(proof_only(rivalry.whistles), peak, rival, scores[rival], standings[..i]),
+      )
     }
 
     scores[rival] += whistle.points
     margin = standings[i].margin(rival, scores[rival])
-    if margin >= (peaks.get(rival)?.margin else 1) { peaks[rival] = Peak { margin, whistle: i } }
+    prove margin == true_margin(rivalry.whistles, rival, i)
+    if margin >= (peaks.get(rival)?.margin else 1) {
+      peaks[rival] = Peak { margin, whistle: i, latest: i }
+    } else if edit peaks.get(rival) is some(peak) {
+      peak.latest = i
+    }
+
+    proof follow_scorer(
+      rivalry.whistles,
+      i,
+      peaks_before.get(rival),
+      peaks.get(rival),
+      worst_before,
+      worst,
+    )
+    prove every other in 0..rivalry.names.size {
+      if other != rival {
+        is_followed(rivalry.whistles, i + 1, other, peaks.get(other), worst)
+      }
+    } by {
+      follow_bystander(rivalry.whistles, i, other, peaks.get(other), worst_before, worst)
+    }
   }
 
-  for rival, peak in peaks { falls.push(fall_from(peak, rival, scores[rival], standings)) }
+  for rival, peak in peaks {
+    invariant if worst is some(fall) { is_collapse(rivalry.whistles, fall) }
+    invariant every each in 0..rivalry.names.size {
+      is_followed(rivalry.whistles, standings.size, each, peaks.get(each), worst)
+    }
 
-  worst = try falls.max_by(fall => fall.severity())
-  if worst.peak == worst.trough { none } else { worst }
+    invariant every each, best in peaks {
+      _rest.has(each)
+        or is_no_worse(best.margin, true_margin(rivalry.whistles, each, standings.size - 1), worst)
+    }
+
+    spec worst_before = worst
+    worst = worse_of(
+      worst,
+      fall_from(proof_only(rivalry.whistles), peak, rival, scores[rival], standings),
+    )
+    prove every each in 0..rivalry.names.size {
+      is_followed(rivalry.whistles, standings.size, each, peaks.get(each), worst)
+    } by {
+      still_followed(rivalry.whistles, standings.size, each, peaks.get(each), worst_before, worst)
+    }
+  }
+
+  prove every rival in 0..rivalry.names.size {
+    has_no_worse_fall(rivalry.whistles, rival, worst)
+  } by {
+    all_falls_weighed(rivalry.whistles, rival, peaks.get(rival), worst)
+  }
+
+  worst
 }
 
-// The fall from a peak to the last of these standings, since when the rival has had this score.
-fn fall_from(peak: Peak, rival: Rival, score: Int, standings: [Standing]) -> Collapse {
+// In a tie, the one that was found first stays.
+fn worse_of(worst: Collapse?, fall: Collapse) -> Collapse? {
+  proved require fall.peak > 0
+    and if worst is some(known) { known.peak > 0 and known.trough < known.peak }
+  claim result == worst or (result == fall and fall.trough < fall.peak)
+  claim is_no_worse(fall.peak, fall.trough, result) and is_as_bad(result, worst)
+
+  if fall.severity() > (worst?.severity() else (0, 0)) { fall } else { worst }
+}
+
+// The fall from a peak to the last of these standings.
+fn fall_from(
+  whistles: ProofOnly<[Whistle]>,
+  peak: Peak,
+  rival: Rival,
+  score: Int,
+  standings: [Standing],
+) -> Collapse {
+  proved require standings.size <= whistles.size and is_peak(whistles, standings.size, rival, peak)
+  proved require every i, standing in standings { is_true_standing(whistles[..i + 1], standing) }
+  proved require score == true_score(whistles[..standings.size], rival)
+  claim result.peak == peak.margin
+    and result.trough == true_margin(whistles, rival, standings.size - 1)
+  claim if result.trough < result.peak { is_collapse(whistles, result) }
+
   trough = standings[standings.size - 1].margin(rival, score)
 
   // The best of the others' scores never drops, so a search finds when it got there.
-  since_peak = standings[peak.whistle..]
-  last = peak.whistle + since_peak.partition_point(each => each.margin(rival, score) > trough)
+  since_scoring = standings[peak.latest..]
+  last = peak.latest + since_scoring.partition_point(each => each.margin(rival, score) > trough)
+  prove last < standings.size and standings[last].margin(rival, score) <= trough
+  proof nothing_drops(whistles, rival, peak.latest + 1, last + 1)
+  proof nothing_drops(whistles, rival, last + 1, standings.size)
+  prove true_margin(whistles, rival, last) == trough
   Collapse { rival, first: peak.whistle, last, peak: peak.margin, trough }
 }
 
