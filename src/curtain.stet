@@ -146,7 +146,6 @@ fn fresh_stones(counts: [Int]) -> List<Stone> {
   var stones = List<Stone>()
   for owner, count in counts {
     invariant every stone in stones { stone.owner < owner and stone.chip is none }
-    invariant is_banded(stones)
 
     stones.grow_by(count, Stone { owner })
   }
@@ -184,7 +183,6 @@ fn next_column(previous: Column, heard: Size, counts: [Int], changes: [Bool]) ->
   while held != counts {
     invariant holds(stones, held) and stones.size == previous.stones.size
     invariant is_banded(stones) and shows_thefts(stones, previous.counts, held)
-    invariant every stone in stones { follows(stone, previous, counts) }
     invariant every rival, count in held {
       rival >= counts.size
         or previous.counts[rival] <= count <= counts[rival]

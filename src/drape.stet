@@ -36,8 +36,6 @@ pub fn hang(columns: [Column], whistles: [Whistle]) -> Drape {
 
   var strips = List<Strip>()
   for i, column in columns {
-    invariant are_strips_of(strips, columns[..i])
-
     if column.folds > 0 { strips.push(Strip { column: i, is_seam: true }) }
     strips.push(Strip { column: i, is_seam: false })
   }

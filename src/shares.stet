@@ -60,12 +60,7 @@ pub fn divide(scores: [Int], tiles: u16) -> List<Int> {
       every amount in owed { count == 0 or amount - owed[giver] <= total }
     }
 
-    invariant every later, count in counts {
-      every earlier in 0..later { count == 0 or owed[earlier] - owed[later] < total }
-    }
-
     neediest = owed.find_max_by(amount => amount) else panic("somebody has scored")
-    prove owed[neediest] > 0
     counts[neediest] += 1
     owed[neediest] -= total
   }

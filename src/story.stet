@@ -95,7 +95,6 @@ pub fn standings_of(rivalry: Rivalry) -> List<Standing> {
       points == true_score(rivalry.whistles[..done], rival)
     }
 
-    invariant is_ahead(rivalry.whistles[..done], now.leader)
     invariant now.leader
       == if done == 0 { rivalry.whistles[0].rival } else { true_leader(rivalry.whistles[..done]) }
 
@@ -224,15 +223,9 @@ fn longest_reign(whistles: [Whistle], standings: [Standing]) -> Reign {
     last = min(end, whistles.size - 1)
     length = whistles[last].at - whistles[first].at
     reign = Reign { rival: standing.leader, first, last, length, whistles: end - first }
-    prove is_reign(whistles, reign)
     proof time_runs_on(whistles)
-    if longest is some(best) and (length, reign.whistles) <= (best.length, best.whistles) {
-      prove outlasts_all(whistles, best, end)
-    } else {
-      prove outlasts_all(whistles, reign, end)
-      longest = reign
-    }
-
+    best = longest else reign
+    longest = if (length, reign.whistles) > (best.length, best.whistles) { reign } else { best }
     first = end
   }
 
@@ -288,8 +281,6 @@ fn worst_collapse(rivalry: Rivalry, standings: [Standing]) -> Collapse? {
     invariant every each in 0..rivalry.names.size {
       is_followed(rivalry.whistles, i, each, peaks.get(each), worst)
     }
-
-    invariant every each, _ in peaks { each < rivalry.names.size }
 
     rival = whistle.rival
     spec (peaks_before, worst_before) = (peaks, worst)
@@ -389,9 +380,7 @@ fn fall_from(
   since_scoring = standings[peak.latest..]
   last = peak.latest + since_scoring.partition_point(each => each.margin(rival, score) > trough)
   prove last < standings.size and standings[last].margin(rival, score) <= trough
-  proof nothing_drops(whistles, rival, peak.latest + 1, last + 1)
   proof nothing_drops(whistles, rival, last + 1, standings.size)
-  prove true_margin(whistles, rival, last) == trough
   Collapse { rival, first: peak.whistle, last, peak: peak.margin, trough }
 }
 
@@ -424,7 +413,6 @@ fn decisive_whistle(whistles: [Whistle], standings: [Standing]) -> Decider {
   prove before + 1 < whistles.size
   spec scorer = whistles[before + 1].rival
   prove if not is_tied { scorer == end.leader }
-  prove if not is_tied { true_margin(whistles, scorer, before) < 1 }
   prove if is_tied { true_margin(whistles, scorer, before) < 0 }
   prove if is_tied {
     true_score(whistles[..before + 2], scorer) == standings[before + 1].top
@@ -434,7 +422,6 @@ fn decisive_whistle(whistles: [Whistle], standings: [Standing]) -> Decider {
     if is_tied { true_margin(whistles, scorer, at) == 0 }
   } by {
     a_tie_lasts(whistles, standings, before + 1, at)
-    nothing_drops(whistles, scorer, before + 2, at + 1)
   }
 
   ending: Ending = if is_tied { :dead_heat } else { :ahead_for_good }

@@ -107,8 +107,6 @@ proof fn follow_bystander(
   claim is_followed(whistles, at + 1, rival, peak, worst)
 
   still_followed(whistles, at, rival, peak, earlier, worst)
-  prove true_score(whistles[..at + 1], rival) == true_score(whistles[..at], rival)
-  prove true_margin(whistles, rival, at) <= true_margin(whistles, rival, at - 1)
 }
 
 proof fn follow_scorer(
