@@ -19,6 +19,16 @@ const bright = [
 // The rivals who get a bright color and a place on the lake, in the order of the log. If there are
 // too many for that, they're the top scorers.
 pub fn featured(scores: [Int]) -> List<Rival> {
+  claim result.size == min(scores.size, 10) and every rival in result { rival < scores.size }
+  claim every i in 1..result.size { result[i - 1] < result[i] }
+
+  // Nobody is left out for a rival who scored less, or who scored the same and came later.
+  claim every other in 0..scores.size {
+    result.has(other) or every rival in result {
+      scores[rival] > scores[other] or (scores[rival] == scores[other] and rival < other)
+    }
+  }
+
   ranked = List.filled_by(scores.size, rival => Rival(rival)).sorted_by(rival => -scores[rival])
   ranked.first_items(bright.size).sorted()
 }
