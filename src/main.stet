@@ -8,6 +8,15 @@ import ./logbook
 import ./poster
 import ./rivalry { Rivalry }
 
+// Nothing is printed or saved but a whole poster, of a log that was read without a mistake.
+claim before io.save_or_print(_, _) {
+  any logbook.read_log(_) returned rivalry {
+    any poster.draw(drawn, _) returned _ { drawn == rivalry }
+  }
+}
+
+claim never uses files except [files.read, io.save_or_print]
+
 const sample_log: [u8] = embed "../samples/dishes.csv"
 
 // Turns a log of who scored and when into an SVG mosaic of northern lights. The log is CSV, with
