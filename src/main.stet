@@ -8,7 +8,7 @@ import ./logbook
 import ./poster
 import ./rivalry { Rivalry }
 
-// Nothing is printed or saved but a whole poster, of a log that was read without a mistake.
+// The output is left alone until the log has been read without a mistake, and its poster drawn.
 claim before io.save_or_print(_, _) {
   any logbook.read_log(_) returned rivalry {
     any poster.draw(drawn, _) returned _ { drawn == rivalry }
@@ -39,20 +39,30 @@ type Failure = bad_log(Text) | cannot_start(Text) | cannot_write(Text)
 
 type WouldOverwrite {}
 
-// Refuses to go on if the log and the output are one file, even by way of `< log.csv`.
+// The file that the poster would go into, if it's there already.
+fn output_file(options: Options) -> system.Stat? {
+  if options.out?.path() is some(path) { return io.stat(path) }
+
+  // Where the system won't say what standard output is, the poster still has to be printed.
+  printed = try (io.stat("/dev/stdout") catch _ { none })
+  if printed.kind == :file { printed } else { none }
+}
+
+fn refuse_to_overwrite(log: system.Stat, options: Options) {
+  if output_file(options) is some(output) and output.is_same_file(log) { fail WouldOverwrite {} }
+}
+
+// Refuses to go on if the log and the output are one file, even by way of `< log.csv` or
+// `>> log.csv`.
 fn read_input(options: Options) -> List<u8> {
   if options.sample { return sample_log }
-  out = options.out?.path()
   if options.log?.path() is some(path) {
-    if out is some(target) and io.is_same_file(path, target) { fail WouldOverwrite {} }
+    if io.stat(path) is some(log) { refuse_to_overwrite(log, options) }
     return io.reader(path).read_all()
   }
 
   file = io.open_stdin() else return io.read_stdin()
-  if out is some(target) and io.stat(target) is some(found) and found.is_same_file(file.stat()) {
-    fail WouldOverwrite {}
-  }
-
+  refuse_to_overwrite(file.stat(), options)
   file.read_all()
 }
 

@@ -27,8 +27,17 @@ printf '2026-03-05,Ann\n' > log.csv
 expect_exit 0 "$PROGRAM" < log.csv
 expect_text out 'Final score: Ann 1.'
 
-expect_exit 2 "$PROGRAM" -o log.csv < log.csv
-expect_text log.csv '2026-03-05,Ann'
+# However the poster is pointed at the log, it's refused and the log stays as it was.
+cp log.csv kept.csv
+ln log.csv hard.csv
+ln -s log.csv soft.csv
+for arguments in '-o log.csv < log.csv' 'log.csv -o hard.csv' 'log.csv -o soft.csv' \
+  'soft.csv -o log.csv' 'log.csv >> log.csv' 'log.csv 1<> log.csv' '-o - < log.csv >> log.csv' \
+  'log.csv -o /dev/stdout >> log.csv'; do
+  expect_exit 2 sh -c "\"\$PROGRAM\" $arguments"
+  expect_text err 'would overwrite the log'
+  cmp log.csv kept.csv
+done
 
 expect_exit 2 "$PROGRAM" missing
 expect_text err 'no such file or folder'
