@@ -1,12 +1,7 @@
-import ./examples { Turns, daily, rivalry_of }
+import ./examples { Season, Turns, daily, rivalry_of }
 import ./mason { outline_of }
 import ./story { story_of }
-
-// Lighting leaves the order of a color's channels alone, and that's different for gold and for each
-// of the first four rivals.
-fn hue(color: Color) -> (Bool, Bool, Bool) {
-  (color.red > color.green, color.green > color.blue, color.blue > color.red)
-}
+import ./viewer { is_shade_of }
 
 // Goes through the tiles that were really laid, and checks the place and color of each.
 fn expect_true_tiles(rivalry: Rivalry) {
@@ -21,7 +16,7 @@ fn expect_true_tiles(rivalry: Rivalry) {
       if not strip.is_seam and stone.chip is some(chip) { colors.push(aurora.colors[chip.victim]) }
       for color in colors {
         tile = mason.mosaic.tiles[laid]
-        expect hue(tile.color) == hue(color)
+        expect is_shade_of(tile.color, color)
         expect outline_of(tile).within(aurora.drape.cell(i, row)).area()
           > 0.99 * outline_of(tile).area()
         laid += 1
@@ -41,6 +36,11 @@ test "every stone, chip and seam is laid in its own place and color" {
 
 test "the curtain of any rivalry can be laid" (turns: Turns) {
   expect_true_tiles(rivalry_of(turns))
+}
+
+test "so can that of a crowd, with points of any size" (season: Season) {
+  set_time_limit(120s)
+  expect_true_tiles(season.rivalry())
 }
 
 test "a whistle's ripple bends every row, and moves right as it climbs" {

@@ -1,4 +1,5 @@
 // Makes rivalries for tests.
+import random
 import ./rivalry { Points, Rivalry, Whistle }
 
 // A generated event. It has few choices, so that ties and changes of leader are common.
@@ -21,4 +22,40 @@ pub fn rivalry_of(turns: [Turn]) -> Rivalry {
 // One point a day, to the rival whose initial is next in `initials`, as in "ABBA".
 pub fn daily(initials: Str) -> Rivalry {
   rivalry_of(initials.bytes.map(letter => Turn { rival: letter - 'A', points: 1, days_later: 1 }))
+}
+
+// A generated rivalry of any shape: one rival or more than a column has tiles, and points by the
+// handful or by the trillion.
+pub data Season { rivals: Field, events: Length, scoring: Scoring, pace: Pace, seed: u32 = 1 }
+pub type Field = Int where 1 <= it <= 70
+pub type Length = Int where 1 <= it <= 400
+
+// In a `scramble`, each scorer draws level with the leader or just passes them.
+pub type Scoring = singles | handfuls | windfalls | scramble
+pub type Pace = steady | bursts | all_at_once
+
+pub fn Season.rivalry(self) -> Rivalry {
+  var rng = random.new(@seed), scores = List.filled(@rivals, 0)
+  var whistles = List<Whistle>(), at = Moment.epoch()
+  for _ in 0..@events {
+    rival = rng.below(@rivals)
+    points = match @scoring {
+      :singles => 1
+      :handfuls => 1 + rng.below(9)
+      :windfalls => 1 + rng.below((10).pow(rng.below(13)))
+      :scramble => max((scores.max() else 0) - scores[rival] + rng.below(2), 1)
+    }
+
+    at += match @pace {
+      :steady => 24h
+      :bursts => 1s * (10).pow(rng.below(8))
+      :all_at_once => 0s
+    }
+
+    scores[rival] += points
+    whistles.push(Whistle { at, clock: at, rival, points })
+  }
+
+  names = List.filled_by(@rivals, i => "{["Ann", "Bo", "Cy", "Di", "Zoë"][i % 5]} {i / 5 + 1}")
+  Rivalry { names, whistles }
 }
