@@ -1,12 +1,18 @@
 // Draws whole posters, reads them back with the viewer, and compares them with the referee.
-import ./color { Color, gold }
+import ./color { Color, gold, ivory, rgb }
+import ./emblem { Emblem }
 import ./examples { Season, daily }
 import ./logbook { read_log }
 import ./palette
 import ./poster
 import ./referee { Ruling, rulings_of, scores_at }
-import ./rivalry { Rivalry }
-import ./viewer { Cell, is_shade_of, picture_of }
+import ./rivalry { Rival, Rivalry }
+import ./shape { point }
+import ./viewer {
+  Box, Cell, Picture, Piece, box_of, ink_in, is_plainly, is_shade_of, picture_of, sightings_of,
+  spells, spells_to_fit,
+}
+import ./story { Story, story_of }
 
 // One column as it was drawn, with the seam before it if there is one.
 data Drawn { ruling: Ruling, cells: List<Cell>, seam: List<Cell>? }
@@ -90,6 +96,84 @@ fn is_of_a_loser(chip: Color, columns: [Drawn], at: Int, colors: [Color]) -> Boo
   false
 }
 
+// Returns the ten top scorers in the order of the log. In a tie, whoever came first stays.
+fn top_ten(scores: [Int]) -> List<Int> {
+  List.filled_by(scores.size, rival => rival).filter(rival => {
+    scores.count(score => score > scores[rival])
+        + scores[..rival].count(score => score == scores[rival])
+      < 10
+  })
+}
+
+// Each rival has a parka in their band's color, with their name and score below it. Only the
+// winners have crowns.
+fn expect_a_true_lake(pieces: [Piece], rivalry: Rivalry, colors: [Color]) {
+  scores = scores_at(rivalry, rivalry.whistles.size)
+  lake = pieces.filter(piece => 1195 < piece.center.y < 1655)
+  crowns = sightings_of(lake, :crown)
+  rivals = top_ten(scores)
+  room = min(2252 / F64(rivals.size), 540)
+  for place, rival in rivals {
+    x = 1200 + room * (F64(place) - F64(rivals.size - 1) / 2)
+    name = ink_in(
+      lake,
+      Box { left: x - room / 2, top: 1552, right: x + room / 2, bottom: 1610 },
+      colors[rival].lit(1.2),
+    )
+    score =
+      ink_in(lake, Box { left: x - room / 2, top: 1610, right: x + room / 2, bottom: 1655 }, ivory)
+    expect spells_to_fit(name, rivalry.names[rival], 30, room - 34)
+    expect spells_to_fit(score, scores[rival].with_commas(), 26, room - 34)
+
+    chest = lake
+        .filter(piece => (piece.center - point(x, 1420)).length() < 14)
+        .max_by(piece => piece.outline.area())
+      else panic("there's ice")
+    expect is_shade_of(chest.color, colors[rival])
+    expect crowns.count(crown => (crown.center.x - x).abs() < 10 and is_plainly(crown.color, gold))
+      == Int(scores[rival] == scores.max())
+  }
+
+  expect crowns.size == min(scores.count(score => score == scores.max()), 10)
+}
+
+const pale_blue = rgb(0xa8c8ec)
+
+// Each panel has its emblem and its three lines of the description, in the color of the rival that
+// it's about.
+fn expect_true_captions(picture: Picture, story: Story, rivalry: Rivalry, colors: [Color]) {
+  sentences = picture.description.trim_suffix(".").split_text(". ").list()
+  scores = scores_at(rivalry, rivalry.whistles.size)
+  results = List.filled_by(scores.size, rival => "{rivalry.names[rival]} {scores[rival]}")
+  expect sentences.size == 8 and sentences[1] == "Final score: {results.join(", ")}"
+
+  subjects: List<(Emblem, Rival?)> = [
+    (:crown, story.reign.rival),
+    (:arrow, story.collapse?.rival),
+    (:star, story.decider.rival),
+  ]
+  for i, (emblem, rival) in subjects {
+    left = 44 + 2312 * F64(i) / 3
+    panel = picture.pieces.filter(
+      piece => left < piece.center.x < left + 2312.0 / 3 and piece.center.y > 1665
+    )
+    color = rival.map(it => colors[it].lit(1.2)) else pale_blue
+    [sign] = sightings_of(panel, emblem) else panic("a panel has one emblem")
+    expect is_plainly(sign.color, color)
+
+    (heading, some(headline)) = sentences[2 + 2 * i].cut_text(": ") else panic("it has a heading")
+    expect headline.starts_with(rival.map(it => "{rivalry.names[it]} ") else "Nobody ")
+    for (text, top, bottom, height, shade) in [
+      (heading, 1680.0, 1728.0, 22.0, pale_blue),
+      (headline, 1728.0, 1808.0, 40.0, color),
+      (sentences[3 + 2 * i], 1808.0, 1865.0, 25.0, ivory),
+    ] {
+      ink = ink_in(panel, Box { left: left + 130, top, right: left + 762, bottom }, shade)
+      expect spells_to_fit(ink, text, height, 2312.0 / 3 - 175)
+    }
+  }
+}
+
 fn expect_a_true_poster(rivalry: Rivalry) {
   picture = picture_of(poster.draw(rivalry, "Dishes"))
   colors = palette.colors_of(scores_at(rivalry, rivalry.whistles.size))
@@ -98,6 +182,8 @@ fn expect_a_true_poster(rivalry: Rivalry) {
   columns = columns_of(curtain.strips, rulings_of(rivalry))
   expect_true_bands(columns, colors)
   expect_true_chips(columns, colors)
+  expect_a_true_lake(curtain.rest, rivalry, colors)
+  expect_true_captions(picture, story_of(rivalry), rivalry, colors)
 }
 
 const sample_log: [u8] = embed "../samples/dishes.csv"
@@ -128,4 +214,10 @@ test "so is that of more rivals than the lake holds, or than a column has tiles"
 test "so is that of any season" (season: Season) {
   set_time_limit(120s)
   expect_a_true_poster(season.rivalry())
+}
+
+test "so is that of a dozen winners with long names" {
+  set_time_limit(120s)
+  log = List.filled_by(12, i => "2026-03-05,Wolfgang {i} Amadeus Theophilus Mozart the Younger,7\n")
+  expect_a_true_poster(read_log(log.join("")))
 }

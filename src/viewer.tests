@@ -1,8 +1,13 @@
 // Reads a finished poster back from its SVG text, by the shapes and colors of its tiles.
 import vectors
+import ./alphabet
 import ./color { Color, gold, rgb }
+import ./emblem { Emblem }
+import ./lettering { Style, width_of, write }
+import ./mason { Mason }
 import ./palette
 import ./shape { Point, Shape, point }
+import ./svg { svg_of }
 
 pub data Piece { outline: Shape, center: Point, color: Color }
 
@@ -15,6 +20,18 @@ fn between(text: Str, opening: Str, closing: Str) -> Str {
 
 fn pixels(tenths: Str?) -> F64 { F64(tenths?.to_int() else panic("it's a coordinate")) / 10 }
 
+// The mason's nips add corners, so their average would be off center.
+fn center_of_area(outline: Shape) -> Point {
+  corners = outline.corners
+  var sum = point(0, 0)
+  for i in 2..corners.size {
+    (a, b) = (corners[i - 1] - corners[0], corners[i] - corners[0])
+    sum += (a + b).scale(a.cross(b) / 6)
+  }
+
+  if outline.area() > 0.01 { corners[0] + sum.scale(1 / outline.area()) } else { corners[0] }
+}
+
 fn piece_of(line: Str) -> Piece {
   outline = Shape.of(between(line, "points=\"", "\"").words().map(pair => {
     (x, y) = pair.cut(',')
@@ -22,14 +39,18 @@ fn piece_of(line: Str) -> Piece {
   }))
 
   hex = between(line, "fill=\"#", "\"").parse_digits(16) else panic("it's a color")
-  Piece { outline, center: outline.center(), color: rgb(u32(hex)) }
+  Piece { outline, center: center_of_area(outline), color: rgb(u32(hex)) }
 }
 
-pub fn picture_of(svg: Str) -> Picture {
+pub fn picture_of(text: Str) -> Picture {
   Picture {
-    description: between(svg, "<desc>", "</desc>"),
-    pieces: svg.lines().filter(line => line.starts_with("<polygon")).map(line => piece_of(line)),
+    description: between(text, "<desc>", "</desc>"),
+    pieces: text.lines().filter(line => line.starts_with("<polygon")).map(line => piece_of(line)),
   }
+}
+
+pub fn pieces_of(mason: Mason) -> List<Piece> {
+  picture_of(svg_of(mason.mosaic, 0, 0, "", "")).pieces
 }
 
 // How far a color is from the nearest mix of two others.
@@ -67,20 +88,22 @@ test "gold and the ten bright colors can be told apart in any light" {
 // The smallest upright box around some tiles.
 pub data Box { left: F64, top: F64, right: F64, bottom: F64 }
 
-pub fn box_of(pieces: [Piece]) -> Box {
-  var box = Box { left: F64.infinity(), top: F64.infinity(), right: 0, bottom: 0 }
-  for piece in pieces {
-    for at in piece.outline.corners {
-      box = Box {
-        left: min(box.left, at.x),
-        top: min(box.top, at.y),
-        right: max(box.right, at.x),
-        bottom: max(box.bottom, at.y),
-      }
+fn box_around(points: [Point]) -> Box {
+  var box = Box { left: points[0].x, top: points[0].y, right: points[0].x, bottom: points[0].y }
+  for at in points {
+    box = Box {
+      left: min(box.left, at.x),
+      top: min(box.top, at.y),
+      right: max(box.right, at.x),
+      bottom: max(box.bottom, at.y),
     }
   }
 
   box
+}
+
+pub fn box_of(pieces: [Piece]) -> Box {
+  box_around(pieces.flat_map(piece => piece.outline.corners))
 }
 
 pub fn Box.center(self) -> Point { point(@left + @right, @top + @bottom).scale(0.5) }
@@ -142,4 +165,103 @@ fn is_triangle(outline: Shape) -> Bool {
   }
 
   false
+}
+
+// The tiles of about this color whose centers are in the box. It has to be a bright one.
+pub fn ink_in(pieces: [Piece], box: Box, color: Color) -> List<Piece> {
+  pieces.filter(piece => {
+    box.left < piece.center.x < box.right
+      and box.top < piece.center.y < box.bottom
+      and is_plainly(piece.color, color)
+  })
+}
+
+// Whether a tile of the color `base` could look like this, with no lighting but the mason's.
+pub fn is_plainly(color: Color, base: Color) -> Bool {
+  min(distance(color, base.lit(0.86), base), distance(color, base, base.lit(1.02))) < 1
+}
+
+// Rounding can put a dent in an outline, so this measures to its furthest corner along each normal.
+fn gap_to(piece: Piece, at: Point) -> F64 {
+  gaps = piece.outline.sides().map(side => at.dot(side.normal) - piece.outline.reach(side.normal))
+  gaps.max_by(gap => gap) else panic("a tile has sides")
+}
+
+// Whether these tiles spell the text. Each stroke has to be tiled from end to end, and each tile
+// has to lie on a stroke.
+pub fn spells(ink: [Piece], text: Str, height: F64) -> Bool {
+  if ink.is_empty() { return false }
+  scale = height / alphabet.cap_height
+  spots = alphabet.spell(text).strokes.flat_map(stroke => shape.respaced(stroke, 0.5))
+  shift = box_of(ink).center() - box_around(spots).center().scale(scale)
+  places = spots.map(spot => shift + spot.scale(scale))
+  for at in places {
+    nearby = ink.filter(piece => (piece.center - at).length() < 8 * scale)
+    if nearby.all(piece => gap_to(piece, at) > 0.7 * scale) { return false }
+  }
+
+  ink.all(piece => {
+    // Crumbs fill the corners where strokes meet.
+    reach = if piece.outline.area() < 1.5 * scale * scale { 1.8 } else { 1.05 }
+    places.any(at => (piece.center - at).length() < reach * scale)
+  })
+}
+
+// The same, for text that shrinks to fit its room. Below a height of 16 it stops at an ellipsis,
+// but has to use the room that it has.
+pub fn spells_to_fit(ink: [Piece], text: Str, height: F64, room: F64) -> Bool {
+  fitting = min(height, height * room / width_of(text, height))
+  if fitting >= 16 { return spells(ink, text, fitting) }
+
+  var start = ""
+  for letter in text.chars {
+    start.push_char(letter)
+    shortened = "{start.trim_end()}…"
+    if room - 45 < width_of(shortened, 16) <= room and spells(ink, shortened, 16) { return true }
+  }
+
+  false
+}
+
+// At the smallest size, D is within a stroke's width of O.
+test "the viewer reads each letter and digit as itself, and as no other" {
+  letters = each("ABCEFGHIJKLMNOPQRSTUVWXYZ", "0123456789").char_list()
+  style = Style { height: each(16.0, 19.0, 40.0), max_width: 500, color: gold }
+  for letter in letters {
+    var mason = Mason.new()
+    write(edit mason, "×{letter}×", point(100, 100), style)
+    ink = pieces_of(mason)
+    expect letters.filter(other => spells(ink, "×{other}×", style.height)) == [letter]
+  }
+}
+
+// An emblem that was found whole.
+pub data Sighting { center: Point, size: F64, color: Color }
+
+// Looks for a run of tiles that are a copy of the emblem, at any size from 25 up.
+pub fn sightings_of(pieces: [Piece], emblem: Emblem) -> List<Sighting> {
+  var mason = Mason.new()
+  emblem.lay(edit mason, point(100, 100), 50, gold)
+  model = pieces_of(mason)
+  whole = box_of(model)
+
+  var sightings = List<Sighting>()
+  for start in 0..=pieces.size - model.size {
+    run = pieces[start..start + model.size]
+    box = box_of(run)
+    scale = (box.right - box.left) / (whole.right - whole.left)
+    var is_copy = scale > 0.45
+    for i, tile in model {
+      is_copy = is_copy
+        and (run[i].center - box.center() - (tile.center - whole.center()).scale(scale)).length()
+          < 5 * scale
+        and 0.7 < run[i].outline.area() / (tile.outline.area() * scale * scale) < 1.3
+    }
+
+    if is_copy {
+      sightings.push(Sighting { center: box.center(), size: 50 * scale, color: run[0].color })
+    }
+  }
+
+  sightings
 }
