@@ -21,10 +21,11 @@
 - A header's columns are `when` (or `date`, `time`), `who` (or `name`, `player`, `rival`) and `points` (or `score`).
 - Names that differ only in case are one rival. Bands, colors and places on the lake go by the order in which names first appear in the log, and so does a tile that two rivals deserve equally.
 - The first whistle starts a reign, but isn't a change of leader.
-- A shared seam with an even count leaves the bands the same way up.
+- A shared seam with an even count leaves the bands the same way up. From 10,000 on, its count is rounded down, as in ×12K.
 - Rounding can move a tile between two rivals of whom neither scored. It gets a chip like any other.
 - The longest reign is measured in time, and then in whistles. The last reign ends at the last event.
 - The worst collapse is the largest fall in points from a lead over the best of the others. Points behind count only up to the size of that lead.
 - The decisive whistle is the one after which the winner was never caught. In a dead heat it's the one that drew level, and everyone on the top score wears a crown.
+- The star stands over the decisive whistle's column, and the arrow below the one where the collapse hit bottom. The crown stands over its reign, and on top of the star if there's no room beside it.
 - The top ten scorers stand on the lake. Any others have bands in muted colors.
 - Lettering is in Latin capitals, with common accents. A name loses any symbol that can't be tiled, and one in another script is shown as "Rival 2", with a warning either way. Such a title is refused. Text that's too long shrinks, and is then cut short with "…".

@@ -45,20 +45,27 @@ fn top_scorer(whistles: [Whistle]) -> Rival? {
   points.entry_list().max_by(entry => entry.value)?.key
 }
 
+const count_style = Style { height: 19, max_width: 84, color: gold }
+
+data FoldCount { text: Text, center: Point }
+
 // A seam that's shared says how many changes of leader it holds.
-pub fn lay_fold_counts(edit mason: Mason, aurora: Aurora) {
+fn fold_counts(aurora: Aurora) -> List<FoldCount> {
   top = aurora.drape.line(row_count)
   above = aurora.top().offset(-38)
+  var counts = List<FoldCount>()
   for i, strip in aurora.drape.strips {
     folds = aurora.columns[strip.column].folds
     if not strip.is_seam or folds == 1 { continue }
     x = inside_frame(top[i].x, 40)
-    write(edit mason, "×{brief(folds)}", point(x, above.at(x)), Style {
-      height: 19,
-      max_width: 84,
-      color: gold,
-    })
+    counts.push(FoldCount { text: "×{brief(folds)}", center: point(x, above.at(x)) })
   }
+
+  counts
+}
+
+pub fn lay_fold_counts(edit mason: Mason, aurora: Aurora) {
+  for count in fold_counts(aurora) { write(edit mason, count.text, count.center, count_style) }
 }
 
 fn brief(count: Int) -> Text {
@@ -80,19 +87,16 @@ fn inside_frame(x: F64, half_width: F64) -> F64 {
 pub fn lay_emblems(edit mason: Mason, aurora: Aurora, story: Story) {
   above = aurora.top().offset(-72)
   star_x = inside_frame(x_of(aurora, story.decider.whistle, row_count), emblem_size / 2)
-  star = point(star_x, above.at(star_x))
+  counts = fold_counts(aurora)
+  star = perch(star_x, above, counts)
   Emblem.star.lay(edit mason, star, emblem_size, aurora.colors[story.decider.rival].lit(1.3))
 
   reign = story.reign
   from = x_of(aurora, reign.first, row_count)
   is_unbeaten = reign.first + reign.whistles == story.changes.size
   to = if is_unbeaten { layout.right } else { x_of(aurora, reign.last, row_count) }
-  var crown_x = inside_frame((from + to) / 2, emblem_size / 2)
-  if (crown_x - star_x).abs() < 60 {
-    crown_x = star_x + (if star_x < layout.width / 2 { 60.0 } else { -60.0 })
-  }
-
-  crown = point(crown_x, above.at(crown_x))
+  var crown = perch(crown_x(from, to, star_x), above, counts)
+  if (crown.x - star.x).abs() < emblem_size + 4 { crown.y = min(crown.y, star.y - emblem_size) }
   Emblem.crown.lay(edit mason, crown, emblem_size, aurora.colors[reign.rival].lit(1.3))
   lay_dots(edit mason, above, from, to, [star, crown], aurora.colors[reign.rival].lit(1.3))
 
@@ -109,6 +113,33 @@ pub fn lay_emblems(edit mason: Mason, aurora: Aurora, story: Story) {
     [arrow],
     aurora.colors[fall.rival].lit(1.3),
   )
+}
+
+// A place for an emblem on this line. It's lower if the subtitle is in the way, and higher if a
+// seam's count is.
+fn perch(x: F64, line: Contour, counts: [FoldCount]) -> Point {
+  clearance = emblem_size / 2 + 3
+  var y = max(line.at(x), layout.subtitle_middle + 13 + clearance)
+  for count in counts {
+    if (count.center.x - x).abs() < width_of(count.text, count_style.height) / 2 + clearance {
+      y = min(y, count.center.y - count_style.height / 2 - clearance)
+    }
+  }
+
+  point(x, y)
+}
+
+// The crown steps aside from the star, but never out of its reign.
+fn crown_x(from: F64, to: F64, star_x: F64) -> F64 {
+  middle = inside_frame((from + to) / 2, emblem_size / 2)
+  if (middle - star_x).abs() >= 60 { return middle }
+
+  step = if star_x < layout.width / 2 { 60.0 } else { -60.0 }
+  for x in [star_x + step, star_x - step] {
+    if from <= x <= to and x == inside_frame(x, emblem_size / 2) { return x }
+  }
+
+  middle
 }
 
 fn lay_dots(edit mason: Mason, line: Contour, from: F64, to: F64, emblems: [Point], color: Color) {

@@ -1,5 +1,5 @@
 import ./aurora { aurora_of }
-import ./examples { Turns, daily, rivalry_of }
+import ./examples { Season, Turns, daily, rivalry_of }
 
 test "a bead goes to whoever scored most in its column" {
   expect top_scorer(daily("ABCB").whistles) == 1 and top_scorer([]) is none
@@ -21,8 +21,7 @@ test "dates run from left to right, starting with the first" {
   for i in 1..marks.size { expect marks[i - 1].tick < marks[i].tick }
 }
 
-test "the emblems of any rivalry stay in the sky" (turns: Turns) {
-  rivalry = rivalry_of(turns)
+fn expect_emblems_in_the_sky(rivalry: Rivalry) {
   tale = story.story_of(rivalry)
   var mason = Mason.new()
   lay_emblems(edit mason, aurora_of(rivalry, tale), tale)
@@ -31,4 +30,24 @@ test "the emblems of any rivalry stay in the sky" (turns: Turns) {
       expect 10 * (layout.subtitle_middle + 11) < F64(corner.y) < 10 * (layout.dates_middle - 20)
     }
   }
+}
+
+test "the emblems of any rivalry stay in the sky" (turns: Turns, season: Season) {
+  expect_emblems_in_the_sky(rivalry_of(turns))
+  expect_emblems_in_the_sky(season.rivalry())
+}
+
+// The rest of the whistles come all at once, which moves the star toward the curtain's highest
+// point.
+test "a crown that stands on the star stays clear of the subtitle" {
+  scramble = daily("ABB" + "AABB".repeat(300) + "BBBAAAAA")
+  last = scramble.whistles[scramble.whistles.size - 1]
+  rest = List.filled(each(0, 500, 2000, 5000, 20_000, 200_000), last)
+  expect_emblems_in_the_sky(Rivalry { ..scramble, whistles: scramble.whistles + rest })
+}
+
+test "an emblem over a tall ripple stays clear of the subtitle" {
+  expect_emblems_in_the_sky(
+    Season { rivals: 3, events: 10, scoring: :singles, pace: :all_at_once }.rivalry()
+  )
 }

@@ -1,13 +1,15 @@
 // Draws whole posters, reads them back with the viewer, and compares them with the referee.
+import ./captions
 import ./color { Color, gold, ivory, rgb }
 import ./emblem { Emblem }
 import ./examples { Season, daily }
+import ./lettering { width_of }
 import ./logbook { read_log }
 import ./palette
 import ./poster
 import ./referee { Ruling, rulings_of, scores_at }
 import ./rivalry { Rival, Rivalry }
-import ./shape { point }
+import ./shape { Point, point }
 import ./viewer {
   Box, Cell, Picture, Piece, box_of, ink_in, is_plainly, is_shade_of, picture_of, sightings_of,
   spells, spells_to_fit,
@@ -174,6 +176,95 @@ fn expect_true_captions(picture: Picture, story: Story, rivalry: Rivalry, colors
   }
 }
 
+fn Drawn.hem(self) -> Point { @cells[0].center }
+
+fn Drawn.top(self) -> Point { @cells[47].center }
+
+// Every shared seam has its count above it, and there's no other gold in the sky.
+fn expect_true_counts(sky: [Piece], columns: [Drawn]) {
+  ink = sky.filter(piece => is_plainly(piece.color, gold))
+  var labels = List<(Int, Point)>()
+  for column in columns {
+    if column.seam is some(seam) and column.ruling.passes > 1 {
+      top = seam[47].center
+      labels.push((column.ruling.passes, point((top.x - 9).clamp(92, 2308), top.y)))
+    }
+  }
+
+  expect ink.is_empty() == labels.is_empty()
+  for i, (passes, place) in labels {
+    own = ink.filter(piece => labels.find_min_by(label => (label.1.x - piece.center.x).abs()) == i)
+    count = if passes < 10_000 { "{passes}" } else { "{passes / 1000}K" }
+    expect spells_to_fit(own, "×{count}", 19, 84)
+    expect (box_of(own).center().x - place.x).abs() < 12 and box_of(own).bottom < place.y
+  }
+}
+
+fn column_showing(columns: [Drawn], whistle: Int) -> Drawn {
+  columns.first_where(column => whistle < column.ruling.heard) else panic("the last shows them all")
+}
+
+// The frame pushes an emblem in from the first and last two columns.
+fn clear_of_frame(x: F64) -> F64 { x.clamp(77, 2323) }
+
+// The story's moments are proved, so this only has to find them on the poster.
+fn expect_true_emblems(sky: [Piece], columns: [Drawn], story: Story, colors: [Color]) {
+  [star] = sightings_of(sky, :star) else panic("there's one whole star")
+  decided = column_showing(columns, story.decider.whistle).top()
+  expect (star.center.x - clear_of_frame(decided.x)).abs() < 6 and star.center.y < decided.y
+  expect is_plainly(star.color, colors[story.decider.rival].lit(1.3))
+
+  [crown] = sightings_of(sky, :crown) else panic("there's one whole crown")
+  reign = story.reign
+  from = column_showing(columns, reign.first).top()
+  is_unbeaten = reign.first + reign.whistles == story.changes.size
+  to = if is_unbeaten { 2356.0 } else { column_showing(columns, reign.last).top().x }
+  expect clear_of_frame(from.x) - 6 < crown.center.x < clear_of_frame(to) + 6
+  expect is_plainly(crown.color, colors[reign.rival].lit(1.3))
+
+  arrows = sightings_of(sky, :arrow)
+  expect arrows.size == Int(story.collapse is not none)
+  if story.collapse is some(fall) {
+    bottom = column_showing(columns, fall.last).hem()
+    expect (arrows[0].center.x - clear_of_frame(bottom.x)).abs() < 6
+      and arrows[0].center.y > bottom.y
+    expect is_plainly(arrows[0].color, colors[fall.rival].lit(1.3))
+  }
+}
+
+fn expect_true_beads(sky: [Piece], columns: [Drawn], rivalry: Rivalry, colors: [Color]) {
+  for column in columns {
+    if column.ruling.first == column.ruling.heard { continue }
+    var scored = List.filled(colors.size, 0)
+    for whistle in rivalry.whistles[column.ruling.first..column.ruling.heard] {
+      scored[whistle.rival] += whistle.points
+    }
+
+    hem = column.hem()
+    below = Box { left: hem.x - 6, top: hem.y, right: hem.x + 6, bottom: hem.y + 110 }
+    best =
+      List.filled_by(colors.size, rival => rival).filter(rival => scored[rival] == scored.max())
+    expect best.any(rival => not ink_in(sky, below, colors[rival].lit(1.2)).is_empty())
+  }
+}
+
+// Each tick on the shore is below a column, and has the date of that column's first whistle.
+fn expect_true_dates(pieces: [Piece], columns: [Drawn], rivalry: Rivalry) {
+  shore = ink_in(pieces, Box { left: 44, top: 1155, right: 2356, bottom: 1200 }, ivory)
+  ticks = shore.filter(piece => piece.center.y < 1168)
+  expect not ticks.is_empty()
+  for tick in ticks {
+    column =
+      columns.min_by(each => (each.hem().x - tick.center.x).abs()) else panic("it has columns")
+    expect column.ruling.first < column.ruling.heard
+    date = captions.stamp(rivalry, column.ruling.first)
+    reach = width_of(date, 19) / 2
+    x = tick.center.x.clamp(52 + reach, 2348 - reach)
+    place = Box { left: x - reach - 20, top: 1168, right: x + reach + 20, bottom: 1200 }
+    expect spells(ink_in(shore, place, ivory), date, 19)
+  }
+}
+
 fn expect_a_true_poster(rivalry: Rivalry) {
   picture = picture_of(poster.draw(rivalry, "Dishes"))
   colors = palette.colors_of(scores_at(rivalry, rivalry.whistles.size))
@@ -183,7 +274,18 @@ fn expect_a_true_poster(rivalry: Rivalry) {
   expect_true_bands(columns, colors)
   expect_true_chips(columns, colors)
   expect_a_true_lake(curtain.rest, rivalry, colors)
-  expect_true_captions(picture, story_of(rivalry), rivalry, colors)
+  story = story_of(rivalry)
+  expect_true_captions(picture, story, rivalry, colors)
+
+  // The gold piping along the curtain's edges comes before the frame.
+  frame = curtain.rest.find_where(piece => piece.center.y < 44) else panic("there's a frame")
+  sky = curtain.rest[frame..].filter(
+    piece => 44 < piece.center.y < 1175 and 44 < piece.center.x < 2356
+  )
+  expect_true_counts(sky, columns)
+  expect_true_emblems(sky, columns, story, colors)
+  expect_true_beads(sky, columns, rivalry, colors)
+  expect_true_dates(curtain.rest, columns, rivalry)
 }
 
 const sample_log: [u8] = embed "../samples/dishes.csv"
@@ -220,4 +322,20 @@ test "so is that of a dozen winners with long names" {
   set_time_limit(120s)
   log = List.filled_by(12, i => "2026-03-05,Wolfgang {i} Amadeus Theophilus Mozart the Younger,7\n")
   expect_a_true_poster(read_log(log.join("")))
+}
+
+test "so is that of a hundred thousand changes of leader" {
+  set_time_limit(120s)
+  expect_a_true_poster(daily("AB" + "BAAB".repeat(each(50_000, 120_000))))
+}
+
+test "the crown stays over a short reign that the decisive whistle began or ended" {
+  set_time_limit(120s)
+  expect_a_true_poster(daily("ABB" + "AABB".repeat(300) + each("BBB", "BBBAAAAA")))
+}
+
+test "the crown isn't cut by the count on a seam" {
+  set_time_limit(120s)
+  season = Season { rivals: 25, events: 348, scoring: :scramble, pace: :all_at_once, seed: 16 }
+  expect_a_true_poster(season.rivalry())
 }
