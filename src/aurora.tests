@@ -55,3 +55,18 @@ test "a whistle's ripple bends every row, and moves right as it climbs" {
   expect crests.is_sorted() and crests[0] < crests[row_count - 1]
   expect aurora.drape.ripple_at(start - 20, 0) == 0
 }
+
+// Without its second whistle, the rivalry has the same bands and no seams either.
+test "a ripple moves the tiles themselves, in every row" {
+  (rippled, calm) = (daily("AAA"), daily("AA"))
+  with_it = aurora_of(rippled, story_of(rippled))
+  without = aurora_of(calm, story_of(calm))
+  start = with_it.columns.find_where(column => column.heard == 2) else panic("it has a column")
+  for row in 0..row_count {
+    lifts = List.filled_by(12, i => {
+      without.drape.cell(start + i, row).center().y - with_it.drape.cell(start + i, row).center().y
+    })
+
+    expect lifts.any(lift => lift > 8) and lifts.any(lift => lift < -2)
+  }
+}

@@ -23,6 +23,36 @@ test "a dead heat" {
   ]
 }
 
+test "each caption names its own rival" {
+  expect told(
+    read_log("2026-01-01,Ann\n2026-06-01,Bo,1500\n2026-06-02,Cy,4000\n2026-06-03,Di,4001")
+  )
+    == [
+      "Ann rules: 151 days, from 1 Jan",
+      "Bo sinks: From 1,499 up to 2,501 down",
+      "Di takes the sky: 3 Jun, ahead for good",
+    ]
+}
+
+test "a lead that only shrinks is a slip" {
+  expect told(daily("AAABB"))[1] == "Ann slips: From 3 up to 1 up"
+}
+
+test rounded_down {
+  1s       => "1 second"
+  59s      => "59 seconds"
+  60s      => "1 minute"
+  3599s    => "59 minutes"
+  1h       => "1 hour"
+  24h - 1s => "23 hours"
+  48h - 1s => "1 day"
+}
+
+test "a caption's date is the one that was written, whatever its offset" {
+  expect told(read_log("2026-03-05T23:30-05:00,Ann\n2026-04-01T00:30+09:00,Bo,2"))[2]
+    == "Bo takes the sky: 1 Apr, ahead for good"
+}
+
 test "a log with one date is told in whistles" {
   expect told(read_log("2026-03-05,Ann\n2026-03-05,Ann")) == [
     "Ann rules: 2 whistles, from whistle 1",

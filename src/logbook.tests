@@ -56,6 +56,63 @@ test "a log with no points is refused" {
   expect read_log(each("", "when,who\n", "2026-03-05,Ann,0")) fails :no_points
 }
 
+type Spelling = Int where 0 <= it <= 4
+type Minutes = Int where 0 <= it <= 5
+type Zone = Int where -1 <= it <= 1
+data Row { spelling: Spelling, minutes: Minutes, zone: Zone, points: u8? }
+
+// There are few names and times, so that rows often share them.
+const spellings = [("Åse", 0), ("åSE", 0), ("Ase", 1), ("Lee, Jr", 2), ("LEE, JR", 2)]
+
+fn log_of(rows: [Row], has_header: Bool) -> List<Text> {
+  lines = rows.map(row => {
+    when = "2026-03-05T{12 + row.zone}:0{row.minutes}{["-01:00", "", "+01:00"][row.zone + 1]}"
+    (who, points) = ("\"{spellings[row.spelling].0}\"", row.points.map(n => "{n}") else "")
+    if has_header { "{points},{who},note,{when}" } else { "{when},{who},{points}" }
+  })
+
+  if has_header { ["score,name,notes,time"] + lines } else { lines }
+}
+
+test "every point in a log goes to its scorer once, in order of time" (
+  rows: List<Row>,
+  has_header: Bool,
+) {
+  var people = List<Int>(), names = List<Text>()
+  for row in rows {
+    (name, person) = spellings[row.spelling]
+    if not people.has(person) {
+      people.push(person)
+      names.push(name)
+    }
+  }
+
+  var events = List<(Int, Int)>()
+  for minutes in 0..=5 {
+    for row in rows.filter(each => each.minutes == minutes and each.points != 0) {
+      rival = people.find(spellings[row.spelling].1) else panic("everyone is listed")
+      events.push((rival, Int(row.points else 1)))
+    }
+  }
+
+  log = log_of(rows, has_header).join("\n")
+  if events.is_empty() {
+    expect read_log(log) fails :no_points
+    return
+  }
+
+  rivalry = read_log(log)
+  expect rivalry.names == names
+  expect rivalry.whistles.map(whistle => (Int(whistle.rival), Int(whistle.points))) == events
+}
+
+test "one bad row, wherever it is, spoils the whole log" (rows: List<Row>, position: u8) {
+  var lines = log_of(rows, false)
+  at = Int(position) % (lines.size + 1)
+  lines.insert(at, each("2026-13-05,Ann", "2026-03-05,", "2026-03-05,Ann,x", "2026-03-05"))
+  expect read_log(lines.join("\n")) fails :bad_row(line, _) and line == at + 1
+}
+
 test "a damaged log is read or refused, and never panics" (position: u16, new_byte: u8?) {
   var log = copy "when,who,points\n2026-03-05T21:30:00+01:00,\"Åse\",2\n2026-03-06,Bo,\n".bytes
   at = Int(position) % log.size

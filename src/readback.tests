@@ -176,6 +176,13 @@ fn expect_true_captions(picture: Picture, story: Story, rivalry: Rivalry, colors
   }
 }
 
+fn expect_a_true_heading(pieces: [Piece], title: Str, rivalry: Rivalry) {
+  sky = Box { left: 140, top: 60, right: 2260, bottom: 170 }
+  expect spells_to_fit(ink_in(pieces, sky, ivory), title, 72, 2080)
+  below = Box { ..sky, top: 170, bottom: 207 }
+  expect spells_to_fit(ink_in(pieces, below, pale_blue), captions.subtitle(rivalry), 22, 2080)
+}
+
 fn Drawn.hem(self) -> Point { @cells[0].center }
 
 fn Drawn.top(self) -> Point { @cells[47].center }
@@ -274,6 +281,7 @@ fn expect_a_true_poster(rivalry: Rivalry) {
   expect_true_bands(columns, colors)
   expect_true_chips(columns, colors)
   expect_a_true_lake(curtain.rest, rivalry, colors)
+  expect_a_true_heading(curtain.rest, "Dishes", rivalry)
   story = story_of(rivalry)
   expect_true_captions(picture, story, rivalry, colors)
 

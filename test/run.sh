@@ -56,3 +56,9 @@ if [ "$tiles" -lt 30000 ] || [ "$tiles" -gt 45000 ]; then
   echo "expected 30,000 to 45,000 tiles, but got $tiles"
   exit 1
 fi
+
+# Each of 20,000 rivals passes the one before.
+awk 'BEGIN { for (i = 1; i <= 20000; i++) printf "2026-03-05,P%d,%d\n", i, i }' > crowd.csv
+expect_exit 0 "$PROGRAM" crowd.csv
+expect_text out 'P19999 19999, P20000 20000.'
+expect_text out 'P20000 takes the sky'
