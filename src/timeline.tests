@@ -1,4 +1,4 @@
-import ./examples { Turn, Turns, daily, rivalry_of }
+import ./examples { Season, Turn, Turns, daily, rivalry_of }
 import ./rivalry { Rivalry }
 import ./story
 
@@ -53,4 +53,11 @@ test "the first whistle opens alone, and the final score has room" (turns: Turns
   for column in columns[1..] {
     expect opening_columns <= column <= column_count - closing_columns
   }
+}
+
+test "seams are only shared when there are more than three dozen changes" (season: Season) {
+  var seams = seam_columns(season.rivalry())
+  is_crowded = seams.size > 36
+  if is_crowded { seams.dedup() }
+  expect seams.size < 2 or least_gap(seams) >= (if is_crowded { 8 } else { 3 })
 }
