@@ -23,7 +23,7 @@
 - The first whistle starts a reign, but isn't a change of leader.
 - A shared seam with an even count leaves the bands the same way up. From 10,000 on, its count is rounded down, as in ×12K.
 - Rounding can move a tile between two rivals of whom neither scored. It gets a chip like any other.
-- The longest reign is measured in time, and then in whistles. The last reign ends at the last event.
+- The longest reign is measured in time, and then in whistles. The last reign ends at the last event. Its caption rounds down to whole days, hours, minutes or seconds.
 - The worst collapse is the largest fall in points from a lead over the best of the others. Points behind count only up to the size of that lead.
 - The decisive whistle is the one after which the winner was never caught. In a dead heat it's the one that drew level, and everyone on the top score wears a crown.
 - The star stands over the decisive whistle's column, and the arrow below the one where the collapse hit bottom. The crown stands over its reign, and on top of the star if there's no room beside it.
