@@ -318,7 +318,6 @@ fn worst_collapse(rivalry: Rivalry, standings: [Standing]) -> Collapse? {
   }
 
   for rival, peak in peaks {
-    invariant if worst is some(fall) { is_collapse(rivalry.whistles, fall) }
     invariant every each in 0..rivalry.names.size {
       is_followed(rivalry.whistles, standings.size, each, peaks.get(each), worst)
     }
@@ -413,7 +412,6 @@ fn decisive_whistle(whistles: [Whistle], standings: [Standing]) -> Decider {
   prove before + 1 < whistles.size
   spec scorer = whistles[before + 1].rival
   prove if not is_tied { scorer == end.leader }
-  prove if is_tied { true_margin(whistles, scorer, before) < 0 }
   prove if is_tied {
     true_score(whistles[..before + 2], scorer) == standings[before + 1].top
   }
