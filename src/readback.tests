@@ -177,7 +177,7 @@ fn expect_true_captions(picture: Picture, story: Story, rivalry: Rivalry, colors
 }
 
 fn expect_a_true_heading(pieces: [Piece], title: Str, rivalry: Rivalry) {
-  sky = Box { left: 140, top: 60, right: 2260, bottom: 170 }
+  sky = Box { left: 160, top: 60, right: 2240, bottom: 170 }  // Stars may shine just outside this.
   expect spells_to_fit(ink_in(pieces, sky, ivory), title, 72, 2080)
   below = Box { ..sky, top: 170, bottom: 207 }
   expect spells_to_fit(ink_in(pieces, below, pale_blue), captions.subtitle(rivalry), 22, 2080)
