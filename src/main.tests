@@ -42,6 +42,13 @@ test "the log is never overwritten, and a bad log leaves the output alone" with 
   })
 }
 
+test "nor is a log that came through a pipe" with scenarios {
+  with_tool(() => {
+    expect run_command("-o log.csv", input: small_log).exit_code == 2
+    expect read_file("log.csv") == small_log
+  })
+}
+
 test "a poster that can't be saved exits with 3" with scenarios {
   with_tool(() => {
     expect run_command("log.csv -o nowhere/a.svg").exit_code == 3

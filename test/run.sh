@@ -33,7 +33,7 @@ ln log.csv hard.csv
 ln -s log.csv soft.csv
 for arguments in '-o log.csv < log.csv' 'log.csv -o hard.csv' 'log.csv -o soft.csv' \
   'soft.csv -o log.csv' 'log.csv >> log.csv' 'log.csv 1<> log.csv' '-o - < log.csv >> log.csv' \
-  'log.csv -o /dev/stdout >> log.csv'; do
+  'log.csv -o /dev/stdout >> log.csv' '-o log.csv <> log.csv'; do
   expect_exit 2 sh -c "\"\$PROGRAM\" $arguments"
   expect_text err 'would overwrite the log'
   cmp log.csv kept.csv
