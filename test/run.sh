@@ -39,6 +39,26 @@ for arguments in '-o log.csv < log.csv' 'log.csv -o hard.csv' 'log.csv -o soft.c
   cmp log.csv kept.csv
 done
 
+# Takes a log, and a command that feeds it to `whistle`. Tries each way of writing back to the log.
+expect_log_kept() {
+  printf "$1" | tee kept.csv > log.csv
+  for way_out in '-o log.csv' '-o hard.csv' '-o soft.csv' '>> log.csv' '1<> log.csv' \
+    '-o /dev/stdout >> log.csv'; do
+    expect_exit 2 sh -c "whistle() { \"\$PROGRAM\" \"\$@\" $way_out; }; $2"
+    expect_text err 'would overwrite'
+    cmp log.csv kept.csv
+  done
+}
+
+events='2026-03-05,Ann\n2026-03-06,Bo\n'
+for way_in in 'whistle log.csv' 'whistle < log.csv' 'whistle <> log.csv' \
+  'whistle /dev/stdin < log.csv' 'cat log.csv | whistle' 'cat log.csv | whistle /dev/stdin'; do
+  expect_log_kept "$events" "$way_in"
+done
+
+expect_log_kept "when,who\noops\n$events" 'grep -v oops log.csv | whistle'
+expect_log_kept "The \"Dish War\"\n$events" '{ read -r title; whistle; } < log.csv'
+
 expect_exit 2 "$PROGRAM" missing
 expect_text err 'no such file or folder'
 
