@@ -42,7 +42,7 @@ table heading_of(word: Str) -> Heading {
 fn read_header(row: [Text]) -> Columns? {
   headings = row.map(cell => heading_of(unicode.name_key(cell)))
   if headings.all(heading => heading == :other) { return none }
-  if row.any(cell => read_time(unicode.trim(cell)) is not none) { return none }
+  if has_a_time(row) { return none }
 
   for known in [Heading.when, :who, :points] {
     if headings.count(heading => heading == known) > 1 { fail Mistake.bad_header }
@@ -55,6 +55,8 @@ fn read_header(row: [Text]) -> Columns? {
     width: row.size,
   }
 }
+
+fn has_a_time(row: [Text]) -> Bool { row.any(cell => read_time(unicode.trim(cell)) is not none) }
 
 // Returns the true time and the time on the writer's clock. They differ only if there's an offset.
 fn read_time(text: Str) -> (Moment, Moment)? {
@@ -127,4 +129,15 @@ pub fn read_log(bytes: [u8]) -> Rivalry {
   if reading.whistles.is_empty() { fail LogError.no_points }
   reading.whistles.sort_by(whistle => whistle.at)
   Rivalry { names: reading.names, whistles: reading.whistles }
+}
+
+// Whether the start of some file has a dated row, as a log has even if it has mistakes too.
+pub fn looks_like_a_log(start: [u8]) -> Bool {
+  text = start.utf8_lossy()
+  var reader = csv.reader(text, ',')
+  while (reader.next() catch _ { return false }) {
+    if reader.row.size > 1 and has_a_time(reader.row) { return true }
+  }
+
+  false
 }

@@ -120,3 +120,7 @@ test "a damaged log is read or refused, and never panics" (position: u16, new_by
   rivalry = read_log(log) catch _ { return }
   expect rivalry.final_scores().sum() > 0
 }
+
+test "any log with an event looks like one" (rows: List<Row>, has_header: Bool) {
+  expect looks_like_a_log(log_of(rows, has_header).join("\n")) == (rows.size > 0)
+}

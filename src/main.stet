@@ -15,6 +15,9 @@ claim before io.save_or_print(_, _) {
   }
 }
 
+// The place that's written to is one in which no log was found.
+claim before io.save_or_print(out, _) { holds_a_log(out) returned false }
+
 claim never uses files except [files.read, io.save_or_print]
 
 const sample_log: [u8] = embed "../samples/dishes.csv"
@@ -39,13 +42,15 @@ type Failure = bad_log(Text) | cannot_start(Text) | cannot_write(Text)
 
 type WouldOverwrite {}
 
+// The file behind a standard stream. Where the system won't say, the poster still has to be drawn.
+fn redirected_file(stream: Path) -> system.Stat? {
+  found = try (io.stat(stream) catch _ { none })
+  if found.kind == :file { found } else { none }
+}
+
 // The file that the poster would go into, if it's there already.
 fn output_file(options: Options) -> system.Stat? {
-  if options.out?.path() is some(path) { return io.stat(path) }
-
-  // Where the system won't say what standard output is, the poster still has to be printed.
-  printed = try (io.stat("/dev/stdout") catch _ { none })
-  if printed.kind == :file { printed } else { none }
+  if options.out?.path() is some(path) { io.stat(path) } else { redirected_file("/dev/stdout") }
 }
 
 fn refuse_to_overwrite(log: system.Stat, options: Options) {
@@ -61,9 +66,29 @@ fn read_input(options: Options) -> List<u8> {
     return io.reader(path).read_all()
   }
 
-  file = io.open_stdin() else return io.read_stdin()
-  refuse_to_overwrite(file.stat(), options)
-  file.read_all()
+  if io.open_stdin() is some(file) {
+    refuse_to_overwrite(file.stat(), options)
+    return file.read_all()
+  }
+
+  // It may be a file all the same, which the shell has begun to read or has opened for writing too.
+  if redirected_file("/dev/stdin") is some(log) { refuse_to_overwrite(log, options) }
+  io.read_stdin()
+}
+
+// A pipe hides where the log came from, so this goes by what's in the output. One that can't be
+// read wasn't the source.
+fn holds_a_log(out: Path?) -> Bool {
+  path = out else "/dev/stdout"
+  var start = List<u8>()
+  {
+    if io.stat(path)?.kind != :file { return false }
+    io.open(path).read_with(max_bytes: 64 * 1024, chunk => start.extend(chunk))
+  } catch _ {
+    return false
+  }
+
+  logbook.looks_like_a_log(start)
 }
 
 fn warn_of_renamed(rivalry: Rivalry) {
@@ -84,11 +109,14 @@ fn run(options: Options) {
   }
 
   rivalry = logbook.read_log(input) catch e { fail Failure.bad_log(e.message()) }
+  out = options.out?.path()
+  if holds_a_log(out) {
+    fail Failure.cannot_start("the poster would overwrite a log")
+  }
+
   warn_of_renamed(rivalry)
   picture = poster.draw(rivalry, options.title)
-  io.save_or_print(options.out?.path(), add => add(picture)) catch e {
-    fail Failure.cannot_write("{e}")
-  }
+  io.save_or_print(out, add => add(picture)) catch e { fail Failure.cannot_write("{e}") }
 }
 
 fn report(exit_code: u8, message: Str) -> u8 {

@@ -49,6 +49,14 @@ test "nor is a log that came through a pipe" with scenarios {
   })
 }
 
+test "an earlier poster is replaced, even if its title is like a row of a log" with scenarios {
+  with_tool(() => {
+    expect run_command("log.csv -o cards.svg --title 'Cards, 2026-03-05, Ann'") == CommandResult {}
+    expect run_command("-o cards.svg", input: "2026-03-05,Cy") == CommandResult {}
+    expect (read_file("cards.svg") else "").contains("Final score: Cy 1.")
+  })
+}
+
 test "a poster that can't be saved exits with 3" with scenarios {
   with_tool(() => {
     expect run_command("log.csv -o nowhere/a.svg").exit_code == 3
