@@ -12,6 +12,15 @@ test "events are put in order of time, and those at one time keep the log's orde
     == "D+1 B+1 C+1 A+1"
 }
 
+test "events a microsecond apart are put in order too" {
+  (later, earlier) = each(
+    ("12:00:00.000002", "12:00:00.000001"),
+    ("12:00:00.0009Z", "12:00:00.0001Z"),
+    ("12:00:00.123457", "13:00:00.123456789+01:00"),
+  )
+  expect scorers("2026-03-05T{later},Bo\n2026-03-05T{earlier},Ann") == "Ann+1 Bo+1"
+}
+
 test "an offset counts for the order, but the date stays as it was written" {
   rivalry = read_log("2026-03-05T23:30:00-05:00,Ann\n2026-03-06T01:00Z,Bo")
   expect rivalry.whistles.map(whistle => whistle.rival) == [1, 0]
