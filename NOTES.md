@@ -15,7 +15,7 @@
 7. A log with a mistake is refused and never half drawn, and the poster never overwrites the log.
 
 ## Other rules
-- Events at the same time count in the order of the log. A time with no offset is taken as UTC, and dates are shown as they were written.
+- Times are read to the microsecond, and events at the same time count in the order of the log. A time with no offset is taken as UTC, and dates are shown as they were written.
 - Printing the poster into the log, as with `>> log.csv`, is refused too. A pipe hides where the log came from, so the poster isn't written to any file that begins as CSV with a dated row. But `> log.csv` empties the log before the program starts.
 - Points are whole numbers. A row with 0 adds a rival but no whistle, and a negative or fractional score is refused. So is a log with no points at all.
 - A header's columns are `when` (or `date`, `time`), `who` (or `name`, `player`, `rival`) and `points` (or `score`).

@@ -66,11 +66,10 @@ fn read_time(text: Str) -> (Moment, Moment)? {
   rest = time_text else return (date.start_of_day(), date.start_of_day())
 
   zone_at = rest.bytes.find_where(byte => byte is 'Z' | '+' | '-') else rest.size
-  clock = date.at(try time.TimeOfDay.parse(rest.bytes[..zone_at]))
-  if zone_at == rest.size { return (clock, clock) }
-
-  at = try time.parse("{date}T{time.time_of_day(clock)}{rest[zone_at..]}")
-  (at, clock)
+  (hour, zone) = (rest[..zone_at], rest[zone_at..])
+  local = "{date_text}T{hour}{if hour.size == "21:30".size { ":00" } else { "" }}"
+  clock = try time.parse("{local}Z")
+  if zone.is_empty() { (clock, clock) } else { (try time.parse(local + zone), clock) }
 }
 
 type Reading {
