@@ -74,6 +74,11 @@ test "the subtitle says when some rivals aren't on the lake" {
   expect subtitle(crowd) == "2 Jan 1970 · 1 whistle · top 10 of 14 rivals on the ice"
 }
 
+test "the subtitle's dates don't run backward across time zones" {
+  expect subtitle(read_log("2026-03-06T01:00Z,Ann\n2026-03-05T23:30-05:00,Bo"))
+    == "5 Mar 2026 – 6 Mar 2026 · 2 whistles"
+}
+
 test "every caption can be spelled in tiles" (turns: Turns, name: Text) {
   rivalry = Rivalry { ..rivalry_of(turns), names: [name, "Bo", "Cy", "Di"] }
   expect told(rivalry).all(line => alphabet.can_spell(line))
