@@ -79,6 +79,22 @@ test "the subtitle's dates don't run backward across time zones" {
     == "5 Mar 2026 – 6 Mar 2026 · 2 whistles"
 }
 
+type Hour = Int where 10 <= it <= 23
+type Zone = Int where -12 <= it <= 12
+type Written = List<(Hour, Zone, Bool)> where it.size > 0
+
+test "the subtitle spans just the dates that were written, in whatever zones" (events: Written) {
+  var log = "", days = List<Int>()
+  for (hour, zone, is_next_day) in events {
+    day = 5 + Int(is_next_day)
+    log += "2026-03-0{day}T{hour}:00{if zone < 0 { "-" } else { "+" }}{zone.abs().zero_pad(2)}:00,Ann\n"
+    days.push(day)
+  }
+
+  dates = [5, 6].filter(day => days.has(day)).map(day => "{day} Mar 2026")
+  expect subtitle(read_log(log)).starts_with("{dates.join(" – ")} · ")
+}
+
 test "every caption can be spelled in tiles" (turns: Turns, name: Text) {
   rivalry = Rivalry { ..rivalry_of(turns), names: [name, "Bo", "Cy", "Di"] }
   expect told(rivalry).all(line => alphabet.can_spell(line))
