@@ -84,10 +84,10 @@ fn rounded_down(length: Duration) -> Text {
 }
 
 pub fn subtitle(rivalry: Rivalry) -> Text {
-  (first, last) = (
-    full_date(rivalry.whistles[0].clock),
-    full_date(rivalry.whistles[rivalry.whistles.size - 1].clock),
-  )
+  // Across time zones, the first whistle needn't have the earliest date.
+  clocks = rivalry.whistles.map(whistle => whistle.clock)
+  (some(earliest), some(latest)) = (clocks.min(), clocks.max()) else panic("somebody has scored")
+  (first, last) = (full_date(earliest), full_date(latest))
   var parts: List<Text> = [
     if first == last { first } else { "{first} – {last}" },
     rivalry.whistles.size.with_noun("whistle", "whistles"),
@@ -108,8 +108,10 @@ pub fn stamp(rivalry: Rivalry, whistle: Size) -> Text {
   hour = time.time_of_day(clock)
   hour_text = "{hour.hour.zero_pad(2)}:{hour.minute.zero_pad(2)}"
   if last.at - first.at < 1m { return "whistle {whistle + 1}" }
-  if time.date(first.clock) == time.date(last.clock) { return hour_text }
-  if time.date(first.clock).year != time.date(last.clock).year { return full_date(clock) }
+
+  (date, ends) = (time.date(clock), [time.date(first.clock), time.date(last.clock)])
+  if ends.all(end => end == date) { return hour_text }
+  if ends.any(end => end.year != date.year) { return full_date(clock) }
   if last.at - first.at < 72h and hour_text != "00:00" {
     return "{day_and_month(clock)} {hour_text}"
   }

@@ -68,6 +68,13 @@ test "a time has as much detail as the length of the rivalry calls for" {
   expect stamp(read_log("0001-03-05,A\n9999-12-31,A"), 1) == "31 Dec 9999"
 }
 
+test "a time keeps its date, or its year, if that isn't the one at both ends of the log" {
+  expect stamp(read_log("2026-03-05T09:00Z,A\n2026-03-06T01:00+09:00,B\n2026-03-05T23:00Z,A"), 1)
+    == "6 Mar 01:00"
+  expect stamp(read_log("2026-01-01T01:00Z,A\n2025-12-31T23:00-05:00,B\n2026-12-31,A"), 1)
+    == "31 Dec 2025"
+}
+
 test "the subtitle says when some rivals aren't on the lake" {
   expect subtitle(daily("AB")) == "2 Jan 1970 – 3 Jan 1970 · 2 whistles"
   crowd = Rivalry { ..daily("A"), names: List.filled_by(14, i => "{i}") }
