@@ -59,6 +59,10 @@ done
 expect_log_kept "when,who\noops\n$events" 'grep -v oops log.csv | whistle'
 expect_log_kept "The \"Dish War\"\n$events" '{ read -r title; whistle; } < log.csv'
 
+printf '2026-03-05,Ann\n' > log.csv
+ln -s loop.svg loop.svg
+expect_exit 3 "$PROGRAM" log.csv -o loop.svg
+
 expect_exit 2 "$PROGRAM" missing
 expect_text err 'no such file or folder'
 
