@@ -59,9 +59,15 @@ done
 expect_log_kept "when,who\noops\n$events" 'grep -v oops log.csv | whistle'
 expect_log_kept "The \"Dish War\"\n$events" '{ read -r title; whistle; } < log.csv'
 
+# An output that can't be written exits with 3, wherever the log came from.
 printf '2026-03-05,Ann\n' > log.csv
 ln -s loop.svg loop.svg
-expect_exit 3 "$PROGRAM" log.csv -o loop.svg
+for way_in in '"$PROGRAM" log.csv' '"$PROGRAM" < log.csv' '"$PROGRAM" <> log.csv' \
+  'cat log.csv | "$PROGRAM"' '"$PROGRAM" --sample'; do
+  for way_out in '-o loop.svg' "-o $(printf '%0300d' 0).svg" '-o .' '>&-'; do
+    expect_exit 3 sh -c "$way_in $way_out"
+  done
+done
 
 expect_exit 2 "$PROGRAM" missing
 expect_text err 'no such file or folder'
