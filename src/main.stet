@@ -40,8 +40,6 @@ Options is cli.Cli {
 
 type Failure = bad_log(Text) | cannot_start(Text) | cannot_write(Text)
 
-type WouldOverwrite {}
-
 // The file behind a standard stream. Where the system won't say, the poster still has to be drawn.
 fn redirected_file(stream: Path) -> system.Stat? {
   found = try (io.stat(stream) catch _ { none })
@@ -50,11 +48,14 @@ fn redirected_file(stream: Path) -> system.Stat? {
 
 // The file that the poster would go into, if it's there already.
 fn output_file(options: Options) -> system.Stat? {
-  if options.out?.path() is some(path) { io.stat(path) } else { redirected_file("/dev/stdout") }
+  path = options.out?.path() else return redirected_file("/dev/stdout")
+  io.stat(path) catch e { fail Failure.cannot_write("{e}") }
 }
 
 fn refuse_to_overwrite(log: system.Stat, options: Options) {
-  if output_file(options) is some(output) and output.is_same_file(log) { fail WouldOverwrite {} }
+  if output_file(options) is some(output) and output.is_same_file(log) {
+    fail Failure.cannot_start("the poster would overwrite the log")
+  }
 }
 
 // Refuses to go on if the log and the output are one file, even by way of `< log.csv` or
@@ -101,13 +102,7 @@ fn warn_of_renamed(rivalry: Rivalry) {
 }
 
 fn run(options: Options) {
-  input = read_input(options) catch e {
-    fail Failure.cannot_start(match e {
-      WouldOverwrite(_) => "the poster would overwrite the log"
-      io.Error(error) => "{error}"
-    })
-  }
-
+  input = read_input(options) catch io.Error(error) { fail Failure.cannot_start("{error}") }
   rivalry = logbook.read_log(input) catch e { fail Failure.bad_log(e.message()) }
   out = options.out?.path()
   if holds_a_log(out) {
