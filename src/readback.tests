@@ -347,3 +347,32 @@ test "the crown isn't cut by the count on a seam" {
   season = Season { rivals: 25, events: 348, scoring: :scramble, pace: :all_at_once, seed: 16 }
   expect_a_true_poster(season.rivalry())
 }
+
+test "a long name leaves room for the verb of its caption" {
+  set_time_limit(120s)
+  name = "Maria Fernanda de la Cruz Rodríguez"
+  rivalry = read_log("2026-03-05,Bo\n2026-03-06,{name},2")
+  pieces = picture_of(poster.draw(rivalry, "Dishes")).pieces
+  color = palette.colors_of([1, 2])[1].lit(1.2)
+  ink = ink_in(pieces, Box { left: 1715, top: 1728, right: 2347, bottom: 1808 }, color)
+  expect spells_to_fit(ink, name, 40, 2312.0 / 3 - 175, ending: " takes the sky")
+}
+
+test "a number that's too long for its place is rounded down, and not cut off" {
+  set_time_limit(120s)
+  log = "2026-03-05,Ann,865722837700\n2026-03-06,Bo,1623235859000\n"
+    + List.filled_by(8, i => "2026-03-07,P{i}\n").join("")
+  pieces = picture_of(poster.draw(read_log(log), "Dishes")).pieces
+  for (left, right, top, bottom, text, height, room) in [
+    (74.0, 299.0, 1610.0, 1655.0, "865,722M", 26.0, 191.2),
+    (299.0, 524.0, 1610.0, 1655.0, "1,623B", 26.0, 191.2),
+    (945.0, 1576.0, 1808.0, 1865.0, "From 865,722M up to 757,513M down", 25.0, 2312.0 / 3 - 175),
+  ] {
+    expect spells_to_fit(
+      ink_in(pieces, Box { left, top, right, bottom }, ivory),
+      text,
+      height,
+      room,
+    )
+  }
+}

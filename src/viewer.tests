@@ -208,15 +208,15 @@ pub fn spells(ink: [Piece], text: Str, height: F64) -> Bool {
 }
 
 // The same, for text that shrinks to fit its room. Below a height of 16 it stops at an ellipsis,
-// but has to use the room that it has.
-pub fn spells_to_fit(ink: [Piece], text: Str, height: F64, room: F64) -> Bool {
-  fitting = min(height, height * room / width_of(text, height))
-  if fitting >= 16 { return spells(ink, text, fitting) }
+// but has to use the room that it has. The ending comes after that, and has to be whole.
+pub fn spells_to_fit(ink: [Piece], text: Str, height: F64, room: F64, ending: Str = "") -> Bool {
+  fitting = min(height, height * room / width_of(text + ending, height))
+  if fitting >= 16 { return spells(ink, text + ending, fitting) }
 
   var start = ""
   for letter in text.chars {
     start.push_char(letter)
-    shortened = "{start.trim_end()}…"
+    shortened = "{start.trim_end()}…{ending}"
     if room - 45 < width_of(shortened, 16) <= room and spells(ink, shortened, 16) { return true }
   }
 
