@@ -12,7 +12,7 @@ import ./rivalry { Rival, Rivalry }
 import ./shape { Point, point }
 import ./viewer {
   Box, Cell, Picture, Piece, box_of, ink_in, is_plainly, is_shade_of, picture_of, sightings_of,
-  spells, spells_to_fit,
+  spells, spells_to_fit, spells_whole,
 }
 import ./story { Story, story_of }
 
@@ -107,6 +107,16 @@ fn top_ten(scores: [Int]) -> List<Int> {
   })
 }
 
+// A score is exact if there's room. If not, it's rounded down and keeps four figures or more.
+fn shows_score(ink: [Piece], score: Int, room: F64) -> Bool {
+  exact = score.with_commas()
+  if width_of(exact, 16) <= room { return spells_whole(ink, exact, 26, room) }
+  [(6, "M"), (9, "B"), (12, "T")].any(((zeros, unit)) => {
+    figures = score / (10).pow(zeros)
+    figures >= 1000 and spells_whole(ink, "{figures.with_commas()}{unit}", 26, room)
+  })
+}
+
 // Each rival has a parka in their band's color, with their name and score below it. Only the
 // winners have crowns.
 fn expect_a_true_lake(pieces: [Piece], rivalry: Rivalry, colors: [Color]) {
@@ -125,7 +135,7 @@ fn expect_a_true_lake(pieces: [Piece], rivalry: Rivalry, colors: [Color]) {
     score =
       ink_in(lake, Box { left: x - room / 2, top: 1610, right: x + room / 2, bottom: 1655 }, ivory)
     expect spells_to_fit(name, rivalry.names[rival], 30, room - 34)
-    expect spells_to_fit(score, scores[rival].with_commas(), 26, room - 34)
+    expect shows_score(score, scores[rival], room - 34)
 
     chest = lake
         .filter(piece => (piece.center - point(x, 1420)).length() < 14)
@@ -164,15 +174,21 @@ fn expect_true_captions(picture: Picture, story: Story, rivalry: Rivalry, colors
     expect is_plainly(sign.color, color)
 
     (heading, some(headline)) = sentences[2 + 2 * i].cut_text(": ") else panic("it has a heading")
-    expect headline.starts_with(rival.map(it => "{rivalry.names[it]} ") else "Nobody ")
-    for (text, top, bottom, height, shade) in [
-      (heading, 1680.0, 1728.0, 22.0, pale_blue),
-      (headline, 1728.0, 1808.0, 40.0, color),
-      (sentences[3 + 2 * i], 1808.0, 1865.0, 25.0, ivory),
-    ] {
-      ink = ink_in(panel, Box { left: left + 130, top, right: left + 762, bottom }, shade)
-      expect spells_to_fit(ink, text, height, 2312.0 / 3 - 175)
-    }
+    subject = rival.map(it => rivalry.names[it]) else "Nobody"
+    expect headline.starts_with("{subject} ")
+
+    // Only a name may be cut short.
+    (box, room) =
+      (Box { left: left + 130, top: 1680, right: left + 762, bottom: 1865 }, 2312.0 / 3 - 175)
+    expect spells_whole(ink_in(panel, Box { ..box, bottom: 1728 }, pale_blue), heading, 22, room)
+    expect spells_whole(
+      ink_in(panel, Box { ..box, top: 1808 }, ivory),
+      sentences[3 + 2 * i],
+      25,
+      room,
+    )
+    ink = ink_in(panel, Box { ..box, top: 1728, bottom: 1808 }, color)
+    expect spells_to_fit(ink, subject, 40, room, ending: headline.trim_prefix(subject))
   }
 }
 
@@ -180,7 +196,7 @@ fn expect_a_true_heading(pieces: [Piece], title: Str, rivalry: Rivalry) {
   sky = Box { left: 160, top: 60, right: 2240, bottom: 170 }  // Stars may shine just outside this.
   expect spells_to_fit(ink_in(pieces, sky, ivory), title, 72, 2080)
   below = Box { ..sky, top: 170, bottom: 207 }
-  expect spells_to_fit(ink_in(pieces, below, pale_blue), captions.subtitle(rivalry), 22, 2080)
+  expect spells_whole(ink_in(pieces, below, pale_blue), captions.subtitle(rivalry), 22, 2080)
 }
 
 fn Drawn.hem(self) -> Point { @cells[0].center }
@@ -202,7 +218,7 @@ fn expect_true_counts(sky: [Piece], columns: [Drawn]) {
   for i, (passes, place) in labels {
     own = ink.filter(piece => labels.find_min_by(label => (label.1.x - piece.center.x).abs()) == i)
     count = if passes < 10_000 { "{passes}" } else { "{passes / 1000}K" }
-    expect spells_to_fit(own, "×{count}", 19, 84)
+    expect spells_whole(own, "×{count}", 19, 84)
     expect (box_of(own).center().x - place.x).abs() < 12 and box_of(own).bottom < place.y
   }
 }
@@ -368,11 +384,6 @@ test "a number that's too long for its place is rounded down, and not cut off" {
     (299.0, 524.0, 1610.0, 1655.0, "1,623B", 26.0, 191.2),
     (945.0, 1576.0, 1808.0, 1865.0, "From 865,722M up to 757,513M down", 25.0, 2312.0 / 3 - 175),
   ] {
-    expect spells_to_fit(
-      ink_in(pieces, Box { left, top, right, bottom }, ivory),
-      text,
-      height,
-      room,
-    )
+    expect spells_whole(ink_in(pieces, Box { left, top, right, bottom }, ivory), text, height, room)
   }
 }

@@ -207,11 +207,16 @@ pub fn spells(ink: [Piece], text: Str, height: F64) -> Bool {
   })
 }
 
-// The same, for text that shrinks to fit its room. Below a height of 16 it stops at an ellipsis,
-// but has to use the room that it has. The ending comes after that, and has to be whole.
+// The same, for text that shrinks to fit its room, down to a height of 16.
+pub fn spells_whole(ink: [Piece], text: Str, height: F64, room: F64) -> Bool {
+  fitting = min(height, height * room / width_of(text, height))
+  fitting >= 16 and spells(ink, text, fitting)
+}
+
+// Text that's too long even for that stops at an ellipsis, but has to use the room that it has. The
+// ending comes after the ellipsis, and has to be whole.
 pub fn spells_to_fit(ink: [Piece], text: Str, height: F64, room: F64, ending: Str = "") -> Bool {
-  fitting = min(height, height * room / width_of(text + ending, height))
-  if fitting >= 16 { return spells(ink, text + ending, fitting) }
+  if width_of(text + ending, 16) <= room { return spells_whole(ink, text + ending, height, room) }
 
   var start = ""
   for letter in text.chars {
