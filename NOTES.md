@@ -28,4 +28,5 @@
 - The decisive whistle is the one after which the winner was never caught. In a dead heat it's the one that drew level, and everyone on the top score wears a crown.
 - The star stands over the decisive whistle's column, and the arrow below the one where the collapse hit bottom. The crown stands over its reign, and on top of the star if there's no room beside it.
 - The top ten scorers stand on the lake. Any others have bands in muted colors.
-- Lettering is in Latin capitals, with common accents. A name loses any symbol that can't be tiled, and one in another script is shown as "Rival 2", with a warning either way. Such a title is refused. Text that's too long shrinks, and is then cut short with "…".
+- Lettering is in Latin capitals, with common accents. A name loses any symbol that can't be tiled, and one in another script is shown as "Rival 2", with a warning either way. Such a title is refused.
+- Text that's too long shrinks. If that isn't enough, a name or a title is cut short with "…", though a caption keeps its verb, and a number is rounded down, as in 865,722M.

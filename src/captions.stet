@@ -2,12 +2,24 @@
 import time
 import ./cast { tiled_name }
 import ./emblem { Emblem }
+import ./figures
+import ./layout
+import ./lettering
 import ./palette
 import ./rivalry { Rival, Rivalry }
 import ./story { Collapse, Decider, Reign, Story }
 
 // `rival` gives the caption its color, and is none if it isn't about anybody.
-pub data Caption { emblem: Emblem, rival: Rival?, heading: Text, headline: Text, detail: Text }
+pub data Caption {
+  emblem: Emblem,
+  rival: Rival?,
+  heading: Text,
+  subject: Text,
+  verb: Text,
+  detail: Text,
+}
+
+pub fn Caption.headline(self) -> Text { "{@subject} {@verb}" }
 
 pub fn captions_of(rivalry: Rivalry, story: Story) -> List<Caption> {
   [
@@ -28,7 +40,8 @@ fn reign_caption(rivalry: Rivalry, reign: Reign) -> Caption {
     emblem: :crown,
     rival: reign.rival,
     heading: "Longest reign",
-    headline: "{tiled_name(rivalry, reign.rival)} rules",
+    subject: tiled_name(rivalry, reign.rival),
+    verb: "rules",
     detail: "{length}, from {stamp(rivalry, reign.first)}",
   }
 }
@@ -39,23 +52,34 @@ fn collapse_caption(rivalry: Rivalry, collapse: Collapse?) -> Caption {
     emblem: :arrow,
     rival: none,
     heading,
-    headline: "Nobody cracks",
+    subject: "Nobody",
+    verb: "cracks",
     detail: "No lead ever shrank",
   }
 
   verb = if fall.trough < 0 { "sinks" } else { "slips" }
+  exact = fall_text(fall, points => points.with_commas())
   Caption {
     emblem: :arrow,
     rival: fall.rival,
     heading,
-    headline: "{tiled_name(rivalry, fall.rival)} {verb}",
-    detail: "From {margin_text(fall.peak)} to {margin_text(fall.trough)}",
+    subject: tiled_name(rivalry, fall.rival),
+    verb,
+    detail: if lettering.fits(exact, layout.caption_width) {
+      exact
+    } else {
+      fall_text(fall, figures.rounded)
+    },
   }
 }
 
-fn margin_text(margin: Int) -> Text {
+fn fall_text(fall: Collapse, number_text: fn(Int) -> Text) -> Text {
+  "From {margin_text(fall.peak, number_text)} to {margin_text(fall.trough, number_text)}"
+}
+
+fn margin_text(margin: Int, number_text: fn(Int) -> Text) -> Text {
   if margin == 0 { return "level" }
-  "{margin.abs().with_commas()} {if margin > 0 { "up" } else { "down" }}"
+  "{number_text(margin.abs())} {if margin > 0 { "up" } else { "down" }}"
 }
 
 fn decider_caption(rivalry: Rivalry, decider: Decider) -> Caption {
@@ -69,7 +93,8 @@ fn decider_caption(rivalry: Rivalry, decider: Decider) -> Caption {
     emblem: :star,
     rival: decider.rival,
     heading: "Decisive whistle",
-    headline: "{tiled_name(rivalry, decider.rival)} {verb}",
+    subject: tiled_name(rivalry, decider.rival),
+    verb,
     detail: "{stamp(rivalry, decider.whistle)}, {outcome}",
   }
 }

@@ -4,7 +4,7 @@ import ./logbook { read_log }
 import ./story { story_of }
 
 fn told(rivalry: Rivalry) -> List<Text> {
-  captions_of(rivalry, story_of(rivalry)).map(caption => "{caption.headline}: {caption.detail}")
+  captions_of(rivalry, story_of(rivalry)).map(caption => "{caption.headline()}: {caption.detail}")
 }
 
 test "a comeback" {
@@ -36,6 +36,17 @@ test "each caption names its own rival" {
 
 test "a lead that only shrinks is a slip" {
   expect told(daily("AAABB"))[1] == "Ann slips: From 3 up to 1 up"
+}
+
+test "a collapse keeps its exact numbers for as long as they fit" {
+  expect told(read_log("2026-03-05,Ann,865722837700\n2026-03-06,Bo,865722837701"))[1]
+    == "Ann sinks: From 865,722,837,700 up to 1 down"
+}
+
+test "and it fits whatever its numbers are" (digits: u8, other_digits: u8) {
+  (lead, reply) = (4 * (10).pow(Int(digits) % 19), 4 * (10).pow(Int(other_digits) % 19))
+  rivalry = read_log("2026-03-05,Ann,{lead}\n2026-03-06,Bo,{reply}")
+  expect lettering.fits(captions_of(rivalry, story_of(rivalry))[1].detail, layout.caption_width)
 }
 
 test rounded_down {

@@ -5,8 +5,9 @@ import ./alphabet
 import ./color { Color, ivory, rgb }
 import ./contour { Contour }
 import ./emblem { Emblem }
+import ./figures
 import ./layout
-import ./lettering { Style, write }
+import ./lettering { Style, fits, write }
 import ./mason { Mason }
 import ./palette
 import ./rivalry { Rival, Rivalry }
@@ -54,7 +55,7 @@ pub fn lay(edit mason: Mason, rivalry: Rivalry, colors: [Color], hem: Contour) {
 
     style = Style { height: 30, max_width: room - 34, color: colors[rival].lit(1.2) }
     write(edit mason, tiled_name(rivalry, rival), point(x, feet_y + 36), style)
-    write(edit mason, scores[rival].with_commas(), point(x, feet_y + 80), Style {
+    write(edit mason, score_text(scores[rival], style.max_width), point(x, feet_y + 80), Style {
       ..style,
       height: 26,
       color: ivory,
@@ -64,6 +65,11 @@ pub fn lay(edit mason: Mason, rivalry: Rivalry, colors: [Color], hem: Contour) {
     if is_winner { whistler.lay_crown(edit mason) }
     whistler.lay(edit mason)
   }
+}
+
+fn score_text(score: Int, max_width: F64) -> Text {
+  exact = score.with_commas()
+  if fits(exact, max_width) { exact } else { figures.rounded(score) }
 }
 
 // A wavering line from the lips to the hem. It passes behind the far shore, where the dates are.

@@ -26,7 +26,15 @@ pub fn daily(initials: Str) -> Rivalry {
 
 // A generated rivalry of any shape: one rival or more than a column has tiles, and points by the
 // handful or by the trillion.
-pub data Season { rivals: Field, events: Length, scoring: Scoring, pace: Pace, seed: u32 = 1, surnames: Surnames = 0 }
+pub data Season {
+  rivals: Field,
+  events: Length,
+  scoring: Scoring,
+  pace: Pace,
+  seed: u32 = 1,
+  surnames: Surnames = 0,
+}
+
 pub type Field = Int where 1 <= it <= 70
 pub type Length = Int where 1 <= it <= 400
 pub type Surnames = Int where 0 <= it <= 8  // The last few make a name too long for a caption.
@@ -57,6 +65,9 @@ pub fn Season.rivalry(self) -> Rivalry {
     whistles.push(Whistle { at, clock: at, rival, points })
   }
 
-  names = List.filled_by(@rivals, i => "{["Ann", "Bo", "Cy", "Di", "Zoë"][i % 5]} {i / 5 + 1}{" Smith".repeat(@surnames)}")
+  names = List.filled_by(
+    @rivals,
+    i => "{["Ann", "Bo", "Cy", "Di", "Zoë"][i % 5]} {i / 5 + 1}{" Smith".repeat(@surnames)}",
+  )
   Rivalry { names, whistles }
 }

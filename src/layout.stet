@@ -13,4 +13,5 @@ pub const curtain_middle = 672.0
 pub const curtain_height = 580.0
 pub const dates_middle = 1184.0
 pub const horizon = 1210.0
-pub const panel_top = 1660.0  // The lake ends here, and the captions begin.
+pub const panel_top = 1660.0                        // The lake ends here, and the captions begin.
+pub const caption_width = (right - left) / 3 - 175  // The rest of a panel is for its emblem.

@@ -14,22 +14,31 @@ pub fn width_of(text: Str, height: F64) -> F64 {
   (spell(text).width + pen_width) * height / cap_height
 }
 
-// Text that's too wide is made smaller, and if that isn't enough it's cut short.
-fn fitted(text: Str, style: Style) -> (Text, F64) {
-  height = style.height * style.max_width / width_of(text, style.height)
-  if height >= least_height { return (text, min(height, style.height)) }
+// Whether the text can be written without being cut short.
+pub fn fits(text: Str, max_width: F64) -> Bool { width_of(text, least_height) <= max_width }
+
+// Text that's too wide is made smaller, and if that isn't enough it's cut short before its ending.
+fn fitted(text: Str, style: Style, ending: Str = "") -> (Text, F64) {
+  whole = text + ending
+  if fits(whole, style.max_width) {
+    return (
+      whole,
+      min(style.height * style.max_width / width_of(whole, style.height), style.height),
+    )
+  }
 
   var kept = ""
   for letter in unicode.graphemes(text) {
-    if width_of("{kept}{letter}…", least_height) > style.max_width { break }
+    if not fits("{kept}{letter}…{ending}", style.max_width) { break }
     kept += letter
   }
 
-  ("{kept.trim_end()}…", least_height)
+  ("{kept.trim_end()}…{ending}", least_height)
 }
 
-pub fn write(edit mason: Mason, text: Str, center: Point, style: Style) {
-  (words, height) = fitted(text, style)
+// `ending` follows the text, and stays whole even if the text is cut short.
+pub fn write(edit mason: Mason, text: Str, center: Point, style: Style, ending: Str = "") {
+  (words, height) = fitted(text, style, ending)
   line = spell(words)
   scale = height / cap_height
   origin = center - point(line.width, cap_height).scale(scale / 2)

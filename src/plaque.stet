@@ -29,13 +29,13 @@ pub fn lay_captions(edit mason: Mason, captions: [Caption], colors: [Color]) {
     left = layout.left + width * F64(i)
     color = if caption.rival is some(rival) { colors[rival].lit(1.2) } else { pale_blue }
     caption.emblem.lay(edit mason, point(left + 82, panel_top + 110), 76, color)
-    for (text, y, height, shade) in [
-      (caption.heading, 48.0, 22.0, pale_blue),
-      (caption.headline, 110.0, 40.0, color),
-      (caption.detail, 172.0, 25.0, ivory),
+    for (text, ending, y, height, shade) in [
+      (caption.heading, "", 48.0, 22.0, pale_blue),
+      (caption.subject, " {caption.verb}", 110.0, 40.0, color),
+      (caption.detail, "", 172.0, 25.0, ivory),
     ] {
-      style = Style { height, max_width: width - 175, color: shade }
-      write(edit mason, text, point(left + width / 2 + 58, panel_top + y), style)
+      style = Style { height, max_width: layout.caption_width, color: shade }
+      write(edit mason, text, point(left + width / 2 + 58, panel_top + y), style, ending)
     }
 
     if i > 0 {

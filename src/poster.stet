@@ -44,7 +44,7 @@ fn description(rivalry: Rivalry) -> Text {
   scores = rivalry.final_scores()
   results = List.filled_by(scores.size, rival => "{rivalry.names[rival]} {scores[rival]}")
   told = captions.captions_of(rivalry, story_of(rivalry))
-    .map(caption => { "{caption.heading}: {caption.headline}. {caption.detail}." })
+    .map(caption => { "{caption.heading}: {caption.headline()}. {caption.detail}." })
 
   "A mosaic of northern lights. Final score: {results.join(", ")}. {told.join(" ")}"
 }
