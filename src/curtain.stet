@@ -68,7 +68,7 @@ spec fn is_theft(thief: Int, victim: Int, before: [Int], after: [Int]) -> Bool {
 spec fn has_true_chip(stone: Stone, columns: [Column], at: Int) -> Bool {
   chip = stone.chip else return true
   stolen_at = at - chip.age
-  chip.age < chip_life
+  chip.age < 12
     and 0 < stolen_at <= at < columns.size
     and is_theft(stone.owner, chip.victim, columns[stolen_at - 1].counts, columns[stolen_at].counts)
 }
@@ -87,7 +87,7 @@ pub fn weave(rivalry: Rivalry, changes: [Bool]) -> List<Column> {
   }
 
   claim every column in result {
-    holds(column.stones, column.counts) and column.stones.size == row_count
+    holds(column.stones, column.counts) and column.stones.size == 48
   }
 
   claim every column in result { is_banded(column.stones) }

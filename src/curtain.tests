@@ -26,6 +26,22 @@ test "chips wear off" {
   expect chips_of(columns[stolen_at + chip_life], 1, 0) == 0
 }
 
+test "a chip lasts for 12 columns, unless its tile is stolen again" (turns: Turns) {
+  columns = curtain_of(rivalry_of(turns))
+  for i in 1..columns.size {
+    for rival in 0..4 {
+      due = columns[i - 1].stones.count(
+        stone => stone.owner == rival and stone.chip is some(chip) and chip.age < 11
+      )
+      kept = columns[i].stones.count(
+        stone => stone.owner == rival and stone.chip is some(chip) and chip.age > 0
+      )
+      lost = max(columns[i - 1].counts[rival] - columns[i].counts[rival], 0)
+      expect due - lost <= kept <= due
+    }
+  }
+}
+
 test "a change of leader turns the bands upside down" {
   columns = curtain_of(daily("ABB"))
   fold = first_column_with(columns, 3)
