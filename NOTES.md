@@ -4,6 +4,10 @@
 - **Must a thousand changes of leader have a thousand seams?** They can't, on a readable poster. When there are too many to give each its own, neighbors share a seam that says how many it holds, and the curtain turns over once for each.
 - **Is time to scale?** The spec only says that it runs left to right. Here it's elastic, so that one busy night or a scramble for the lead still has room, and dates are marked along the far shore.
 - **Does a tie change the leader?** Here it doesn't: the leader has to be passed.
+- **Should a column that isn't recognized get a warning?** Here it's ignored in silence, so with the header `when,who,pts` every row counts 1, and the wrong rival can win.
+- **Are names that only look alike one rival?** Here they aren't: "Ann Lee" with two spaces, or with a no-break space, is a second rival with a score of their own. And two rivals can get one name on the poster, as "Team 🔥" and "Team 💧" do, so that only color tells them apart. The first could be merged, and the second numbered.
+- **Does everyone in a crowd need a place and a clear color?** Here only the top ten scorers have them, even if a caption is about somebody else, and two muted colors can be nearly alike. The alternative is smaller figures, or a key.
+- **May a band grow when its rival didn't score?** Here it can, by rounding, since the closest shares come first: going from scores of 1, 5 and 13 to 1, 6 and 13 gives the first rival a third tile. It gets a chip like any other. Ruling that out would mean shares that are less close.
 
 ## Rules that must always hold
 1. Each column divides its tiles by the true scores so far, as closely as whole tiles allow.
@@ -22,11 +26,11 @@
 - Names that differ only in case are one rival. Bands, colors and places on the lake go by the order in which names first appear in the log, and so does a tile that two rivals deserve equally.
 - The first whistle starts a reign, but isn't a change of leader.
 - A shared seam with an even count leaves the bands the same way up. From 10,000 on, its count is rounded down, as in ×12K.
-- Rounding can move a tile between two rivals of whom neither scored. It gets a chip like any other.
-- The longest reign is measured in time, and then in whistles. The last reign ends at the last event. Its caption rounds down to whole days, hours, minutes or seconds.
+- A ripple within two columns of a stronger one is damped, and can be too faint to see.
+- The longest reign is measured in time, and then in whistles. The last reign ends at the last whistle, even if a row with 0 comes later. Its caption rounds down to whole days, hours, minutes or seconds.
 - The worst collapse is the largest fall in points from a lead over the best of the others. Points behind count only up to the size of that lead.
-- The decisive whistle is the one after which the winner was never caught. In a dead heat it's the one that drew level, and everyone on the top score wears a crown.
+- The decisive whistle is the one after which the winner was never caught. In a dead heat it's the one that drew level, and everyone on the lake with the top score wears a crown.
 - The star stands over the decisive whistle's column, and the arrow below the one where the collapse hit bottom. The crown stands over its reign, and on top of the star if there's no room beside it.
 - The top ten scorers stand on the lake. Any others have bands in muted colors.
-- Lettering is in Latin capitals, with common accents. A name loses any symbol that can't be tiled, and one in another script is shown as "Rival 2", with a warning either way. Such a title is refused.
+- Lettering is in Latin capitals, with common accents. Other accents, such as the dot in Thị, are left off with no warning. A name loses any symbol that can't be tiled, and one with a letter that can't be, such as 李 or Ə, is shown as "Rival 2", with a warning either way. Such a title is refused.
 - Text that's too long shrinks. If that isn't enough, a name or a title is cut short with "…", though a caption keeps its verb, and a number is rounded down, as in 865,722M.

@@ -39,7 +39,7 @@ pub fn colors_of(scores: [Int]) -> List<Color> {
   colors
 }
 
-// Steps around the color wheel by the golden angle, so that neighbors never look alike.
+// Steps around the color wheel by the golden angle, so that neighbors in the log never look alike.
 fn muted(rival: Rival) -> Color {
   hue = F64(rival) * 0.381966
   Color {
