@@ -77,3 +77,28 @@ test "a title that can't be tiled is refused, and such a name gets a warning" wi
     expect drawn.exit_code == 0 and drawn.stderr.contains("appears as \"Rival 1\"")
   })
 }
+
+const ten_to_two = "2026-03-05,Ann,10\n2026-03-06,Bo,1\n2026-03-07,Bo,1\n"
+
+test "pts is a heading for the points, in any case of letters" with scenarios {
+  with_tool(() => {
+    drawn = run_command("", input: "when,who,pts\n" + ten_to_two)
+    expect drawn.exit_code == 0 and drawn.stderr == ""
+    expect drawn.stdout.contains("Final score: Ann 10, Bo 2.")
+
+    refused = run_command("-o a.svg", input: "When,Who,PTS\n2026-03-05,Ann,10\n2026-03-06,Bo,ten\n")
+    expect refused.exit_code == 1 and refused.stderr.contains("line 3")
+    expect read_file("a.svg") is none
+  })
+}
+
+test "a header with no points column gets one warning for the columns that it ignores"
+    with scenarios {
+  with_tool(() => {
+    drawn = run_command("", input: "when,who,goals\n" + ten_to_two)
+    expect drawn.exit_code == 0 and drawn.stdout.contains("Final score: Ann 1, Bo 2.")
+    expect drawn.stderr
+      == "whistle: the header has no points column, so every row counts 1. Ignored: \"goals\". "
+        + "If a column holds the points, call it \"points\".\n"
+  })
+}
