@@ -1,4 +1,5 @@
 // These tests run the real main on a simulated machine.
+import unicode
 import server/scenarios { CommandResult, read_file, run_command }
 
 const small_log = "2026-03-05,Ann\n2026-03-06,Bo,2\n"
@@ -100,5 +101,44 @@ test "a header with no points column gets one warning for the columns that it ig
     expect drawn.stderr
       == "whistle: the header has no points column, so every row counts 1. Ignored: \"goals\". "
         + "If a column holds the points, call it \"points\".\n"
+  })
+}
+
+table Extra | heading: Str {
+  goals     | "Goals"
+  spaced    | " total won "
+  blank     | ""
+  invisible | "\u{a0}"
+}
+
+type Extras = List<Extra> where it.size <= 4
+
+test "whatever the header, the points are counted or each unread column is named" (
+  extras: Extras,
+  has_points: Bool,
+  shift: u8,
+) with scenarios {
+  set_time_limit(120s)
+  var columns: List<(Str, Str)> = [("when", "2026-03-05"), ("who", "Ann")]
+  if has_points { columns.push(("points", "7")) }
+  for extra in extras { columns.push((extra.heading, "5")) }
+  first = Int(shift) % columns.size
+  shifted = columns[first..] + columns[..first]
+  log = "{shifted.map(column => column.0).join(",")}\n{shifted.map(column => column.1).join(",")}"
+
+  with_tool(() => {
+    drawn = run_command("", input: log)
+    expect drawn.exit_code == 0
+    expect drawn.stdout.contains("Final score: Ann {if has_points { 7 } else { 1 }}.")
+
+    is_owed_a_warning = not has_points and extras.size > 0
+    expect drawn.stderr.count("\n") == Int(is_owed_a_warning)
+    for at, (heading, cell) in shifted {
+      name = unicode.trim(heading)
+      mention = if name.is_empty() { "column {at + 1}" } else { "\"{name}\"" }
+      if cell != "7" {
+        expect drawn.stderr.contains(mention) == (is_owed_a_warning and cell == "5")
+      }
+    }
   })
 }
