@@ -1,6 +1,5 @@
 import ./alphabet
-import ./examples { Turns, daily, rivalry_of }
-import ./logbook { read_log }
+import ./examples { Turns, daily, logged, rivalry_of }
 import ./story { story_of }
 
 fn told(rivalry: Rivalry) -> List<Text> {
@@ -24,9 +23,7 @@ test "a dead heat" {
 }
 
 test "each caption names its own rival" {
-  expect told(
-    read_log("2026-01-01,Ann\n2026-06-01,Bo,1500\n2026-06-02,Cy,4000\n2026-06-03,Di,4001")
-  )
+  expect told(logged("2026-01-01,Ann\n2026-06-01,Bo,1500\n2026-06-02,Cy,4000\n2026-06-03,Di,4001"))
     == [
       "Ann rules: 151 days, from 1 Jan",
       "Bo sinks: From 1,499 up to 2,501 down",
@@ -39,13 +36,13 @@ test "a lead that only shrinks is a slip" {
 }
 
 test "a collapse keeps its exact numbers for as long as they fit" {
-  expect told(read_log("2026-03-05,Ann,865722837700\n2026-03-06,Bo,865722837701"))[1]
+  expect told(logged("2026-03-05,Ann,865722837700\n2026-03-06,Bo,865722837701"))[1]
     == "Ann sinks: From 865,722,837,700 up to 1 down"
 }
 
 test "and it fits whatever its numbers are" (digits: u8, other_digits: u8) {
   (lead, reply) = (4 * (10).pow(Int(digits) % 19), 4 * (10).pow(Int(other_digits) % 19))
-  rivalry = read_log("2026-03-05,Ann,{lead}\n2026-03-06,Bo,{reply}")
+  rivalry = logged("2026-03-05,Ann,{lead}\n2026-03-06,Bo,{reply}")
   expect lettering.fits(captions_of(rivalry, story_of(rivalry))[1].detail, layout.caption_width)
 }
 
@@ -60,12 +57,12 @@ test rounded_down {
 }
 
 test "a caption's date is the one that was written, whatever its offset" {
-  expect told(read_log("2026-03-05T23:30-05:00,Ann\n2026-04-01T00:30+09:00,Bo,2"))[2]
+  expect told(logged("2026-03-05T23:30-05:00,Ann\n2026-04-01T00:30+09:00,Bo,2"))[2]
     == "Bo takes the sky: 1 Apr, ahead for good"
 }
 
 test "a log with one date is told in whistles" {
-  expect told(read_log("2026-03-05,Ann\n2026-03-05,Ann")) == [
+  expect told(logged("2026-03-05,Ann\n2026-03-05,Ann")) == [
     "Ann rules: 2 whistles, from whistle 1",
     "Nobody cracks: No lead ever shrank",
     "Ann strikes first: whistle 1, never caught",
@@ -73,16 +70,16 @@ test "a log with one date is told in whistles" {
 }
 
 test "a time has as much detail as the length of the rivalry calls for" {
-  expect stamp(read_log("2026-03-05 09:05,A\n2026-03-05 23:00,A"), 0) == "09:05"
-  expect stamp(read_log("2026-03-05 09:05,A\n2026-03-06 23:00,A"), 0) == "5 Mar 09:05"
-  expect stamp(read_log("2026-03-05 09:05,A\n2026-09-06 23:00,A"), 0) == "5 Mar"
-  expect stamp(read_log("0001-03-05,A\n9999-12-31,A"), 1) == "31 Dec 9999"
+  expect stamp(logged("2026-03-05 09:05,A\n2026-03-05 23:00,A"), 0) == "09:05"
+  expect stamp(logged("2026-03-05 09:05,A\n2026-03-06 23:00,A"), 0) == "5 Mar 09:05"
+  expect stamp(logged("2026-03-05 09:05,A\n2026-09-06 23:00,A"), 0) == "5 Mar"
+  expect stamp(logged("0001-03-05,A\n9999-12-31,A"), 1) == "31 Dec 9999"
 }
 
 test "a time keeps its date, or its year, if that isn't the one at both ends of the log" {
-  expect stamp(read_log("2026-03-05T09:00Z,A\n2026-03-06T01:00+09:00,B\n2026-03-05T23:00Z,A"), 1)
+  expect stamp(logged("2026-03-05T09:00Z,A\n2026-03-06T01:00+09:00,B\n2026-03-05T23:00Z,A"), 1)
     == "6 Mar 01:00"
-  expect stamp(read_log("2026-01-01T01:00Z,A\n2025-12-31T23:00-05:00,B\n2026-12-31,A"), 1)
+  expect stamp(logged("2026-01-01T01:00Z,A\n2025-12-31T23:00-05:00,B\n2026-12-31,A"), 1)
     == "31 Dec 2025"
 }
 
@@ -93,7 +90,7 @@ test "the subtitle says when some rivals aren't on the lake" {
 }
 
 test "the subtitle's dates don't run backward across time zones" {
-  expect subtitle(read_log("2026-03-06T01:00Z,Ann\n2026-03-05T23:30-05:00,Bo"))
+  expect subtitle(logged("2026-03-06T01:00Z,Ann\n2026-03-05T23:30-05:00,Bo"))
     == "5 Mar 2026 – 6 Mar 2026 · 2 whistles"
 }
 
@@ -110,7 +107,7 @@ test "the subtitle spans just the dates that were written, in whatever zones" (e
   }
 
   dates = [5, 6].filter(day => days.has(day)).map(day => "{day} Mar 2026")
-  expect subtitle(read_log(log)).starts_with("{dates.join(" – ")} · ")
+  expect subtitle(logged(log)).starts_with("{dates.join(" – ")} · ")
 }
 
 test "every caption can be spelled in tiles" (turns: Turns, name: Text) {

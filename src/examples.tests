@@ -1,5 +1,6 @@
 // Makes rivalries for tests.
 import random
+import ./logbook { read_log }
 import ./rivalry { Points, Rivalry, Whistle }
 
 // A generated event. It has few choices, so that ties and changes of leader are common.
@@ -23,6 +24,8 @@ pub fn rivalry_of(turns: [Turn]) -> Rivalry {
 pub fn daily(initials: Str) -> Rivalry {
   rivalry_of(initials.bytes.map(letter => Turn { rival: letter - 'A', points: 1, days_later: 1 }))
 }
+
+pub fn logged(log: [u8]) -> Rivalry { read_log(log).rivalry }
 
 // A generated rivalry of any shape: one rival or more than a column has tiles, and points by the
 // handful or by the trillion.

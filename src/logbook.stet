@@ -25,15 +25,32 @@ pub fn LogError.message(self) -> Text {
   }
 }
 
-// Where each fact is in a row. `width` is the size of the header, if there is one.
-data Columns { when: Size = 0, who: Size = 1, points: Size? = some(2), width: Size? = none }
+// `warning` is for a header that may have left the points unread.
+pub data Logbook { rivalry: Rivalry, warning: Text? }
+
+// Where each fact is in a row. If there's a header, `width` is its size, and `ignored` names the
+// columns that aren't read.
+data Columns {
+  when: Size = 0,
+  who: Size = 1,
+  points: Size? = some(2),
+  width: Size? = none,
+  ignored: List<Text> = [],
+}
+
+// No list of headings is complete, so any ignored column could be the one with the points.
+fn Columns.warning(self) -> Text? {
+  if @points is not none or @ignored.is_empty() { return none }
+  "the header has no points column, so every row counts 1. Ignored: {@ignored.join(", ")}. "
+    + "If a column holds the points, call it \"points\"."
+}
 
 type Heading = when | who | points | other
 
 table heading_of(word: Str) -> Heading {
   "when" or "date" or "time"             => :when
   "who" or "name" or "player" or "rival" => :who
-  "points" or "score"                    => :points
+  "points" or "pts" or "score"           => :points
   else                                   => :other
 }
 
@@ -48,11 +65,19 @@ fn read_header(row: [Text]) -> Columns? {
     if headings.count(heading => heading == known) > 1 { fail Mistake.bad_header }
   }
 
+  var ignored = List<Text>()
+  for at, cell in row {
+    if headings[at] != :other { continue }
+    name = unicode.trim(cell)
+    ignored.push(if name.is_empty() { "column {at + 1}" } else { "\"{name}\"" })
+  }
+
   Columns {
     when: headings.find(:when) else fail Mistake.bad_header,
     who: headings.find(:who) else fail Mistake.bad_header,
     points: headings.find(:points),
     width: row.size,
+    ignored,
   }
 }
 
@@ -107,7 +132,7 @@ fn Reading.add_row(edit self, row: [Text], columns: Columns) {
   if Points.of(count) is some(points) { @whistles.push(Whistle { at, clock, rival, points }) }
 }
 
-pub fn read_log(bytes: [u8]) -> Rivalry {
+pub fn read_log(bytes: [u8]) -> Logbook {
   text = bytes.utf8() else fail LogError.not_utf8
   var reader = csv.reader(text, ','), reading = Reading {}, columns: Columns? = none
   while (reader.next() catch e { fail LogError.bad_csv(e) }) {
@@ -119,7 +144,8 @@ pub fn read_log(bytes: [u8]) -> Rivalry {
         columns = Columns {}
       }
 
-      reading.add_row(reader.row, columns else Columns {})
+      some(known) = columns else panic("the first row settles the columns")
+      reading.add_row(reader.row, known)
     } catch mistake {
       fail LogError.bad_row(reader.line, mistake)
     }
@@ -127,7 +153,8 @@ pub fn read_log(bytes: [u8]) -> Rivalry {
 
   if reading.whistles.is_empty() { fail LogError.no_points }
   reading.whistles.sort_by(whistle => whistle.at)
-  Rivalry { names: reading.names, whistles: reading.whistles }
+  rivalry = Rivalry { names: reading.names, whistles: reading.whistles }
+  Logbook { rivalry, warning: columns?.warning() }
 }
 
 // Whether the start of some file has a dated row, as a log has even if it has mistakes too.

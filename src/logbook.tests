@@ -1,5 +1,5 @@
 fn scorers(log: Str) -> Text {
-  rivalry = read_log(log)
+  rivalry = read_log(log).rivalry
   rivalry.whistles.map(whistle => "{rivalry.names[whistle.rival]}+{whistle.points}").join(" ")
 }
 
@@ -22,7 +22,7 @@ test "events a microsecond apart are put in order too" {
 }
 
 test "an offset counts for the order, but the date stays as it was written" {
-  rivalry = read_log("2026-03-05T23:30:00-05:00,Ann\n2026-03-06T01:00Z,Bo")
+  rivalry = read_log("2026-03-05T23:30:00-05:00,Ann\n2026-03-06T01:00Z,Bo").rivalry
   expect rivalry.whistles.map(whistle => whistle.rival) == [1, 0]
   expect "{time.date(rivalry.whistles[1].clock)}" == "2026-03-05"
 }
@@ -31,6 +31,14 @@ test "a header can reorder the columns, and others are ignored" {
   expect scorers("\u{feff}Player,Note,Date,Score\r\n\"Lee, Jr\",lucky,2026-03-05,2\r\n")
     == "Lee, Jr+2"
   expect scorers("when,who\n2026-03-05,Ann") == "Ann+1"
+}
+
+test "only a header with no points and an ignored column gets a warning" {
+  expect read_log("when, Goals ,who,\n2026-03-05,2,Ann,").warning is some(warning)
+    and warning.contains("Ignored: \"Goals\", column 4.")
+  expect read_log(
+    each("2026-03-05,Ann", "who,when\nAnn,2026-03-05", "when,who,Pts,note\n2026-03-05,Ann,,2")
+  ).warning is none
 }
 
 test "a rival who is called Player isn't taken for a header" {
@@ -42,7 +50,7 @@ test "a name is the same in any case" {
 }
 
 test "a row with no points adds a rival but no whistle" {
-  expect read_log("2026-03-05,Ann,0\n2026-03-05,Bo,2").final_scores() == [0, 2]
+  expect read_log("2026-03-05,Ann,0\n2026-03-05,Bo,2").rivalry.final_scores() == [0, 2]
 }
 
 test "a mistake is reported with its line" {
@@ -110,7 +118,7 @@ test "every point in a log goes to its scorer once, in order of time" (
     return
   }
 
-  rivalry = read_log(log)
+  rivalry = read_log(log).rivalry
   expect rivalry.names == names
   expect rivalry.whistles.map(whistle => (Int(whistle.rival), Int(whistle.points))) == events
 }
@@ -126,7 +134,7 @@ test "a damaged log is read or refused, and never panics" (position: u16, new_by
   var log = copy "when,who,points\n2026-03-05T21:30:00+01:00,\"Åse\",2\n2026-03-06,Bo,\n".bytes
   at = Int(position) % log.size
   if new_byte is some(byte) { log[at] = byte } else { log.truncate(at) }
-  rivalry = read_log(log) catch _ { return }
+  rivalry = read_log(log).rivalry catch _ { return }
   expect rivalry.final_scores().sum() > 0
 }
 

@@ -10,8 +10,8 @@ import ./rivalry { Rivalry }
 
 // The output is left alone until the log has been read without a mistake, and its poster drawn.
 claim before io.save_or_print(_, _) {
-  any logbook.read_log(_) returned rivalry {
-    any poster.draw(drawn, _) returned _ { drawn == rivalry }
+  any logbook.read_log(_) returned log {
+    any poster.draw(drawn, _) returned _ { drawn == log.rivalry }
   }
 }
 
@@ -103,14 +103,15 @@ fn warn_of_renamed(rivalry: Rivalry) {
 
 fn run(options: Options) {
   input = read_input(options) catch io.Error(error) { fail Failure.cannot_start("{error}") }
-  rivalry = logbook.read_log(input) catch e { fail Failure.bad_log(e.message()) }
+  log = logbook.read_log(input) catch e { fail Failure.bad_log(e.message()) }
   out = options.out?.path()
   if holds_a_log(out) {
     fail Failure.cannot_start("the poster would overwrite a log")
   }
 
-  warn_of_renamed(rivalry)
-  picture = poster.draw(rivalry, options.title)
+  if log.warning is some(warning) { Log.line("whistle: {system.unquoted_line(warning)}") }
+  warn_of_renamed(log.rivalry)
+  picture = poster.draw(log.rivalry, options.title)
   io.save_or_print(out, add => add(picture)) catch e { fail Failure.cannot_write("{e}") }
 }
 

@@ -13,7 +13,8 @@ test "the log comes from a file or from standard input" with scenarios {
     printed = run_command("log.csv")
     expect printed.exit_code == 0 and printed.stderr == ""
     expect printed.stdout.starts_with("<svg") and printed.stdout.contains("Ann 1, Bo 2.")
-    expect printed.stdout == poster.draw(logbook.read_log(small_log), "Whistling for the Sky")
+    expect printed.stdout
+      == poster.draw(logbook.read_log(small_log).rivalry, "Whistling for the Sky")
     expect run_command("", input: small_log) == printed
   })
 }

@@ -2,9 +2,8 @@
 import ./captions
 import ./color { Color, gold, ivory, rgb }
 import ./emblem { Emblem }
-import ./examples { Season, daily }
+import ./examples { Season, daily, logged }
 import ./lettering { width_of }
-import ./logbook { read_log }
 import ./palette
 import ./poster
 import ./referee { Ruling, rulings_of, scores_at }
@@ -316,7 +315,7 @@ const sample_log: [u8] = embed "../samples/dishes.csv"
 
 test "the sample's poster is true to its log" {
   set_time_limit(120s)
-  expect_a_true_poster(read_log(sample_log))
+  expect_a_true_poster(logged(sample_log))
 }
 
 test "so is that of one whistle, of a dead heat, and of three dozen changes of leader or a thousand" {
@@ -345,7 +344,7 @@ test "so is that of any season" (season: Season) {
 test "so is that of a dozen winners with long names" {
   set_time_limit(120s)
   log = List.filled_by(12, i => "2026-03-05,Wolfgang {i} Amadeus Theophilus Mozart the Younger,7\n")
-  expect_a_true_poster(read_log(log.join("")))
+  expect_a_true_poster(logged(log.join("")))
 }
 
 test "so is that of a hundred thousand changes of leader" {
@@ -367,7 +366,7 @@ test "the crown isn't cut by the count on a seam" {
 test "a long name leaves room for the verb of its caption" {
   set_time_limit(120s)
   name = "Maria Fernanda de la Cruz Rodríguez"
-  rivalry = read_log("2026-03-05,Bo\n2026-03-06,{name},2")
+  rivalry = logged("2026-03-05,Bo\n2026-03-06,{name},2")
   pieces = picture_of(poster.draw(rivalry, "Dishes")).pieces
   color = palette.colors_of([1, 2])[1].lit(1.2)
   ink = ink_in(pieces, Box { left: 1715, top: 1728, right: 2347, bottom: 1808 }, color)
@@ -378,7 +377,7 @@ test "a number that's too long for its place is rounded down, and not cut off" {
   set_time_limit(120s)
   log = "2026-03-05,Ann,865722837700\n2026-03-06,Bo,1623235859000\n"
     + List.filled_by(8, i => "2026-03-07,P{i}\n").join("")
-  pieces = picture_of(poster.draw(read_log(log), "Dishes")).pieces
+  pieces = picture_of(poster.draw(logged(log), "Dishes")).pieces
   for (left, right, top, bottom, text, height, room) in [
     (74.0, 299.0, 1610.0, 1655.0, "865,722M", 26.0, 191.2),
     (299.0, 524.0, 1610.0, 1655.0, "1,623B", 26.0, 191.2),
