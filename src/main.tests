@@ -143,3 +143,11 @@ test "whatever the header, the points are counted or each unread column is named
     }
   })
 }
+
+test "two columns for the points are refused, as being given twice" with scenarios {
+  with_tool(() => {
+    expect run_command("-o a.svg", input: "when,who,points,pts\n2026-03-05,Ann,10,1\n")
+      == CommandResult { exit_code: 1, stderr: "whistle: line 1: the header gives points twice\n" }
+    expect read_file("a.svg") is none
+  })
+}
