@@ -69,6 +69,22 @@ test "a mistake is reported with its line" {
   expect read_log([255]) fails :not_utf8
 }
 
+test "any two headings for one thing are refused, and the message says which thing" {
+  things: List<List<Str>> = [
+    ["when", "date", "time"],
+    ["who", "name", "player", "rival"],
+    ["points", "pts", "score"],
+  ]
+  doubled = each(0..3)
+  for first in things[doubled] {
+    for second in things[doubled] {
+      header = List.filled_by(3, i => if i == doubled { first } else { things[i][0] })
+      expect read_log("{header.join(",")},{second.upper_ascii()}") fails error
+        and error.message() == "line 1: the header gives {things[doubled][0]} twice"
+    }
+  }
+}
+
 test "a log with no points is refused" {
   expect read_log(each("", "when,who\n", "2026-03-05,Ann,0")) fails :no_points
 }
