@@ -22,7 +22,7 @@
 - Times are read to the microsecond, and events at the same time count in the order of the log. A time with no offset is taken as UTC, and dates are shown as they were written.
 - Printing the poster into the log, as with `>> log.csv`, is refused too. A pipe hides where the log came from, so the poster isn't written to any file that begins as CSV with a dated row. But `> log.csv` empties the log before the program starts.
 - Points are whole numbers. A row with 0 adds a rival but no whistle, and a negative or fractional score is refused. So is a log with no points at all.
-- A header's columns are `when` (or `date`, `time`), `who` (or `name`, `player`, `rival`) and `points` (or `pts`, `score`), in any case of letters.
+- A header's columns are `when` (or `date`, `time`), `who` (or `name`, `player`, `rival`) and `points` (or `pts`, `score`), in any case of letters. Two columns for one thing are refused, and the message says which is given twice.
 - A header with no points column and some ignored ones still makes a poster, with exit code 0. One warning names each ignored column (a blank one by its position), says that every row counts 1, and says to call the column `points` if it holds them.
 - Names that differ only in case are one rival. Bands, colors and places on the lake go by the order in which names first appear in the log, and so does a tile that two rivals deserve equally.
 - The first whistle starts a reign, but isn't a change of leader.

@@ -6,6 +6,9 @@ import ./rivalry { Points, Rival, Rivalry, Whistle }
 
 pub table Mistake | message: Str {
   bad_header      | "the header needs one column called when and one called who"
+  when_twice      | "the header gives when twice"
+  who_twice       | "the header gives who twice"
+  points_twice    | "the header gives points twice"
   wrong_cells     | "expected when, who and perhaps points, with commas between them"
   uneven_cells    | "the row doesn't have as many cells as the header"
   bad_time        | "expected a date such as 2026-03-05, or 2026-03-05 21:30"
@@ -61,9 +64,9 @@ fn read_header(row: [Text]) -> Columns? {
   if headings.all(heading => heading == :other) { return none }
   if has_a_time(row) { return none }
 
-  for known in [Heading.when, :who, :points] {
-    if headings.count(heading => heading == known) > 1 { fail Mistake.bad_header }
-  }
+  if headings.count(heading => heading == :when) > 1 { fail Mistake.when_twice }
+  if headings.count(heading => heading == :who) > 1 { fail Mistake.who_twice }
+  if headings.count(heading => heading == :points) > 1 { fail Mistake.points_twice }
 
   var ignored = List<Text>()
   for at, cell in row {

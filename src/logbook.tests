@@ -63,7 +63,7 @@ test "a mistake is reported with its line" {
   expect read_log("2026-03-05,Ann,0.5") fails :bad_row(1, :bad_points)
   expect read_log("2026-03-05,A,9223372036854775807\n2026-03-05,B") fails :bad_row(2, :too_many)
   expect read_log("when,points\n2026-03-05,1") fails :bad_row(1, :bad_header)
-  expect read_log("date,time,who\n2026-03-05,21:30,A") fails :bad_row(1, :bad_header)
+  expect read_log("date,time,who\n2026-03-05,21:30,A") fails :bad_row(1, :when_twice)
   expect read_log("when,who\n2026-03-05,Ann,2") fails :bad_row(2, :uneven_cells)
   expect read_log("2026-03-05,\"Ann") fails :bad_csv(_)
   expect read_log([255]) fails :not_utf8
