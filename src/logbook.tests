@@ -49,6 +49,12 @@ test "a name is the same in any case" {
   expect scorers("2026-03-05,Åse\n2026-03-06,åSE") == "Åse+1 Åse+1"
 }
 
+test "a name is the same with any spaces, and with either apostrophe" {
+  expect scorers("2026-03-05,Ann Lee,2\n2026-03-06,Bo,3\n2026-03-07,Ann  Lee,2")
+    == "Ann Lee+2 Bo+3 Ann Lee+2"
+  expect scorers("2026-03-05,O’Neil\t\u{a0}Jr\n2026-03-06,o'neil jr") == "O’Neil Jr+1 O’Neil Jr+1"
+}
+
 test "a row with no points adds a rival but no whistle" {
   expect read_log("2026-03-05,Ann,0\n2026-03-05,Bo,2").rivalry.final_scores() == [0, 2]
 }

@@ -151,3 +151,24 @@ test "two columns for the points are refused, as being given twice" with scenari
     expect read_file("a.svg") is none
   })
 }
+
+test "one player isn't split in two by how their name was typed" with scenarios {
+  (log, scores, caption) = each(
+    (
+      "2026-03-05,Ann\u{a0}Lee,2\n2026-03-06,Bo,5\n2026-03-07,Ann  Lee,2\n2026-03-08,ann lee,2\n"
+        + "2026-03-09,AnnLee,1\n",
+      "Ann Lee 6, Bo 5, AnnLee 1.",
+      "Ann Lee takes the sky. 8 Mar, ahead for good.",
+    ),
+    (
+      "2026-03-05,O'Neil,2\n2026-03-06,Bo,3\n2026-03-07,O’Neil,2\n",
+      "O&#39;Neil 4, Bo 3.",
+      "O&#39;Neil takes the sky. 7 Mar, ahead for good.",
+    ),
+  )
+  with_tool(() => {
+    drawn = run_command("", input: log)
+    expect drawn.exit_code == 0 and drawn.stderr == ""
+    expect drawn.stdout.contains("Final score: {scores}") and drawn.stdout.contains(caption)
+  })
+}
