@@ -1,3 +1,5 @@
+import ./examples { Few }
+
 fn scorers(log: Str) -> Text {
   rivalry = read_log(log).rivalry
   rivalry.whistles.map(whistle => "{rivalry.names[whistle.rival]}+{whistle.points}").join(" ")
@@ -143,6 +145,51 @@ test "every point in a log goes to its scorer once, in order of time" (
   rivalry = read_log(log).rivalry
   expect rivalry.names == names
   expect rivalry.whistles.map(whistle => (Int(whistle.rival), Int(whistle.points))) == events
+}
+
+// Every character that Unicode calls white space.
+const white_space = " \t\n\u{b}\u{c}\r\u{85}\u{a0}\u{1680}\u{2000}\u{2001}\u{2002}\u{2003}\u{2004}"
+  + "\u{2005}\u{2006}\u{2007}\u{2008}\u{2009}\u{200a}\u{2028}\u{2029}\u{202f}\u{205f}\u{3000}"
+
+// These are all different people.
+table Person | plain_name: Str {
+  spaced     | "Ann O'Neil d'Or"
+  joined     | "AnnO'Neil d'Or"
+  accented   | "Ánn O'Neil d'Or"
+  unmarked   | "Ann ONeil d'Or"
+}
+
+// One row, with the keys that were pressed for its spaces and apostrophes.
+data Typed { person: Person, points: Few, spaces: Spaces, curls: u8 }
+type Spaces = List<Space> where it.size > 0
+type Space = Int where 0 <= it < 25
+type TypedLog = List<Typed> where it.size > 0
+
+fn Typed.name(self, space: Str) -> Text {
+  var name = ""
+  for at, letter in @person.plain_name.char_list() {
+    name += match letter {
+      ' ' => space
+      '\'' if (@curls >> (at % 8)) & 1 == 1 => "’"
+      else => "{letter}"
+    }
+  }
+
+  name
+}
+
+test "how spaces and apostrophes were typed never changes anyone's score" (rows: TypedLog) {
+  var log = "", names = Map<Person, Text>(), scores = Map<Person, Int>()
+  for row in rows {
+    space = row.spaces.map(at => "{white_space.char_list()[at]}").join("")
+    log += "2026-03-05,\"{space}{row.name(space)}{space}\",{row.points}\n"
+    _ = names.get_or_insert(row.person, row.name(" "))
+    scores.get_or_insert(row.person, 0) += row.points
+  }
+
+  rivalry = read_log(log).rivalry
+  expect rivalry.final_scores() == scores.values()
+  expect rivalry.names == names.values()
 }
 
 test "one bad row, wherever it is, spoils the whole log" (rows: List<Row>, position: u8) {
