@@ -4,7 +4,7 @@
 - **Must a thousand changes of leader have a thousand seams?** They can't, on a readable poster. When there are too many to give each its own, neighbors share a seam that says how many it holds, and the curtain turns over once for each.
 - **Is time to scale?** The spec only says that it runs left to right. Here it's elastic, so that one busy night or a scramble for the lead still has room, and dates are marked along the far shore.
 - **Does a tie change the leader?** Here it doesn't: the leader has to be passed.
-- **Are names that only look alike one rival?** Here they aren't: "Ann Lee" with two spaces, or with a no-break space, is a second rival with a score of their own. And two rivals can get one name on the poster, as "Team 🔥" and "Team 💧" do, so that only color tells them apart. The first could be merged, and the second numbered.
+- **Should rivals who get one name on the poster be numbered?** "Team 🔥" and "Team 💧" both appear as TEAM, so that only color tells them apart.
 - **Does everyone in a crowd need a place and a clear color?** Here only the top ten scorers have them, even if a caption is about somebody else, and two muted colors can be nearly alike. The alternative is smaller figures, or a key.
 - **May a band grow when its rival didn't score?** Here it can, by rounding, since the closest shares come first: going from scores of 1, 5 and 13 to 1, 6 and 13 gives the first rival a third tile. It gets a chip like any other. Ruling that out would mean shares that are less close.
 
@@ -17,6 +17,7 @@
 6. The captions tell the truth.
 7. A log with a mistake is refused and never half drawn, and the poster never overwrites the log.
 8. If a header's columns leave every row counting 1 while some column goes unread, the user is told.
+9. How a name's spaces and apostrophes were typed never changes anyone's score.
 
 ## Other rules
 - Times are read to the microsecond, and events at the same time count in the order of the log. A time with no offset is taken as UTC, and dates are shown as they were written.
@@ -24,7 +25,8 @@
 - Points are whole numbers. A row with 0 adds a rival but no whistle, and a negative or fractional score is refused. So is a log with no points at all.
 - A header's columns are `when` (or `date`, `time`), `who` (or `name`, `player`, `rival`) and `points` (or `pts`, `score`), in any case of letters. Two columns for one thing are refused, and the message says which is given twice.
 - A header with no points column and some ignored ones still makes a poster, with exit code 0. One warning names each ignored column (a blank one by its position), says that every row counts 1, and says to call the column `points` if it holds them.
-- Names that differ only in case are one rival. Bands, colors and places on the lake go by the order in which names first appear in the log, and so does a tile that two rivals deserve equally.
+- Names are one rival if they differ only in case, in the apostrophes ' and ’, or in white space, any run of which counts as one ordinary space. "AnnLee" isn't "Ann Lee", and accents count. The name shown is the first spelling in the log, with its spaces tidied, and tidying gets no warning.
+- Bands, colors and places on the lake go by the order in which names first appear in the log, and so does a tile that two rivals deserve equally.
 - The first whistle starts a reign, but isn't a change of leader.
 - A shared seam with an even count leaves the bands the same way up. From 10,000 on, its count is rounded down, as in ×12K.
 - A ripple within two columns of a stronger one is damped, and can be too faint to see.

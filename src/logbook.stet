@@ -103,13 +103,19 @@ fn read_time(text: Str) -> (Moment, Moment)? {
 type Reading {
   names: List<Text> = [],
   rivals_by_key: Map<Text, Rival> = Map(),
+  rivals_as_typed: Map<Text, Rival> = Map(),  // This saves making a key for every row.
   whistles: List<Whistle> = [],
   total: Int = 0,
 }
 
-fn Reading.rival_named(edit self, name: Str) -> Rival {
-  rival = @rivals_by_key.get_or_insert(unicode.name_key(name), @names.size)
+// A name is the same in any case, with any white space between its words, and with either
+// apostrophe.
+fn Reading.rival_named(edit self, typed: Str) -> Rival {
+  if @rivals_as_typed.get(typed) is some(known) { return known }
+  name = unicode.words(typed).join(" ")
+  rival = @rivals_by_key.get_or_insert(unicode.name_key(name.replace("’", "'")), @names.size)
   if rival == @names.size { @names.push(name) }
+  @rivals_as_typed[typed] = rival
   rival
 }
 
