@@ -27,6 +27,20 @@ pub fn daily(initials: Str) -> Rivalry {
 
 pub fn logged(log: [u8]) -> Rivalry { read_log(log).rivalry }
 
+// Two of these differ by an accent that can't be tiled, and two by more than the lake has room for.
+pub const ten_lookalikes = """
+  2026-03-01,Thị,12
+  2026-03-02,Thi,11
+  2026-03-03,Manchester United,10
+  2026-03-04,Manchester City,9
+  2026-03-05,Ann,8
+  2026-03-06,Bo,7
+  2026-03-07,Cy,6
+  2026-03-08,Di,5
+  2026-03-09,Ed,4
+  2026-03-10,Flo,3
+  """
+
 // A generated rivalry of any shape: one rival or more than a column has tiles, and points by the
 // handful or by the trillion.
 pub data Season {

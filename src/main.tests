@@ -1,6 +1,7 @@
 // These tests run the real main on a simulated machine.
 import unicode
 import server/scenarios { CommandResult, read_file, run_command }
+import ./examples { ten_lookalikes }
 
 const small_log = "2026-03-05,Ann\n2026-03-06,Bo,2\n"
 
@@ -170,5 +171,34 @@ test "one player isn't split in two by how their name was typed" with scenarios 
     drawn = run_command("", input: log)
     expect drawn.exit_code == 0 and drawn.stderr == ""
     expect drawn.stdout.contains("Final score: {scores}") and drawn.stdout.contains(caption)
+  })
+}
+
+test "a warning says how each numbered rival appears, and the final score has no numbers"
+    with scenarios {
+  with_tool(() => {
+    drawn = run_command("", input: "2026-03-05,Team 🔥,2\n2026-03-06,Bo,1\n2026-03-07,Team 💧,3\n")
+    expect drawn.exit_code == 0
+    expect drawn.stderr.lines() == [
+      "whistle: \"Team 🔥\" would be lettered like another rival, and appears as \"Team #1\"",
+      "whistle: \"Team 💧\" would be lettered like another rival, and appears as \"Team #3\"",
+    ]
+    for words in [
+      "Team 🔥 2, Bo 1, Team 💧 3.",
+      "Team #1 rules",
+      "Team #1 sinks",
+      "Team #3 takes the sky",
+    ] {
+      expect drawn.stdout.contains(words)
+    }
+  })
+}
+
+test "a number that's only on the lake gets no warning" with scenarios {
+  with_tool(() => {
+    drawn = run_command("", input: ten_lookalikes)
+    expect drawn.exit_code == 0 and drawn.stdout.contains("Thị #1 strikes first")
+    expect drawn.stderr.lines().map(line => line.cut_text("appears as ").1)
+      == [some("\"Thị #1\""), some("\"Thi #2\"")]
   })
 }

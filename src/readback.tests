@@ -1,8 +1,9 @@
 // Draws whole posters, reads them back with the viewer, and compares them with the referee.
+import ./alphabet
 import ./captions
 import ./color { Color, gold, ivory, rgb }
 import ./emblem { Emblem }
-import ./examples { Season, daily, logged }
+import ./examples { Season, daily, logged, ten_lookalikes }
 import ./lettering { width_of }
 import ./palette
 import ./poster
@@ -116,9 +117,19 @@ fn shows_score(ink: [Piece], score: Int, room: F64) -> Bool {
   })
 }
 
+// A name loses the symbols that can't be tiled.
+fn without_symbols(name: Str) -> Text {
+  name.char_list().map(letter => "{letter}").filter(it => alphabet.can_spell(it)).join("").trim()
+}
+
+// What follows a rival's name, given the numbers that have to be shown.
+fn number_of(rival: Int, numbers: [Int]) -> Text {
+  if numbers.has(rival + 1) { " #{rival + 1}" } else { "" }
+}
+
 // Each rival has a parka in their band's color, with their name and score below it. Only the
 // winners have crowns.
-fn expect_a_true_lake(pieces: [Piece], rivalry: Rivalry, colors: [Color]) {
+fn expect_a_true_lake(pieces: [Piece], rivalry: Rivalry, colors: [Color], numbers: [Int]) {
   scores = scores_at(rivalry, rivalry.whistles.size)
   lake = pieces.filter(piece => 1195 < piece.center.y < 1655)
   crowns = sightings_of(lake, :crown)
@@ -133,7 +144,8 @@ fn expect_a_true_lake(pieces: [Piece], rivalry: Rivalry, colors: [Color]) {
     )
     score =
       ink_in(lake, Box { left: x - room / 2, top: 1610, right: x + room / 2, bottom: 1655 }, ivory)
-    expect spells_to_fit(name, rivalry.names[rival], 30, room - 34)
+    text = without_symbols(rivalry.names[rival])
+    expect spells_to_fit(name, text, 30, room - 34, ending: number_of(rival, numbers))
     expect shows_score(score, scores[rival], room - 34)
 
     chest = lake
@@ -152,7 +164,13 @@ const pale_blue = rgb(0xa8c8ec)
 
 // Each panel has its emblem and its three lines of the description, in the color of the rival that
 // it's about.
-fn expect_true_captions(picture: Picture, story: Story, rivalry: Rivalry, colors: [Color]) {
+fn expect_true_captions(
+  picture: Picture,
+  story: Story,
+  rivalry: Rivalry,
+  colors: [Color],
+  numbers: [Int],
+) {
   sentences = picture.description.trim_suffix(".").split_text(". ").list()
   scores = scores_at(rivalry, rivalry.whistles.size)
   results = List.filled_by(scores.size, rival => "{rivalry.names[rival]} {scores[rival]}")
@@ -173,8 +191,9 @@ fn expect_true_captions(picture: Picture, story: Story, rivalry: Rivalry, colors
     expect is_plainly(sign.color, color)
 
     (heading, some(headline)) = sentences[2 + 2 * i].cut_text(": ") else panic("it has a heading")
-    subject = rival.map(it => rivalry.names[it]) else "Nobody"
-    expect headline.starts_with("{subject} ")
+    subject = rival.map(it => without_symbols(rivalry.names[it])) else "Nobody"
+    number = rival.map(it => number_of(it, numbers)) else ""
+    expect headline.strip_prefix("{subject}{number} ") is some(verb) and not verb.has('#')
 
     // Only a name may be cut short.
     (box, room) =
@@ -287,7 +306,8 @@ fn expect_true_dates(pieces: [Piece], columns: [Drawn], rivalry: Rivalry) {
   }
 }
 
-fn expect_a_true_poster(rivalry: Rivalry) {
+// `numbers` have to follow their rivals' names everywhere, and `lake_numbers` only on the lake.
+fn expect_a_true_poster(rivalry: Rivalry, numbers: [Int] = [], lake_numbers: [Int] = []) {
   picture = picture_of(poster.draw(rivalry, "Dishes"))
   colors = palette.colors_of(scores_at(rivalry, rivalry.whistles.size))
   curtain = picture.curtain()
@@ -295,10 +315,10 @@ fn expect_a_true_poster(rivalry: Rivalry) {
   columns = columns_of(curtain.strips, rulings_of(rivalry))
   expect_true_bands(columns, colors)
   expect_true_chips(columns, colors)
-  expect_a_true_lake(curtain.rest, rivalry, colors)
+  expect_a_true_lake(curtain.rest, rivalry, colors, numbers + lake_numbers)
   expect_a_true_heading(curtain.rest, "Dishes", rivalry)
   story = story_of(rivalry)
-  expect_true_captions(picture, story, rivalry, colors)
+  expect_true_captions(picture, story, rivalry, colors, numbers)
 
   // The gold piping along the curtain's edges comes before the frame.
   frame = curtain.rest.find_where(piece => piece.center.y < 44) else panic("there's a frame")
@@ -385,4 +405,22 @@ test "a number that's too long for its place is rounded down, and not cut off" {
   ] {
     expect spells_whole(ink_in(pieces, Box { left, top, right, bottom }, ivory), text, height, room)
   }
+}
+
+test "rivals who would be lettered alike are numbered, on the lake and in the captions" {
+  set_time_limit(120s)
+  log = "2026-03-05,Team 🔥,2\n2026-03-06,Bo,1\n2026-03-07,Team 💧,3\n"
+  expect_a_true_poster(logged(log), numbers: [1, 3])
+}
+
+test "a name that's cut short keeps its number, on the lake and in the captions" {
+  set_time_limit(120s)
+  name = "Wolfgang Amadeus Theophilus Mozart the Younger"
+  expect_a_true_poster(logged("2026-03-05,{name} 🔥\n2026-03-06,{name} 💧,2"), numbers: [1, 2])
+}
+
+test "names that are only alike once they're cut short are numbered on the lake alone" {
+  set_time_limit(120s)
+  log = ten_lookalikes + each("", "\n2026-03-11,Manchester City,9")
+  expect_a_true_poster(logged(log), numbers: [1, 2], lake_numbers: [3, 4])
 }
