@@ -41,6 +41,36 @@ pub const ten_lookalikes = """
   2026-03-10,Flo,3
   """
 
+// A generated name. Many are alike in tiles, or once they're cut short, or once one has a number.
+pub data Lookalike { stem: Stem, tail: Tail }
+pub type Lookalikes = List<Lookalike> where 6 <= it.size <= 14
+
+pub table Stem | words: Str {
+  plain        | "Thi"
+  dotted       | "Thị"
+  acute        | "Thí"
+  hyphen       | "Ðo-Li"
+  dash         | "Đo–Li"
+  united       | "Manchester United"
+  city         | "Manchester City"
+  cut          | "Manchester…"
+  cut_further  | "Manches…"
+  foreign      | "李雷"
+  stand_in     | "Rival 1"
+}
+
+pub table Tail | words: Str {
+  bare         | ""
+  symbol       | " 🔥"
+  first        | " #1"
+  second       | " #2"
+  again        | " #1 #3"
+}
+
+pub fn rivalry_among(lookalikes: [Lookalike]) -> Rivalry {
+  logged(lookalikes.map(name => "2026-03-05,{name.stem.words}{name.tail.words}\n").join(""))
+}
+
 // A generated rivalry of any shape: one rival or more than a column has tiles, and points by the
 // handful or by the trillion.
 pub data Season {

@@ -228,6 +228,30 @@ pub fn spells_to_fit(ink: [Piece], text: Str, height: F64, room: F64, ending: St
   false
 }
 
+// Whether two pieces of lettering look the same, whatever they say. Each has to have tiles wherever
+// the other does.
+pub fn are_alike(a: [Piece], b: [Piece]) -> Bool { covers(a, b) and covers(b, a) }
+
+fn covers(ink: [Piece], other: [Piece]) -> Bool {
+  shift = box_of(ink).center() - box_of(other).center()
+  other.all(tile => {
+    at = tile.center + shift
+    ink.any(piece => (piece.center - at).length() < 12 and gap_to(piece, at) < 1)
+  })
+}
+
+test "the viewer sees when two names are lettered alike" {
+  var inks = List<List<Piece>>()
+  style = Style { height: each(16.0, 30.0), max_width: 500, color: gold }
+  for i, text in ["Thị #3", "Thi #3", "Thi #8", "Thí #3"] {
+    var mason = Mason.new()
+    write(edit mason, text, point(100 + 225.2 * F64(i), 100), style)
+    inks.push(pieces_of(mason))
+  }
+
+  expect inks.map(ink => are_alike(inks[0], ink)) == [true, true, false, false]
+}
+
 // At the smallest size, D is within a stroke's width of O.
 test "the viewer reads each letter and digit as itself, and as no other" {
   letters = each("ABCEFGHIJKLMNOPQRSTUVWXYZ", "0123456789").char_list()
