@@ -101,6 +101,11 @@ pub fn can_spell(text: Str) -> Bool {
   capitals(text).char_list().all(letter => is_mark(letter) or letter_strokes(letter) is not none)
 }
 
+fn accent_at(mark: Char, middle: F64) -> List<List<Point>> {
+  y = if mark >= '\u{326}' { cap_height + 2 } else { -4.2 }
+  points_of(accent_strokes(mark) else "", point(middle - 2, y))
+}
+
 // A line of text as pen strokes, which start at x = 0.
 pub data Line { strokes: List<List<Point>>, width: F64 }
 
@@ -113,8 +118,7 @@ pub fn spell(text: Str) -> Line {
   var strokes = List<List<Point>>(), start = 0.0, end = -letter_gap
   for letter in capitals(text).chars {
     if is_mark(letter) {
-      y = if letter >= '\u{326}' { cap_height + 2 } else { -4.2 }
-      strokes.append(points_of(accent_strokes(letter) else "", point((start + end) / 2 - 2, y)))
+      strokes.append(accent_at(letter, (start + end) / 2))
       continue
     }
 
@@ -130,6 +134,45 @@ pub fn spell(text: Str) -> Line {
   }
 
   Line { strokes, width: max(end, 0) }
+}
+
+// Texts that would be lettered alike have the same look. It goes by the strokes, since some letters
+// share theirs. Nobody could tell three dots from an ellipsis, or count the spaces in a gap.
+pub fn look_of(text: Str) -> Text {
+  var drawn = "", look = ""
+  for letter in capitals(text).replace("…", "...").chars {
+    if not is_mark(letter) or accent_strokes(letter) is not none { drawn.push_char(letter) }
+  }
+
+  for letter in unicode.graphemes(drawn.words().list().join(" ")) {
+    var spots = List<(F64, F64)>()
+    for part in letter.chars {
+      if is_mark(part) {
+        spots.append(spots_of(part))
+      } else {
+        look += letter_strokes(part) else panic("it can be spelled")
+      }
+    }
+
+    // A letter's accents are all drawn in one place, so one can hide another.
+    spots.sort_by(spot => spot)
+    spots.dedup()
+    for (x, y) in spots { look += "({x},{y})" }
+    look.push(';')
+  }
+
+  look
+}
+
+// The ends and the middle of each straight piece of an accent.
+fn spots_of(mark: Char) -> List<(F64, F64)> {
+  var spots = List<Point>()
+  for stroke in accent_at(mark, 0) {
+    spots.extend(stroke)
+    for i in 1..stroke.size { spots.push(stroke[i - 1].mix(stroke[i], 0.5)) }
+  }
+
+  spots.map(spot => (spot.x, spot.y))
 }
 
 expect can_spell("Zoë O’Neil-Łukasz, Straße 9") and not can_spell("李雷")
