@@ -4,7 +4,6 @@
 - **Must a thousand changes of leader have a thousand seams?** They can't, on a readable poster. When there are too many to give each its own, neighbors share a seam that says how many it holds, and the curtain turns over once for each.
 - **Is time to scale?** The spec only says that it runs left to right. Here it's elastic, so that one busy night or a scramble for the lead still has room, and dates are marked along the far shore.
 - **Does a tie change the leader?** Here it doesn't: the leader has to be passed.
-- **Should rivals who get one name on the poster be numbered?** "Team 🔥" and "Team 💧" both appear as TEAM, so that only color tells them apart.
 - **Does everyone in a crowd need a place and a clear color?** Here only the top ten scorers have them, even if a caption is about somebody else, and two muted colors can be nearly alike. The alternative is smaller figures, or a key.
 - **May a band grow when its rival didn't score?** Here it can, by rounding, since the closest shares come first: going from scores of 1, 5 and 13 to 1, 6 and 13 gives the first rival a third tile. It gets a chip like any other. Ruling that out would mean shares that are less close.
 
@@ -36,4 +35,6 @@
 - The star stands over the decisive whistle's column, and the arrow below the one where the collapse hit bottom. The crown stands over its reign, and on top of the star if there's no room beside it.
 - The top ten scorers stand on the lake. Any others have bands in muted colors.
 - Lettering is in Latin capitals, with common accents. Other accents, such as the dot in Thị, are left off with no warning. A name loses any symbol that can't be tiled, and one with a letter that can't be, such as 李 or Ə, is shown as "Rival 2", with a warning either way. Such a title is refused.
-- Text that's too long shrinks. If that isn't enough, a name or a title is cut short with "…", though a caption keeps its verb, and a number is rounded down, as in 865,722M.
+- Rivals whose names would be lettered alike, on the lake or off it, each get their number after the name, as in TEAM #1 and TEAM #3, on the lake and in the captions. It's their order of first appearance in the log, as in "Rival 2". A name that then matches a numbered one is numbered too, and a warning says how each appears. The final score in the SVG's description keeps the names unnumbered, with their symbols.
+- Names are lettered alike if they have the same strokes, as Đ and Ð do, or two kinds of dash. So are "..." and "…", and a wider gap where a symbol was left out makes no difference.
+- Text that's too long shrinks. If that isn't enough, a name or a title is cut short with "…", though a name keeps its number and a caption its verb, and a number is rounded down, as in 865,722M.

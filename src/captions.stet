@@ -1,10 +1,10 @@
 // The poster's words.
 import time
-import ./cast { tiled_name }
 import ./emblem { Emblem }
 import ./figures
 import ./layout
 import ./lettering
+import ./naming { Name }
 import ./palette
 import ./rivalry { Rival, Rivalry }
 import ./story { Collapse, Decider, Reign, Story }
@@ -15,21 +15,25 @@ pub data Caption {
   rival: Rival?,
   heading: Text,
   subject: Text,
+  number: Text = "",
   verb: Text,
   detail: Text,
 }
 
-pub fn Caption.headline(self) -> Text { "{@subject} {@verb}" }
+// What follows the subject, and stays whole even if that's cut short.
+pub fn Caption.ending(self) -> Text { "{@number} {@verb}" }
 
-pub fn captions_of(rivalry: Rivalry, story: Story) -> List<Caption> {
+pub fn Caption.headline(self) -> Text { @subject + @ending() }
+
+pub fn captions_of(rivalry: Rivalry, names: [Name], story: Story) -> List<Caption> {
   [
-    reign_caption(rivalry, story.reign),
-    collapse_caption(rivalry, story.collapse),
-    decider_caption(rivalry, story.decider),
+    reign_caption(rivalry, names, story.reign),
+    collapse_caption(names, story.collapse),
+    decider_caption(rivalry, names, story.decider),
   ]
 }
 
-fn reign_caption(rivalry: Rivalry, reign: Reign) -> Caption {
+fn reign_caption(rivalry: Rivalry, names: [Name], reign: Reign) -> Caption {
   length = if reign.length < 1s {
     reign.whistles.with_noun("whistle", "whistles")
   } else {
@@ -40,13 +44,14 @@ fn reign_caption(rivalry: Rivalry, reign: Reign) -> Caption {
     emblem: :crown,
     rival: reign.rival,
     heading: "Longest reign",
-    subject: tiled_name(rivalry, reign.rival),
+    subject: names[reign.rival].text,
+    number: names[reign.rival].number(),
     verb: "rules",
     detail: "{length}, from {stamp(rivalry, reign.first)}",
   }
 }
 
-fn collapse_caption(rivalry: Rivalry, collapse: Collapse?) -> Caption {
+fn collapse_caption(names: [Name], collapse: Collapse?) -> Caption {
   heading = "Worst collapse"
   fall = collapse else return Caption {
     emblem: :arrow,
@@ -63,7 +68,8 @@ fn collapse_caption(rivalry: Rivalry, collapse: Collapse?) -> Caption {
     emblem: :arrow,
     rival: fall.rival,
     heading,
-    subject: tiled_name(rivalry, fall.rival),
+    subject: names[fall.rival].text,
+    number: names[fall.rival].number(),
     verb,
     detail: if lettering.fits(exact, layout.caption_width) {
       exact
@@ -82,7 +88,7 @@ fn margin_text(margin: Int, number_text: fn(Int) -> Text) -> Text {
   "{number_text(margin.abs())} {if margin > 0 { "up" } else { "down" }}"
 }
 
-fn decider_caption(rivalry: Rivalry, decider: Decider) -> Caption {
+fn decider_caption(rivalry: Rivalry, names: [Name], decider: Decider) -> Caption {
   (verb, outcome) = match decider.ending {
     :wire_to_wire => ("strikes first", "never caught")
     :ahead_for_good => ("takes the sky", "ahead for good")
@@ -93,7 +99,8 @@ fn decider_caption(rivalry: Rivalry, decider: Decider) -> Caption {
     emblem: :star,
     rival: decider.rival,
     heading: "Decisive whistle",
-    subject: tiled_name(rivalry, decider.rival),
+    subject: names[decider.rival].text,
+    number: names[decider.rival].number(),
     verb,
     detail: "{stamp(rivalry, decider.whistle)}, {outcome}",
   }

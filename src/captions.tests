@@ -3,7 +3,8 @@ import ./examples { Turns, daily, logged, rivalry_of }
 import ./story { story_of }
 
 fn told(rivalry: Rivalry) -> List<Text> {
-  captions_of(rivalry, story_of(rivalry)).map(caption => "{caption.headline()}: {caption.detail}")
+  captions_of(rivalry, naming.names_of(rivalry), story_of(rivalry))
+    .map(caption => "{caption.headline()}: {caption.detail}")
 }
 
 test "a comeback" {
@@ -43,7 +44,10 @@ test "a collapse keeps its exact numbers for as long as they fit" {
 test "and it fits whatever its numbers are" (digits: u8, other_digits: u8) {
   (lead, reply) = (4 * (10).pow(Int(digits) % 19), 4 * (10).pow(Int(other_digits) % 19))
   rivalry = logged("2026-03-05,Ann,{lead}\n2026-03-06,Bo,{reply}")
-  expect lettering.fits(captions_of(rivalry, story_of(rivalry))[1].detail, layout.caption_width)
+  expect lettering.fits(
+    captions_of(rivalry, naming.names_of(rivalry), story_of(rivalry))[1].detail,
+    layout.caption_width,
+  )
 }
 
 test rounded_down {

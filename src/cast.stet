@@ -1,7 +1,5 @@
 // The rivals on the lake, each with their name, their score and a whistle that climbs to the sky.
 import math { pi }
-import unicode
-import ./alphabet
 import ./color { Color, ivory, rgb }
 import ./contour { Contour }
 import ./emblem { Emblem }
@@ -9,29 +7,16 @@ import ./figures
 import ./layout
 import ./lettering { Style, fits, write }
 import ./mason { Mason }
+import ./naming { Name }
 import ./palette
-import ./rivalry { Rival, Rivalry }
+import ./rivalry { Rivalry }
 import ./shape { Point, point, respaced, row_along }
 import ./whistler { Pose, Whistler }
 
 const feet_y = 1548.0
 const skins = [rgb(0xf4cba6), rgb(0xc98e62), rgb(0xe8b48a), rgb(0xa8704a)]
 
-// Symbols that the alphabet lacks are left out. If it lacks letters, the rival gets a number.
-pub fn tiled_name(rivalry: Rivalry, rival: Rival) -> Text {
-  var kept = ""
-  for letter in rivalry.names[rival].chars {
-    if alphabet.can_spell("{letter}") {
-      kept.push_char(letter)
-    } else if unicode.is_letter(letter) {
-      return "Rival {rival + 1}"
-    }
-  }
-
-  if kept.is_blank() { "Rival {rival + 1}" } else { kept.trim() }
-}
-
-pub fn lay(edit mason: Mason, rivalry: Rivalry, colors: [Color], hem: Contour) {
+pub fn lay(edit mason: Mason, rivalry: Rivalry, names: [Name], colors: [Color], hem: Contour) {
   scores = rivalry.final_scores()
   rivals = palette.featured(scores)
   room = min((layout.right - layout.left - 60) / F64(rivals.size), 540)
@@ -54,7 +39,7 @@ pub fn lay(edit mason: Mason, rivalry: Rivalry, colors: [Color], hem: Contour) {
     }
 
     style = Style { height: 30, max_width: room - 34, color: colors[rival].lit(1.2) }
-    write(edit mason, tiled_name(rivalry, rival), point(x, feet_y + 36), style)
+    write(edit mason, names[rival].text, point(x, feet_y + 36), style, names[rival].number())
     write(edit mason, score_text(scores[rival], style.max_width), point(x, feet_y + 80), Style {
       ..style,
       height: 26,

@@ -2,17 +2,17 @@ import ./examples { Lookalikes, daily, rivalry_among }
 import ./mason { outline_of }
 import ./viewer { Box, are_alike, ink_in, pieces_of }
 
-test "a name that can't be spelled in tiles is replaced by a number" {
-  rivalry = Rivalry { ..daily("AB"), names: ["Zoë", "李雷", "Bo 🎉", "🎉"] }
-  expect tiled_name(rivalry, 0) == "Zoë" and tiled_name(rivalry, 1) == "Rival 2"
-  expect tiled_name(rivalry, 2) == "Bo" and tiled_name(rivalry, 3) == "Rival 4"
-}
-
 test "however many rivals there are, they stay inside the picture" {
   names = List.filled_by(each(1, 2, 7, 10, 40), i => "Player number {i}")
   rivalry = Rivalry { ..daily("A"), names }
   var mason = Mason.new()
-  lay(edit mason, rivalry, palette.colors_of(rivalry.final_scores()), Contour.of(_ => 900))
+  lay(
+    edit mason,
+    rivalry,
+    naming.names_of(rivalry),
+    palette.colors_of(rivalry.final_scores()),
+    Contour.of(_ => 900),
+  )
   expect mason.mosaic.tiles.size > 300 * min(names.size, 10)
   for tile in mason.mosaic.tiles {
     for corner in outline_of(tile).corners {
@@ -27,7 +27,7 @@ test "no two rivals on the lake are lettered alike" (lookalikes: Lookalikes, is_
   while is_full and rivalry.names.size < 10 { rivalry.names.push("P{rivalry.names.size}") }
   colors = palette.colors_of(rivalry.final_scores())
   var mason = Mason.new()
-  lay(edit mason, rivalry, colors, Contour.of(_ => 900))
+  lay(edit mason, rivalry, naming.names_of(rivalry), colors, Contour.of(_ => 900))
 
   pieces = pieces_of(mason)
   row = Box { left: layout.left, top: 1552, right: layout.right, bottom: 1610 }

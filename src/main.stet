@@ -3,8 +3,8 @@ import cli
 import io
 import system
 import ./alphabet
-import ./cast
 import ./logbook
+import ./naming
 import ./poster
 import ./rivalry { Rivalry }
 
@@ -93,10 +93,14 @@ fn holds_a_log(out: Path?) -> Bool {
 }
 
 fn warn_of_renamed(rivalry: Rivalry) {
-  for rival, name in rivalry.names {
-    tiled = cast.tiled_name(rivalry, rival)
-    if tiled != name {
-      Log.line("whistle: {name} can't be spelled in tiles, and appears as {tiled}")
+  for tiled in naming.names_of(rivalry) {
+    name = rivalry.names[tiled.rival]
+    if tiled.is_numbered {
+      // Unlike quoted text, this is never cut short, so it keeps its number.
+      shown = system.unquoted_line("\"{tiled.in_full()}\"")
+      Log.line("whistle: {name} would be lettered like another rival, and appears as {shown}")
+    } else if tiled.text != name {
+      Log.line("whistle: {name} can't be spelled in tiles, and appears as {tiled.text}")
     }
   }
 }

@@ -31,7 +31,7 @@ pub fn lay_captions(edit mason: Mason, captions: [Caption], colors: [Color]) {
     caption.emblem.lay(edit mason, point(left + 82, panel_top + 110), 76, color)
     for (text, ending, y, height, shade) in [
       (caption.heading, "", 48.0, 22.0, pale_blue),
-      (caption.subject, " {caption.verb}", 110.0, 40.0, color),
+      (caption.subject, caption.ending(), 110.0, 40.0, color),
       (caption.detail, "", 172.0, 25.0, ivory),
     ] {
       style = Style { height, max_width: layout.caption_width, color: shade }

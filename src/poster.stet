@@ -8,6 +8,7 @@ import ./layout
 import ./marks
 import ./mason { Mason, units }
 import ./mosaic { Mosaic }
+import ./naming { Name, names_of }
 import ./plaque
 import ./rivalry { Rivalry }
 import ./sky
@@ -16,10 +17,11 @@ import ./svg
 
 pub fn draw(rivalry: Rivalry, title: Str) -> Text {
   (width, height) = (units(layout.width), units(layout.height))
-  svg.svg_of(mosaic_of(rivalry, title), width, height, title, description(rivalry))
+  names = names_of(rivalry)
+  svg.svg_of(mosaic_of(rivalry, names, title), width, height, title, description(rivalry, names))
 }
 
-fn mosaic_of(rivalry: Rivalry, title: Str) -> Mosaic {
+fn mosaic_of(rivalry: Rivalry, names: [Name], title: Str) -> Mosaic {
   story = story_of(rivalry)
   aurora = aurora_of(rivalry, story)
   var mason = Mason.new()
@@ -27,23 +29,23 @@ fn mosaic_of(rivalry: Rivalry, title: Str) -> Mosaic {
   frame.lay(edit mason)
 
   plaque.lay_heading(edit mason, title, captions.subtitle(rivalry))
-  plaque.lay_captions(edit mason, captions.captions_of(rivalry, story), aurora.colors)
+  plaque.lay_captions(edit mason, captions.captions_of(rivalry, names, story), aurora.colors)
   marks.lay_dates(edit mason, aurora, rivalry)
   marks.lay_fold_counts(edit mason, aurora)
   marks.lay_emblems(edit mason, aurora, story)
   marks.lay_beads(edit mason, aurora, rivalry.whistles)
 
-  cast.lay(edit mason, rivalry, aurora.colors, aurora.hem())
+  cast.lay(edit mason, rivalry, names, aurora.colors, aurora.hem())
   land.lay(edit mason, aurora)
   sky.lay(edit mason, aurora)
   mason.mosaic
 }
 
 // For those who can't see the picture.
-fn description(rivalry: Rivalry) -> Text {
+fn description(rivalry: Rivalry, names: [Name]) -> Text {
   scores = rivalry.final_scores()
   results = List.filled_by(scores.size, rival => "{rivalry.names[rival]} {scores[rival]}")
-  told = captions.captions_of(rivalry, story_of(rivalry))
+  told = captions.captions_of(rivalry, names, story_of(rivalry))
     .map(caption => { "{caption.heading}: {caption.headline()}. {caption.detail}." })
 
   "A mosaic of northern lights. Final score: {results.join(", ")}. {told.join(" ")}"
