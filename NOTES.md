@@ -17,6 +17,7 @@
 7. A log with a mistake is refused and never half drawn, and the poster never overwrites the log.
 8. If a header's columns leave every row counting 1 while some column goes unread, the user is told.
 9. How a name's spaces and apostrophes were typed never changes anyone's score.
+10. No two rivals on the lake are lettered alike.
 
 ## Other rules
 - Times are read to the microsecond, and events at the same time count in the order of the log. A time with no offset is taken as UTC, and dates are shown as they were written.
@@ -36,5 +37,6 @@
 - The top ten scorers stand on the lake. Any others have bands in muted colors.
 - Lettering is in Latin capitals, with common accents. Other accents, such as the dot in Thị, are left off with no warning. A name loses any symbol that can't be tiled, and one with a letter that can't be, such as 李 or Ə, is shown as "Rival 2", with a warning either way. Such a title is refused.
 - Rivals whose names would be lettered alike, on the lake or off it, each get their number after the name, as in TEAM #1 and TEAM #3, on the lake and in the captions. It's their order of first appearance in the log, as in "Rival 2". A name that then matches a numbered one is numbered too, and a warning says how each appears. The final score in the SVG's description keeps the names unnumbered, with their symbols.
+- Names that are alike only once they're cut short on the lake get their numbers there, with no warning.
 - Names are lettered alike if they have the same strokes, as Đ and Ð do, or two kinds of dash. So are "..." and "…", and a wider gap where a symbol was left out makes no difference.
 - Text that's too long shrinks. If that isn't enough, a name or a title is cut short with "…", though a name keeps its number and a caption its verb, and a number is rounded down, as in 865,722M.

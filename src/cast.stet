@@ -7,7 +7,7 @@ import ./figures
 import ./layout
 import ./lettering { Style, fits, write }
 import ./mason { Mason }
-import ./naming { Name }
+import ./naming { Name, told_apart }
 import ./palette
 import ./rivalry { Rivalry }
 import ./shape { Point, point, respaced, row_along }
@@ -20,6 +20,8 @@ pub fn lay(edit mason: Mason, rivalry: Rivalry, names: [Name], colors: [Color], 
   scores = rivalry.final_scores()
   rivals = palette.featured(scores)
   room = min((layout.right - layout.left - 60) / F64(rivals.size), 540)
+  max_width = room - 34
+  labels = told_apart(rivals.map(rival => names[rival]), max_width)
   for place, rival in rivals {
     x = layout.width / 2 + room * (F64(place) - F64(rivals.size - 1) / 2)
     is_winner = scores[rival] == scores.max()
@@ -38,8 +40,8 @@ pub fn lay(edit mason: Mason, rivalry: Rivalry, names: [Name], colors: [Color], 
       },
     }
 
-    style = Style { height: 30, max_width: room - 34, color: colors[rival].lit(1.2) }
-    write(edit mason, names[rival].text, point(x, feet_y + 36), style, names[rival].number())
+    style = Style { height: 30, max_width, color: colors[rival].lit(1.2) }
+    write(edit mason, labels[place].text, point(x, feet_y + 36), style, labels[place].number())
     write(edit mason, score_text(scores[rival], style.max_width), point(x, feet_y + 80), Style {
       ..style,
       height: 26,

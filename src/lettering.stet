@@ -17,23 +17,24 @@ pub fn width_of(text: Str, height: F64) -> F64 {
 // Whether the text can be written without being cut short.
 pub fn fits(text: Str, max_width: F64) -> Bool { width_of(text, least_height) <= max_width }
 
-// Text that's too wide is made smaller, and if that isn't enough it's cut short before its ending.
-fn fitted(text: Str, style: Style, ending: Str = "") -> (Text, F64) {
-  whole = text + ending
-  if fits(whole, style.max_width) {
-    return (
-      whole,
-      min(style.height * style.max_width / width_of(whole, style.height), style.height),
-    )
-  }
+// The words that are written in this width. Text that's too long is cut short before its ending.
+pub fn cut_to_fit(text: Str, max_width: F64, ending: Str) -> Text {
+  if fits(text + ending, max_width) { return text + ending }
 
   var kept = ""
   for letter in unicode.graphemes(text) {
-    if not fits("{kept}{letter}…{ending}", style.max_width) { break }
+    if not fits("{kept}{letter}…{ending}", max_width) { break }
     kept += letter
   }
 
-  ("{kept.trim_end()}…{ending}", least_height)
+  "{kept.trim_end()}…{ending}"
+}
+
+// Text that's too wide is made smaller, and if that isn't enough it's cut short.
+fn fitted(text: Str, style: Style, ending: Str = "") -> (Text, F64) {
+  words = cut_to_fit(text, style.max_width, ending)
+  if words != text + ending { return (words, least_height) }
+  (words, min(style.height * style.max_width / width_of(words, style.height), style.height))
 }
 
 // `ending` follows the text, and stays whole even if the text is cut short.

@@ -20,10 +20,20 @@ test appearing {
   "Team #3 #2|team #3|Team 🔥|Team 💧" => "Team #3 #2 #1|team #3 #2|Team #3|Team #4"
 }
 
+test "a name that matches one that was cut and numbered is numbered too" {
+  names = names_of(Rivalry {
+    ..daily("A"),
+    names: ["Manchester United", "Manchester City", "Manchest… #2", "Bo"],
+  })
+
+  expect told_apart(names, 191.2).map(name => cut_to_fit(name.text, 191.2, name.number()))
+    == ["Mancheste… #1", "Manchest… #2", "Manchest… #3", "Bo"]
+}
+
 // Numbers all who match another, until nobody does.
-fn slowly_numbered(take names: List<Name>) -> List<Name> {
+fn slowly_numbered(take names: List<Name>, max_width: F64) -> List<Name> {
   loop {
-    looks = names.map(name => look_of(name.in_full()))
+    looks = names.map(name => look_of(cut_to_fit(name.text, max_width, name.number())))
     if Set.of(looks).size == looks.size { return names }
     for i, look in looks {
       if looks.count(other => other == look) > 1 { names[i].is_numbered = true }
@@ -33,5 +43,8 @@ fn slowly_numbered(take names: List<Name>) -> List<Name> {
 
 test "just the names that match another get numbers" (lookalikes: Lookalikes) {
   names = names_of(rivalry_among(lookalikes))
-  expect names == slowly_numbered(names.map(name => Name { ..name, is_numbered: false }))
+  expect names == slowly_numbered(names.map(name => Name { ..name, is_numbered: false }), 10_000)
+
+  max_width = each(150.0, 191.2, 247.5)
+  expect told_apart(names, max_width) == slowly_numbered(names, max_width)
 }

@@ -92,3 +92,15 @@ awk 'BEGIN { for (i = 1; i <= 20000; i++) printf "2026-03-05,P%d,%d\n", i, i }' 
 expect_exit 0 "$PROGRAM" crowd.csv
 expect_text out 'P19999 19999, P20000 20000.'
 expect_text out 'P20000 takes the sky'
+
+# 20,000 rivals whose names differ only by a symbol are all numbered, each with a warning.
+awk 'BEGIN {
+  for (i = 1; i <= 20000; i++) {
+    symbols = ""
+    for (n = i; n > 0; n = int(n / 4)) symbols = symbols substr("*=~^", n % 4 + 1, 1)
+    printf "2026-03-05,Team %s,%d\n", symbols, i
+  }
+}' > twins.csv
+expect_exit 0 "$PROGRAM" twins.csv
+expect_text out 'Team #20000 takes the sky'
+[ "$(grep -c 'appears as "Team #' err)" = 20000 ] || { echo "expected 20,000 warnings"; exit 1; }
