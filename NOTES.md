@@ -1,11 +1,8 @@
 # Notes
 
 ## Open questions about the spec
-- **Must a thousand changes of leader have a thousand seams?** They can't, on a readable poster. When there are too many to give each its own, neighbors share a seam that says how many it holds, and the curtain turns over once for each.
-- **Is time to scale?** The spec only says that it runs left to right. Here it's elastic, so that one busy night or a scramble for the lead still has room, and dates are marked along the far shore.
-- **Does a tie change the leader?** Here it doesn't: the leader has to be passed.
-- **Does everyone in a crowd need a place and a clear color?** Here only the top ten scorers have them, even if a caption is about somebody else, and two muted colors can be nearly alike. The alternative is smaller figures, or a key.
-- **May a band grow when its rival didn't score?** Here it can, by rounding, since the closest shares come first: going from scores of 1, 5 and 13 to 1, 6 and 13 gives the first rival a third tile. It gets a chip like any other. Ruling that out would mean shares that are less close.
+- **Should a caption number two long names that it cuts alike?** Here it doesn't, since a number that comes from cutting is only for the lake. The caption's color and the SVG's description still say who it is.
+- **Are there more ways to type an apostrophe or a space?** Here only ' and ’ are the same, and white space is what Unicode calls so. A name typed with ‘ or a zero-width space is another rival, with a warning that it can't be spelled or is numbered.
 
 ## Rules that must always hold
 1. Each column divides its tiles by the true scores so far, as closely as whole tiles allow.
@@ -21,20 +18,23 @@
 
 ## Other rules
 - Times are read to the microsecond, and events at the same time count in the order of the log. A time with no offset is taken as UTC, and dates are shown as they were written.
+- Time is elastic, so that one busy night or a scramble for the lead still has room. Dates are marked along the far shore.
 - Printing the poster into the log, as with `>> log.csv`, is refused too. A pipe hides where the log came from, so the poster isn't written to any file that begins as CSV with a dated row. But `> log.csv` empties the log before the program starts.
 - Points are whole numbers. A row with 0 adds a rival but no whistle, and a negative or fractional score is refused. So is a log with no points at all.
 - A header's columns are `when` (or `date`, `time`), `who` (or `name`, `player`, `rival`) and `points` (or `pts`, `score`), in any case of letters. Two columns for one thing are refused, and the message says which is given twice.
 - A header with no points column and some ignored ones still makes a poster, with exit code 0. One warning names each ignored column (a blank one by its position), says that every row counts 1, and says to call the column `points` if it holds them.
 - Names are one rival if they differ only in case, in the apostrophes ' and ’, or in white space, any run of which counts as one ordinary space. "AnnLee" isn't "Ann Lee", and accents count. The name shown is the first spelling in the log, with its spaces tidied, and tidying gets no warning.
 - Bands, colors and places on the lake go by the order in which names first appear in the log, and so does a tile that two rivals deserve equally.
-- The first whistle starts a reign, but isn't a change of leader.
+- The first whistle starts a reign, but isn't a change of leader. A tie doesn't unseat the leader, who has to be passed.
+- The closest shares come first, even if rounding gives a tile to a rival who didn't score: going from scores of 1, 5 and 13 to 1, 6 and 13 gives the first rival a third tile. It gets a chip like any other.
+- Past 36 changes of leader, neighbors share a seam that says how many it holds, and the curtain turns over once for each.
 - A shared seam with an even count leaves the bands the same way up. From 10,000 on, its count is rounded down, as in ×12K.
 - A ripple within two columns of a stronger one is damped, and can be too faint to see.
 - The longest reign is measured in time, and then in whistles. The last reign ends at the last whistle, even if a row with 0 comes later. Its caption rounds down to whole days, hours, minutes or seconds.
 - The worst collapse is the largest fall in points from a lead over the best of the others. Points behind count only up to the size of that lead.
 - The decisive whistle is the one after which the winner was never caught. In a dead heat it's the one that drew level, and everyone on the lake with the top score wears a crown.
 - The star stands over the decisive whistle's column, and the arrow below the one where the collapse hit bottom. The crown stands over its reign, and on top of the star if there's no room beside it.
-- The top ten scorers stand on the lake. Any others have bands in muted colors.
+- Only the top ten scorers have a place on the lake and a clear color, even if a caption is about somebody else. Any others have bands in muted colors, two of which can be nearly alike.
 - Lettering is in Latin capitals, with common accents. Other accents, such as the dot in Thị, are left off with no warning. A name loses any symbol that can't be tiled, and one with a letter that can't be, such as 李 or Ə, is shown as "Rival 2", with a warning either way. Such a title is refused.
 - Rivals whose names would be lettered alike, on the lake or off it, each get their number after the name, as in TEAM #1 and TEAM #3, on the lake and in the captions. It's their order of first appearance in the log, as in "Rival 2". A name that then matches a numbered one is numbered too, and a warning says how each appears. The final score in the SVG's description keeps the names unnumbered, with their symbols.
 - Names that are alike only once they're cut short on the lake get their numbers there, with no warning.
