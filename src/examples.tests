@@ -54,7 +54,7 @@ pub table Stem | words: Str {
   united       | "Manchester United"
   city         | "Manchester City"
   cut          | "Manchester…"
-  cut_further  | "Manches…"
+  cut_further  | "Manchest…"
   foreign      | "李雷"
   stand_in     | "Rival 1"
 }
