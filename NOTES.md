@@ -1,8 +1,7 @@
 # Notes
 
 ## Open questions about the spec
-- **Should a caption number two long names that it cuts alike?** Here it doesn't, since a number that comes from cutting is only for the lake. The caption's color and the SVG's description still say who it is.
-- **Are there more ways to type an apostrophe or a space?** Here only ' and ’ are the same, and white space is what Unicode calls so. A name typed with ‘ or a zero-width space is another rival, with a warning that it can't be spelled or is numbered.
+None.
 
 ## Rules that must always hold
 1. Each column divides its tiles by the true scores so far, as closely as whole tiles allow.
@@ -11,10 +10,13 @@
 4. Every change of leader folds the curtain over at a gold seam, and there's no seam without one.
 5. A chip has the color of a rival who really did just lose that tile.
 6. The captions tell the truth.
-7. A log with a mistake is refused and never half drawn, and the poster never overwrites the log.
+7. A log with a mistake is refused and never half drawn, and neither the poster nor the report ever overwrites the log.
 8. If a header's columns leave every row counting 1 while some column goes unread, the user is told.
 9. How a name's spaces and apostrophes were typed never changes anyone's score.
 10. No two rivals on the lake are lettered alike.
+11. With rounds, nothing on the poster or in the report rests on part of a round.
+12. The report and the poster agree on every score, change of leader and caption.
+13. `--rounds`, `--sheet` and `--report` change nothing for a poster that's made without them.
 
 ## Other rules
 - Times are read to the microsecond, and events at the same time count in the order of the log. A time with no offset is taken as UTC, and dates are shown as they were written.
@@ -24,6 +26,7 @@
 - A header's columns are `when` (or `date`, `time`), `who` (or `name`, `player`, `rival`) and `points` (or `pts`, `score`), in any case of letters. Two columns for one thing are refused, and the message says which is given twice.
 - A header with no points column and some ignored ones still makes a poster, with exit code 0. One warning names each ignored column (a blank one by its position), says that every row counts 1, and says to call the column `points` if it holds them.
 - Names are one rival if they differ only in case, in the apostrophes ' and ’, or in white space, any run of which counts as one ordinary space. "AnnLee" isn't "Ann Lee", and accents count. The name shown is the first spelling in the log, with its spaces tidied, and tidying gets no warning.
+- White space is what Unicode calls so. A name typed with ‘ or a zero-width space is another rival, with a warning that it can't be spelled or is numbered.
 - Bands, colors and places on the lake go by the order in which names first appear in the log, and so does a tile that two rivals deserve equally.
 - The first whistle starts a reign, but isn't a change of leader. A tie doesn't unseat the leader, who has to be passed.
 - The closest shares come first, even if rounding gives a tile to a rival who didn't score: going from scores of 1, 5 and 13 to 1, 6 and 13 gives the first rival a third tile. It gets a chip like any other.
@@ -37,6 +40,26 @@
 - Only the top ten scorers have a place on the lake and a clear color, even if a caption is about somebody else. Any others have bands in muted colors, two of which can be nearly alike.
 - Lettering is in Latin capitals, with common accents. Other accents, such as the dot in Thị, are left off with no warning. A name loses any symbol that can't be tiled, and one with a letter that can't be, such as 李 or Ə, is shown as "Rival 2", with a warning either way. Such a title is refused.
 - Rivals whose names would be lettered alike, on the lake or off it, each get their number after the name, as in TEAM #1 and TEAM #3, on the lake and in the captions. It's their order of first appearance in the log, as in "Rival 2". A name that then matches a numbered one is numbered too, and a warning says how each appears. The final score in the SVG's description keeps the names unnumbered, with their symbols.
-- Names that are alike only once they're cut short on the lake get their numbers there, with no warning.
+- Names that are alike only once they're cut short on the lake get their numbers there, with no warning. A caption doesn't number two long names that it cuts alike.
 - Names are lettered alike if they have the same strokes, as Đ and Ð do, or two kinds of dash. So are "..." and "…", and a wider gap where a symbol was left out makes no difference.
 - Text that's too long shrinks. If that isn't enough, a name or a title is cut short with "…", though a name keeps its number and a caption its verb, and a number is rounded down, as in 865,722M.
+
+### Rounds
+- `--rounds` makes all whistles at the same instant one round, dated as its first whistle was written. A row with 0 isn't a whistle, so it dates nothing, and a round with no points doesn't count.
+- Shares, leaders, reigns and margins are judged only after whole rounds. A round's whistles share a column, and it changes the leader once at most.
+- The leader still has to be passed. If several share the top score after the first round, or on passing the leader, whoever first appears in the log leads.
+- The decisive whistle keeps its heading, and is the round after which the winner was never caught. In a dead heat it's the earliest round, even the first, from which a winner other than the final leader stayed level at the top. That rival "draws level", or the first to appear if several did.
+- The subtitle, the captions and the far shore count rounds in place of whistles, as in "30 rounds" and "round 2".
+- The order of the rows within a round settles only its date and who first appears. It doesn't choose between two equal collapses, or two scorers for a bead.
+
+### Score sheets
+- With `--sheet`, the first column is the time, whatever its heading. Each other heading is a rival, in order of appearance, under the usual rules for names.
+- A blank score is 0. Each row is a round of its own, unless `--rounds` joins the rows at one instant. A wholly blank row is skipped, as in any log.
+- These are refused with exit code 1 and their line: a header that's missing (its first cell is a date), has no rival, has a blank name or gives a rival twice, an uneven row, and a bad time or score.
+- `--sheet` with `--sample` is a wrong option. Without `--sheet`, a header that's refused for having no who gets a suggestion of `--sheet`. A first row with no known heading isn't taken for a header, so it gets none.
+
+### The report
+- `--report` prints or saves text in place of the poster: the standings, the leaders and the three captions.
+- Standings list every rival, highest first. Equal scores share a place (1, 1, 3), in order of appearance.
+- Leaders lists the first leader and every change, with their score and the best of the others' (0 if there's nobody). The date is as written, followed by hours and minutes unless they're 00:00. Neither list has commas in its numbers.
+- The captions are worded as in the SVG's description, even where that rounds a number down. Names keep their letters and symbols, with no numbers and no warnings about lettering. The warning about a header with no points column is still given.
