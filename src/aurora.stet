@@ -18,7 +18,7 @@ pub fn aurora_of(rivalry: Rivalry, story: Story) -> Aurora {
 
   columns = weave(rivalry, story.changes)
   colors = palette.colors_of(rivalry.final_scores())
-  Aurora { drape: hang(columns, rivalry.whistles), columns, colors }
+  Aurora { drape: hang(columns, rivalry), columns, colors }
 }
 
 // This has to come first, while the wall is bare, because none of these tiles may be cut.

@@ -116,13 +116,13 @@ fn rounded_down(length: Duration) -> Text {
 }
 
 pub fn subtitle(rivalry: Rivalry) -> Text {
-  // Across time zones, the first whistle needn't have the earliest date.
-  clocks = rivalry.whistles.map(whistle => whistle.clock)
+  // Across time zones, the first round needn't have the earliest date.
+  clocks = rivalry.rounds.map(round => round.clock)
   (some(earliest), some(latest)) = (clocks.min(), clocks.max()) else panic("somebody has scored")
   (first, last) = (full_date(earliest), full_date(latest))
   var parts: List<Text> = [
     if first == last { first } else { "{first} – {last}" },
-    rivalry.whistles.size.with_noun("whistle", "whistles"),
+    rivalry.rounds.size.with_noun("whistle", "whistles"),
   ]
 
   shown = palette.featured(rivalry.final_scores()).size
@@ -133,13 +133,13 @@ pub fn subtitle(rivalry: Rivalry) -> Text {
   parts.join(" · ")
 }
 
-// Says when a whistle sounded, in just enough detail to place it within this rivalry.
-pub fn stamp(rivalry: Rivalry, whistle: Size) -> Text {
-  (first, last) = (rivalry.whistles[0], rivalry.whistles[rivalry.whistles.size - 1])
-  clock = rivalry.whistles[whistle].clock
+// Says when a round sounded, in just enough detail to place it within this rivalry.
+pub fn stamp(rivalry: Rivalry, round: Size) -> Text {
+  (first, last) = (rivalry.rounds[0], rivalry.rounds[rivalry.rounds.size - 1])
+  clock = rivalry.rounds[round].clock
   hour = time.time_of_day(clock)
   hour_text = "{hour.hour.zero_pad(2)}:{hour.minute.zero_pad(2)}"
-  if last.at - first.at < 1m { return "whistle {whistle + 1}" }
+  if last.at - first.at < 1m { return "whistle {round + 1}" }
 
   (date, ends) = (time.date(clock), [time.date(first.clock), time.date(last.clock)])
   if ends.all(end => end == date) { return hour_text }

@@ -12,7 +12,7 @@ pub data Chip { victim: Rival, age: Size }
 pub data Stone { owner: Rival, chip: Chip? = none }
 
 pub data Column {
-  heard: Size,  // how many whistles have sounded
+  heard: Size,  // how many rounds have sounded
   folds: Size,  // how many changes of leader there have been since the column before
   is_flipped: Bool,
   counts: List<Int>,    // each rival's number of tiles
@@ -76,7 +76,7 @@ spec fn has_true_chip(stone: Stone, columns: [Column], at: Int) -> Bool {
 pub fn weave(rivalry: Rivalry, changes: [Bool]) -> List<Column> {
   proved require are_true_changes(rivalry.whistles, changes)
   claim result.size == timeline.column_count
-  claim result[result.size - 1].heard == rivalry.whistles.size
+  claim result[result.size - 1].heard == rivalry.rounds.size
   claim every i in 1..result.size { result[i - 1].heard <= result[i].heard }
   claim every column in result {
     shares.is_closest(rivalry.scores_after(column.heard), column.counts, row_count)
@@ -121,7 +121,7 @@ pub fn weave(rivalry: Rivalry, changes: [Bool]) -> List<Column> {
   }
 
   var columns = List<Column>()
-  for heard in timeline.heard_by_column(rivalry.whistles, changes) {
+  for heard in timeline.heard_by_column(rivalry.rounds, changes) {
     proof if columns.last() is some(previous) {
       changes_add_up(rivalry.whistles, changes, previous.heard, heard)
     }

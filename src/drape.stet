@@ -3,7 +3,7 @@ import math { pi, tau }
 import random
 import ./curtain { Column, row_count }
 import ./layout
-import ./rivalry { Whistle }
+import ./rivalry { Rivalry }
 import ./shape { Point, Shape, point }
 
 const ripple_height = 15.0
@@ -31,7 +31,7 @@ pub spec fn are_strips_of(strips: [Strip], columns: [Column]) -> Bool {
     and are_strips_of(strips[..strips.size - width], columns[..last])
 }
 
-pub fn hang(columns: [Column], whistles: [Whistle]) -> Drape {
+pub fn hang(columns: [Column], rivalry: Rivalry) -> Drape {
   claim are_strips_of(result.strips, columns)
 
   var strips = List<Strip>()
@@ -46,7 +46,7 @@ pub fn hang(columns: [Column], whistles: [Whistle]) -> Drape {
     if strip.is_seam { seams.push((xs[i] + xs[i + 1]) / 2) }
   }
 
-  strengths = ripple_strengths(columns, whistles)
+  strengths = ripple_strengths(columns, rivalry)
   edges = List.filled_by(xs.size, i => {
     column = strips.get(i)?.column else columns.size
     hang_edge(xs[i], fullness(xs[i], seams), row => ripple(strengths, F64(column), row))
@@ -111,10 +111,10 @@ fn hang_edge(x: F64, fullness: F64, lift: fn(F64) -> F64) -> List<Point> {
 // A column's ripple grows with the points scored in it. If every column rippled equally, the waves
 // would cancel out, so each is damped by a stronger neighbor, and chance breaks the ties.
 // A ripple that has the sky to itself can be larger.
-fn ripple_strengths(columns: [Column], whistles: [Whistle]) -> List<F64> {
+fn ripple_strengths(columns: [Column], rivalry: Rivalry) -> List<F64> {
   var rng = random.new(2), raw = List<F64>(), heard = 0
   for column in columns {
-    points = whistles[heard..column.heard].sum(whistle => whistle.points)
+    points = rivalry.whistles_in(heard, column.heard).sum(whistle => whistle.points)
     raw.push(F64(points).pow(0.35) * (0.75 + 0.25 * rng.float()))
     heard = column.heard
   }

@@ -1,7 +1,7 @@
 // Makes rivalries for tests.
 import random
 import ./logbook { read_log }
-import ./rivalry { Points, Rivalry, Whistle }
+import ./rivalry { Event, Points, Rivalry, Whistle }
 
 // A generated event. It has few choices, so that ties and changes of leader are common.
 pub data Turn { rival: Seat, points: Few, days_later: Gap }
@@ -11,13 +11,17 @@ pub type Gap = Int where 0 <= it <= 40
 pub type Turns = List<Turn> where it.size > 0
 
 pub fn rivalry_of(turns: [Turn]) -> Rivalry {
-  var whistles = List<Whistle>(), at = Moment.epoch()
+  var events = List<Event>(), at = Moment.epoch()
   for turn in turns {
     at += 24h * turn.days_later
-    whistles.push(Whistle { at, clock: at, rival: turn.rival, points: turn.points })
+    events.push(Event {
+      at,
+      clock: at,
+      whistle: Whistle { rival: turn.rival, points: turn.points },
+    })
   }
 
-  Rivalry { names: ["Ann", "Bo", "Cy", "Di"], whistles }
+  Rivalry.of(["Ann", "Bo", "Cy", "Di"], events)
 }
 
 // One point a day, to the rival whose initial is next in `initials`, as in "ABBA".
@@ -92,7 +96,7 @@ pub type Pace = steady | bursts | all_at_once
 
 pub fn Season.rivalry(self) -> Rivalry {
   var rng = random.new(@seed), scores = List.filled(@rivals, 0)
-  var whistles = List<Whistle>(), at = Moment.epoch()
+  var events = List<Event>(), at = Moment.epoch()
   for _ in 0..@events {
     rival = rng.below(@rivals)
     points = match @scoring {
@@ -109,12 +113,12 @@ pub fn Season.rivalry(self) -> Rivalry {
     }
 
     scores[rival] += points
-    whistles.push(Whistle { at, clock: at, rival, points })
+    events.push(Event { at, clock: at, whistle: Whistle { rival, points } })
   }
 
   names = List.filled_by(
     @rivals,
     i => "{["Ann", "Bo", "Cy", "Di", "Zoë"][i % 5]} {i / 5 + 1}{" Smith".repeat(@surnames)}",
   )
-  Rivalry { names, whistles }
+  Rivalry.of(names, events)
 }

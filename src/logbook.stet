@@ -2,7 +2,7 @@
 import csv
 import time
 import unicode
-import ./rivalry { Points, Rival, Rivalry, Whistle }
+import ./rivalry { Event, Points, Rival, Rivalry, Whistle }
 
 pub table Mistake | message: Str {
   bad_header      | "the header needs one column called when and one called who"
@@ -104,7 +104,7 @@ type Reading {
   names: List<Text> = [],
   rivals_by_key: Map<Text, Rival> = Map(),
   rivals_as_typed: Map<Text, Rival> = Map(),  // This saves making a key for every row.
-  whistles: List<Whistle> = [],
+  events: List<Event> = [],
   total: Int = 0,
 }
 
@@ -138,7 +138,9 @@ fn Reading.add_row(edit self, row: [Text], columns: Columns) {
   // No score can overflow later, since all of them together fit.
   @total = @total.checked_add(count) else fail Mistake.too_many
   rival = @rival_named(name)
-  if Points.of(count) is some(points) { @whistles.push(Whistle { at, clock, rival, points }) }
+  if Points.of(count) is some(points) {
+    @events.push(Event { at, clock, whistle: Whistle { rival, points } })
+  }
 }
 
 pub fn read_log(bytes: [u8]) -> Logbook {
@@ -160,9 +162,8 @@ pub fn read_log(bytes: [u8]) -> Logbook {
     }
   }
 
-  if reading.whistles.is_empty() { fail LogError.no_points }
-  reading.whistles.sort_by(whistle => whistle.at)
-  rivalry = Rivalry { names: reading.names, whistles: reading.whistles }
+  if reading.events.is_empty() { fail LogError.no_points }
+  rivalry = Rivalry.of(take reading.names, take reading.events)
   Logbook { rivalry, warning: columns?.warning() }
 }
 

@@ -26,7 +26,7 @@ test "events a microsecond apart are put in order too" {
 test "an offset counts for the order, but the date stays as it was written" {
   rivalry = read_log("2026-03-05T23:30:00-05:00,Ann\n2026-03-06T01:00Z,Bo").rivalry
   expect rivalry.whistles.map(whistle => whistle.rival) == [1, 0]
-  expect "{time.date(rivalry.whistles[1].clock)}" == "2026-03-05"
+  expect "{time.date(rivalry.rounds[1].clock)}" == "2026-03-05"
 }
 
 test "a header can reorder the columns, and others are ignored" {

@@ -16,18 +16,18 @@ import ./timeline
 const emblem_size = 50.0
 const date_height = 19.0
 
-// The place on a row's edge that stands for a whistle.
-fn x_of(aurora: Aurora, whistle: Size, row: Size) -> F64 {
-  column = timeline.column_of(aurora.columns.map(each => each.heard), whistle)
+// The place on a row's edge that stands for a round.
+fn x_of(aurora: Aurora, round: Size, row: Size) -> F64 {
+  column = timeline.column_of(aurora.columns.map(each => each.heard), round)
   aurora.drape.middle_of(column, row).x
 }
 
 // A bead hangs below each column in which somebody scored, in the color of whoever scored most.
-pub fn lay_beads(edit mason: Mason, aurora: Aurora, whistles: [Whistle]) {
+pub fn lay_beads(edit mason: Mason, aurora: Aurora, rivalry: Rivalry) {
   below = aurora.hem().offset(20)
   var heard = 0
   for i, column in aurora.columns {
-    if top_scorer(whistles[heard..column.heard]) is some(rival) {
+    if top_scorer(rivalry.whistles_in(heard, column.heard)) is some(rival) {
       x = aurora.drape.middle_of(i, 0).x
       bead = [(0.0, -9.0), (6.5, 0.0), (0.0, 9.0), (-6.5, 0.0)].map(
         ((dx, dy)) => point(x + dx, below.at(x) + dy)
@@ -151,10 +151,10 @@ fn lay_dots(edit mason: Mason, line: Contour, from: F64, to: F64, emblems: [Poin
   }
 }
 
-// A date on the far shore, with its tick below the column where that whistle sounded.
+// A date on the far shore, with its tick below the column where that round sounded.
 data DateMark { text: Text, tick: F64, middle: F64 }
 
-// Works from left to right, and marks a whistle whenever there's room to say something new.
+// Works from left to right, and marks a round whenever there's room to say something new.
 fn date_marks(aurora: Aurora, rivalry: Rivalry) -> List<DateMark> {
   var marks = List<DateMark>(), free_from = 0.0, heard = 0
   for i, column in aurora.columns {

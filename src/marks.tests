@@ -1,5 +1,5 @@
 import ./aurora { aurora_of }
-import ./examples { Season, Turns, daily, rivalry_of }
+import ./examples { Season, Turn, Turns, daily, rivalry_of }
 
 test "a bead goes to whoever scored most in its column" {
   expect top_scorer(daily("ABCB").whistles) == 1 and top_scorer([]) is none
@@ -8,7 +8,7 @@ test "a bead goes to whoever scored most in its column" {
 test "there's a bead for each of a dozen whistles" {
   rivalry = daily("ABBCAACCBCAC")
   var mason = Mason.new()
-  lay_beads(edit mason, aurora_of(rivalry, story.story_of(rivalry)), rivalry.whistles)
+  lay_beads(edit mason, aurora_of(rivalry, story.story_of(rivalry)), rivalry)
   expect mason.mosaic.tiles.size == 12
 }
 
@@ -40,10 +40,15 @@ test "the emblems of any rivalry stay in the sky" (turns: Turns, season: Season)
 // The rest of the whistles come all at once, which moves the star toward the curtain's highest
 // point.
 test "a crown that stands on the star stays clear of the subtitle" {
-  scramble = daily("ABB" + "AABB".repeat(300) + "BBBAAAAA")
-  last = scramble.whistles[scramble.whistles.size - 1]
+  scramble = ("ABB" + "AABB".repeat(300) + "BBBAAAAA").bytes.map(letter => Turn {
+    rival: letter - 'A',
+    points: 1,
+    days_later: 1,
+  })
+
+  last = Turn { rival: 0, points: 1, days_later: 0 }
   rest = List.filled(each(0, 500, 2000, 5000, 20_000, 200_000), last)
-  expect_emblems_in_the_sky(Rivalry { ..scramble, whistles: scramble.whistles + rest })
+  expect_emblems_in_the_sky(rivalry_of(scramble + rest))
 }
 
 test "an emblem over a tall ripple stays clear of the subtitle" {

@@ -33,7 +33,7 @@ fn mosaic_of(rivalry: Rivalry, names: [Name], title: Str) -> Mosaic {
   marks.lay_dates(edit mason, aurora, rivalry)
   marks.lay_fold_counts(edit mason, aurora)
   marks.lay_emblems(edit mason, aurora, story)
-  marks.lay_beads(edit mason, aurora, rivalry.whistles)
+  marks.lay_beads(edit mason, aurora, rivalry)
 
   cast.lay(edit mason, rivalry, names, aurora.colors, aurora.hem())
   land.lay(edit mason, aurora)

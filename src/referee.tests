@@ -40,7 +40,7 @@ pub data Ruling { first: Int, heard: Int, passes: Int, tiles: List<Int>, owners:
 pub fn rulings_of(rivalry: Rivalry) -> List<Ruling> {
   passes = passes_of(rivalry)
   var rulings = List<Ruling>()
-  for heard in timeline.heard_by_column(rivalry.whistles, passes) {
+  for heard in timeline.heard_by_column(rivalry.rounds, passes) {
     first = rulings.last()?.heard else 0
     tiles = tiles_for(scores_at(rivalry, heard))
     var owners = List<Int>()

@@ -3,30 +3,66 @@
 pub type Rival = Size  // A position in the rivalry's list of names.
 pub type Points = Int where it >= 1
 
-// One scoring event. `at` puts it in order, and `clock` is what the scorer's own clock read.
-pub data Whistle { at: Moment, clock: Moment, rival: Rival, points: Points }
+pub data Whistle { rival: Rival, points: Points }
 
-pub data Rivalry { names: List<Text>, whistles: List<Whistle> }
-  where whistles.size > 0
+// Whistles that are judged together. `at` puts them in order, and `clock` is what the scorer's own
+// clock read. `end` is how many whistles have sounded once the round is over.
+pub data Round { at: Moment, clock: Moment, end: Size }
+
+pub data Rivalry { names: List<Text>, whistles: List<Whistle>, rounds: List<Round> }
+  where rounds.size > 0
+    and rounds[rounds.size - 1].end == whistles.size
     and (every whistle in whistles { whistle.rival < names.size })
-    and (every i in 1..whistles.size { whistles[i - 1].at <= whistles[i].at })
+    and (every round in rounds { 0 < round.end <= whistles.size })
+    and (every i in 1..rounds.size { rounds[i - 1].end < rounds[i].end })
+    and (every i in 1..rounds.size { rounds[i - 1].at <= rounds[i].at })
+
+// A whistle as it was logged.
+pub data Event { at: Moment, clock: Moment, whistle: Whistle }
+
+// Each whistle is a round of its own. Those at the same time stay in the order of the log.
+pub fn Rivalry.of(take names: List<Text>, take events: List<Event>) -> Rivalry {
+  events.sort_by(event => event.at)
+  var whistles = List<Whistle>(), rounds = List<Round>()
+  for event in events {
+    whistles.push(event.whistle)
+    rounds.push(Round { at: event.at, clock: event.clock, end: whistles.size })
+  }
+
+  Rivalry { names, whistles, rounds }
+}
+
+// How many whistles sounded in the first `count` rounds.
+fn Rivalry.whistle_count(self, count: Size) -> Size {
+  if count == 0 { 0 } else { @rounds[count - 1].end }
+}
+
+// The whistles of the rounds in `from..to`.
+pub fn Rivalry.whistles_in(self, from: Size, to: Size) -> [Whistle] {
+  @whistles[@whistle_count(from)..@whistle_count(to)]
+}
+
+// The whistles of the first `count` rounds. No claim looks at part of a round.
+pub spec fn Rivalry.played(self, count: Int) -> [Whistle] {
+  @whistles[..if count <= 0 { 0 } else { @rounds[min(count, @rounds.size) - 1].end }]
+}
 
 // What a rival scored in these whistles. The claims about scores all go back to this.
 pub spec fn true_score(whistles: [Whistle], rival: Int) -> Int {
   whistles.sum(whistle => if whistle.rival == rival { whistle.points } else { 0 })
 }
 
-// Returns each rival's score once the first `count` whistles have sounded.
+// Returns each rival's score once the first `count` rounds are over.
 pub fn Rivalry.scores_after(self, count: Size) -> List<Int> {
-  require count <= @whistles.size
+  require count <= @rounds.size
   claim result.size == @names.size
-  claim every rival, score in result { score == true_score(@whistles[..count], rival) }
+  claim every rival, score in result { score == true_score(@played(count), rival) }
   claim every score in result { score >= 0 }
 
   var scores = List.filled(@names.size, 0)
-  for i in 0..count { scores[@whistles[i].rival] += @whistles[i].points }
+  for whistle in @whistles_in(0, count) { scores[whistle.rival] += whistle.points }
 
   scores
 }
 
-pub fn Rivalry.final_scores(self) -> List<Int> { @scores_after(@whistles.size) }
+pub fn Rivalry.final_scores(self) -> List<Int> { @scores_after(@rounds.size) }

@@ -1,7 +1,7 @@
 // Follows the lead through a rivalry, and picks the three moments that get captions.
 part proofs/story
 
-import ./rivalry { Rival, Rivalry, Whistle, true_score }
+import ./rivalry { Rival, Rivalry, Round, Whistle, true_score }
 
 // The top of the table after a whistle. `second` is the best score apart from the leader's.
 pub data Standing { leader: Rival, top: Int, second: Int }
@@ -146,14 +146,14 @@ pub data Story { changes: List<Bool>, reign: Reign, collapse: Collapse?, decider
 
 pub fn story_of(rivalry: Rivalry) -> Story {
   claim are_true_changes(rivalry.whistles, result.changes)
-  claim is_longest_reign(rivalry.whistles, result.reign)
+  claim is_longest_reign(rivalry, result.reign)
   claim is_worst_collapse(rivalry.whistles, rivalry.names.size, result.collapse)
   claim is_decisive(rivalry.whistles, result.decider)
 
   standings = standings_of(rivalry)
   Story {
     changes: lead_changes(standings),
-    reign: longest_reign(rivalry.whistles, standings),
+    reign: longest_reign(rivalry, standings),
     collapse: worst_collapse(rivalry, standings),
     decider: decisive_whistle(rivalry.whistles, standings),
   }
@@ -165,54 +165,53 @@ spec fn is_unbroken(whistles: [Whistle], first: Int, end: Int) -> Bool {
     and every at in first + 1..end { not changes_leader(whistles, at) }
 }
 
-spec fn is_reign(whistles: [Whistle], reign: Reign) -> Bool {
+spec fn is_reign(rivalry: Rivalry, reign: Reign) -> Bool {
   end = reign.first + reign.whistles
-  is_unbroken(whistles, reign.first, end)
-    and reign.rival == true_leader(whistles[..reign.first + 1])
-    and (reign.first == 0 or changes_leader(whistles, reign.first))
-    and (if end == whistles.size {
+  is_unbroken(rivalry.whistles, reign.first, end)
+    and reign.rival == true_leader(rivalry.whistles[..reign.first + 1])
+    and (reign.first == 0 or changes_leader(rivalry.whistles, reign.first))
+    and (if end == rivalry.rounds.size {
       reign.last == end - 1
     } else {
-      reign.last == end and changes_leader(whistles, end)
+      reign.last == end and changes_leader(rivalry.whistles, end)
     })
-    and reign.length == whistles[reign.last].at - whistles[reign.first].at
+    and reign.length == rivalry.rounds[reign.last].at - rivalry.rounds[reign.first].at
 }
 
 // No spell in the lead that ended by whistle `until` was longer than this reign.
-spec fn outlasts_all(whistles: [Whistle], reign: Reign, until: Int) -> Bool {
+spec fn outlasts_all(rivalry: Rivalry, reign: Reign, until: Int) -> Bool {
   every end in 1..=until {
     every first in 0..end {
-      if is_unbroken(whistles, first, end) {
-        length = whistles[min(end, whistles.size - 1)].at - whistles[first].at
+      if is_unbroken(rivalry.whistles, first, end) {
+        length = rivalry.rounds[min(end, rivalry.rounds.size - 1)].at - rivalry.rounds[first].at
         length < reign.length or (length == reign.length and end - first <= reign.whistles)
       }
     }
   }
 }
 
-spec fn is_longest_reign(whistles: [Whistle], reign: Reign) -> Bool {
-  is_reign(whistles, reign) and outlasts_all(whistles, reign, whistles.size)
+spec fn is_longest_reign(rivalry: Rivalry, reign: Reign) -> Bool {
+  is_reign(rivalry, reign) and outlasts_all(rivalry, reign, rivalry.rounds.size)
 }
 
 // Longest in time, and then in whistles, which settles a log whose events all have one date.
-fn longest_reign(whistles: [Whistle], standings: [Standing]) -> Reign {
-  proved require are_true_standings(whistles, standings)
-  proved require every i in 1..whistles.size { whistles[i - 1].at <= whistles[i].at }
-  claim is_longest_reign(whistles, result)
+fn longest_reign(rivalry: Rivalry, standings: [Standing]) -> Reign {
+  proved require are_true_standings(rivalry.whistles, standings)
+  claim is_longest_reign(rivalry, result)
 
   var longest: Reign? = none, first: Size = 0
   for at, standing in standings {
-    invariant first <= at and (first == at or is_unbroken(whistles, first, at))
-    invariant if at == whistles.size {
+    invariant first <= at and (first == at or is_unbroken(rivalry.whistles, first, at))
+    invariant if at == rivalry.rounds.size {
       first == at
     } else {
-      first == 0 or changes_leader(whistles, first)
+      first == 0 or changes_leader(rivalry.whistles, first)
     }
 
-    invariant at == whistles.size or is_unbroken(whistles, first, at + 1)
-    invariant at == whistles.size or standings[at].leader == standings[first].leader
+    invariant at == rivalry.rounds.size or is_unbroken(rivalry.whistles, first, at + 1)
+    invariant at == rivalry.rounds.size or standings[at].leader == standings[first].leader
     invariant if longest is some(best) {
-      is_reign(whistles, best) and outlasts_all(whistles, best, first)
+      is_reign(rivalry, best) and outlasts_all(rivalry, best, first)
     } else {
       first == 0
     }
@@ -220,10 +219,10 @@ fn longest_reign(whistles: [Whistle], standings: [Standing]) -> Reign {
     end = at + 1
     if standings.get(end)?.leader == standing.leader { continue }
 
-    last = min(end, whistles.size - 1)
-    length = whistles[last].at - whistles[first].at
+    last = min(end, rivalry.rounds.size - 1)
+    length = rivalry.rounds[last].at - rivalry.rounds[first].at
     reign = Reign { rival: standing.leader, first, last, length, whistles: end - first }
-    proof time_runs_on(whistles)
+    proof time_runs_on(rivalry.rounds)
     best = longest else reign
     longest = if (length, reign.whistles) > (best.length, best.whistles) { reign } else { best }
     first = end

@@ -69,14 +69,14 @@ test "nobody stayed on top for longer than the longest reign" (turns: Turns) {
   reign = story_of(rivalry).reign
   expect margin_after(rivalry, reign.rival, reign.first) > 0
   for i in reign.first..reign.last { expect margin_after(rivalry, reign.rival, i) >= 0 }
-  expect reign.length == rivalry.whistles[reign.last].at - rivalry.whistles[reign.first].at
+  expect reign.length == rivalry.rounds[reign.last].at - rivalry.rounds[reign.first].at
 
   for rival in 0..4 {
     var since: Moment? = none
-    for i, whistle in rivalry.whistles {
-      if since is some(start) { expect whistle.at - start <= reign.length }
+    for i, round in rivalry.rounds {
+      if since is some(start) { expect round.at - start <= reign.length }
       margin = margin_after(rivalry, rival, i)
-      if margin < 0 { since = none } else if margin > 0 and since is none { since = whistle.at }
+      if margin < 0 { since = none } else if margin > 0 and since is none { since = round.at }
     }
   }
 }

@@ -1,8 +1,8 @@
-// Gives each whistle a column. Time is elastic: it stretches where it must to keep things readable.
-import ./rivalry { Whistle }
+// Gives each round a column. Time is elastic: it stretches where it must to keep things readable.
+import ./rivalry { Round }
 
 pub const column_count = 176
-const opening_columns = 2  // These show the first whistle alone, so a seam never falls on the edge.
+const opening_columns = 2   // These show the first round alone, so a seam never falls on the edge.
 const closing_columns = 10  // These leave room for the last ripple, and show the final score.
 
 // A seam gets from 3 to 5 columns to itself while there's room. After that, neighbors share one.
@@ -11,34 +11,34 @@ pub const most_single_seams = most_fold_columns / 3
 const crowded_fold_columns = 36
 const shared_seam_spacing = 8
 
-// Returns how many whistles have sounded by each column.
-pub fn heard_by_column(whistles: [Whistle], changes: [Bool]) -> List<Size> {
-  require whistles.size > 0, changes.size == whistles.size
-  claim result.size == column_count and result[column_count - 1] == whistles.size
+// Returns how many rounds have sounded by each column.
+pub fn heard_by_column(rounds: [Round], changes: [Bool]) -> List<Size> {
+  require rounds.size > 0, changes.size == rounds.size
+  claim result.size == column_count and result[column_count - 1] == rounds.size
   claim result[0] == 1
-  claim every heard in result { 1 <= heard <= whistles.size }
+  claim every heard in result { 1 <= heard <= rounds.size }
   claim every column in 1..column_count { result[column - 1] <= result[column] }
 
-  var places = spread_out(whistles, changes)
+  var places = spread_out(rounds, changes)
   if changes.count(changed => changed) > most_single_seams { share_seams(edit places, changes) }
 
   var counts: List<Size> = [1], heard: Size = 1
   for column in 1..column_count - 1 {
-    invariant counts.size == column and counts[0] == 1 and 1 <= heard <= whistles.size
+    invariant counts.size == column and counts[0] == 1 and 1 <= heard <= rounds.size
     invariant every count in counts { 1 <= count <= heard }
 
-    while heard < whistles.size and places[heard] <= column { heard += 1 }
+    while heard < rounds.size and places[heard] <= column { heard += 1 }
 
     counts.push(heard)
   }
 
-  counts.push(whistles.size)
+  counts.push(rounds.size)
   counts
 }
 
 // Some columns are set aside to follow the changes of leader. Two thirds of the others go by the
-// clock, and a third by the count of whistles, which parts those that came at the same time.
-fn spread_out(whistles: [Whistle], changes: [Bool]) -> List<Int> {
+// clock, and a third by the count of rounds, which parts those that came at the same time.
+fn spread_out(rounds: [Round], changes: [Bool]) -> List<Int> {
   change_count = changes.count(changed => changed)
   fold_columns = if change_count > most_single_seams {
     crowded_fold_columns
@@ -47,12 +47,12 @@ fn spread_out(whistles: [Whistle], changes: [Bool]) -> List<Int> {
   }
 
   free_columns = F64(column_count - opening_columns - closing_columns - fold_columns)
-  span = (whistles[whistles.size - 1].at - whistles[0].at).float_seconds()
+  span = (rounds[rounds.size - 1].at - rounds[0].at).float_seconds()
   var places: List<Int> = [0], folded = 0
-  for i in 1..whistles.size {
-    by_count = F64(i) / F64(whistles.size - 1)
+  for i in 1..rounds.size {
+    by_count = F64(i) / F64(rounds.size - 1)
     by_clock = if span > 0 {
-      (whistles[i].at - whistles[0].at).float_seconds() / span
+      (rounds[i].at - rounds[0].at).float_seconds() / span
     } else {
       by_count
     }
@@ -66,7 +66,7 @@ fn spread_out(whistles: [Whistle], changes: [Bool]) -> List<Int> {
 }
 
 // Pulls a change of leader that's too near the last seam back into that seam's column, along with
-// the whistles between them.
+// the rounds between them.
 fn share_seams(edit places: [Int], changes: [Bool]) {
   var latest: Size? = none
   for i, changed in changes {
@@ -79,7 +79,7 @@ fn share_seams(edit places: [Int], changes: [Bool]) {
   }
 }
 
-// Returns the first column that shows a whistle.
-pub fn column_of(heard: [Size], whistle: Size) -> Size {
-  heard.partition_point(count => count <= whistle)
+// Returns the first column that shows a round.
+pub fn column_of(heard: [Size], round: Size) -> Size {
+  heard.partition_point(count => count <= round)
 }

@@ -3,8 +3,8 @@ import ./rivalry { Rivalry }
 import ./story
 
 fn columns_of(rivalry: Rivalry) -> List<Size> {
-  heard = heard_by_column(rivalry.whistles, story.story_of(rivalry).changes)
-  List.filled_by(rivalry.whistles.size, i => column_of(heard, i))
+  heard = heard_by_column(rivalry.rounds, story.story_of(rivalry).changes)
+  List.filled_by(rivalry.rounds.size, i => column_of(heard, i))
 }
 
 fn seam_columns(rivalry: Rivalry) -> List<Size> {
@@ -22,7 +22,7 @@ fn least_gap(columns: [Size]) -> Int {
 }
 
 test "a single whistle fills the poster" {
-  expect heard_by_column(daily("A").whistles, [false]) == List.filled(column_count, 1)
+  expect heard_by_column(daily("A").rounds, [false]) == List.filled(column_count, 1)
 }
 
 test "a long wait takes more room than a short one" {

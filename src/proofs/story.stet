@@ -34,13 +34,13 @@ proof fn a_tie_lasts(whistles: [Whistle], standings: [Standing], from: Int, to: 
   if from < to { a_tie_lasts(whistles, standings, from, to - 1) }
 }
 
-proof fn time_runs_on(whistles: [Whistle]) {
-  require every i in 1..whistles.size { whistles[i - 1].at <= whistles[i].at }
-  claim every j in 0..whistles.size {
-    every i in 0..=j { whistles[i].at <= whistles[j].at }
+proof fn time_runs_on(rounds: [Round]) {
+  require every i in 1..rounds.size { rounds[i - 1].at <= rounds[i].at }
+  claim every j in 0..rounds.size {
+    every i in 0..=j { rounds[i].at <= rounds[j].at }
   }
 
-  if whistles.size > 0 { time_runs_on(whistles[..whistles.size - 1]) }
+  if rounds.size > 0 { time_runs_on(rounds[..rounds.size - 1]) }
 }
 
 spec fn is_as_bad(worst: Collapse?, earlier: Collapse?) -> Bool {
