@@ -1,7 +1,7 @@
 // Makes rivalries for tests.
 import random
 import ./logbook { read_log }
-import ./rivalry { Event, Points, Rivalry, Whistle }
+import ./rivalry { Event, Grouping, Points, Rivalry, Whistle }
 
 // A generated event. It has few choices, so that ties and changes of leader are common.
 pub data Turn { rival: Seat, points: Few, days_later: Gap }
@@ -10,18 +10,40 @@ pub type Few = Int where 1 <= it <= 3
 pub type Gap = Int where 0 <= it <= 40
 pub type Turns = List<Turn> where it.size > 0
 
+fn event_of(at: Moment, line: Size, rival: Size, points: Points) -> Event {
+  Event { at, clock: at, line, whistle: Whistle { rival, points } }
+}
+
 pub fn rivalry_of(turns: [Turn]) -> Rivalry {
   var events = List<Event>(), at = Moment.epoch()
-  for turn in turns {
+  for line, turn in turns {
     at += 24h * turn.days_later
-    events.push(Event {
-      at,
-      clock: at,
-      whistle: Whistle { rival: turn.rival, points: turn.points },
-    })
+    events.push(event_of(at, line, turn.rival, turn.points))
   }
 
-  Rivalry.of(["Ann", "Bo", "Cy", "Di"], events)
+  Rivalry.of(["Ann", "Bo", "Cy", "Di"], events, :singly)
+}
+
+// A generated card night, at which somebody scores. A rival may be written down more than once.
+pub data Night { hands: Hands, days_later: Wait = 1 }
+pub type Hands = List<(Seat, Few)> where 1 <= it.size <= 5
+pub type Wait = Int where 0 <= it <= 2
+pub type Nights = List<Night> where it.size > 0
+
+pub fn rivalry_over(nights: [Night], grouping: Grouping = :by_row) -> Rivalry {
+  var events = List<Event>(), at = Moment.epoch()
+  for line, night in nights {
+    at += 24h * night.days_later
+    for (rival, points) in night.hands { events.push(event_of(at, line, rival, points)) }
+  }
+
+  Rivalry.of(["Ann", "Bo", "Cy", "Di"], events, grouping)
+}
+
+// A round a day, with a point for each initial, as in "AAB BC".
+pub fn nightly(rounds: Str) -> Rivalry {
+  rivalry_over(rounds.words()
+    .map(initials => Night { hands: initials.bytes.map(letter => (Seat(letter - 'A'), Few(1))) }))
 }
 
 // One point a day, to the rival whose initial is next in `initials`, as in "ABBA".
@@ -97,7 +119,7 @@ pub type Pace = steady | bursts | all_at_once
 pub fn Season.rivalry(self) -> Rivalry {
   var rng = random.new(@seed), scores = List.filled(@rivals, 0)
   var events = List<Event>(), at = Moment.epoch()
-  for _ in 0..@events {
+  for line in 0..@events {
     rival = rng.below(@rivals)
     points = match @scoring {
       :singles => 1
@@ -113,12 +135,12 @@ pub fn Season.rivalry(self) -> Rivalry {
     }
 
     scores[rival] += points
-    events.push(Event { at, clock: at, whistle: Whistle { rival, points } })
+    events.push(event_of(at, line, rival, points))
   }
 
   names = List.filled_by(
     @rivals,
     i => "{["Ann", "Bo", "Cy", "Di", "Zoë"][i % 5]} {i / 5 + 1}{" Smith".repeat(@surnames)}",
   )
-  Rivalry.of(names, events)
+  Rivalry.of(names, events, :singly)
 }

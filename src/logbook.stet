@@ -119,7 +119,7 @@ fn Reading.rival_named(edit self, typed: Str) -> Rival {
   rival
 }
 
-fn Reading.add_row(edit self, row: [Text], columns: Columns) {
+fn Reading.add_row(edit self, row: [Text], line: Size, columns: Columns) {
   match columns.width {
     some(width) => if row.size != width { fail Mistake.uneven_cells }
     none => if row.size < 2 or row.size > 3 { fail Mistake.wrong_cells }
@@ -139,7 +139,7 @@ fn Reading.add_row(edit self, row: [Text], columns: Columns) {
   @total = @total.checked_add(count) else fail Mistake.too_many
   rival = @rival_named(name)
   if Points.of(count) is some(points) {
-    @events.push(Event { at, clock, whistle: Whistle { rival, points } })
+    @events.push(Event { at, clock, line, whistle: Whistle { rival, points } })
   }
 }
 
@@ -156,14 +156,14 @@ pub fn read_log(bytes: [u8]) -> Logbook {
       }
 
       some(known) = columns else panic("the first row settles the columns")
-      reading.add_row(reader.row, known)
+      reading.add_row(reader.row, reader.line, known)
     } catch mistake {
       fail LogError.bad_row(reader.line, mistake)
     }
   }
 
   if reading.events.is_empty() { fail LogError.no_points }
-  rivalry = Rivalry.of(take reading.names, take reading.events)
+  rivalry = Rivalry.of(take reading.names, take reading.events, :singly)
   Logbook { rivalry, warning: columns?.warning() }
 }
 

@@ -9,7 +9,19 @@ pub data Whistle { rival: Rival, points: Points }
 // clock read. `end` is how many whistles have sounded once the round is over.
 pub data Round { at: Moment, clock: Moment, end: Size }
 
-pub data Rivalry { names: List<Text>, whistles: List<Whistle>, rounds: List<Round> }
+// Which whistles make a round, and what the poster calls one.
+pub table Grouping | unit: Str {
+  singly           | "whistle"
+  by_row           | "round"
+  by_instant       | "round"
+}
+
+pub data Rivalry {
+  names: List<Text>,
+  whistles: List<Whistle>,
+  rounds: List<Round>,
+  grouping: Grouping,
+}
   where rounds.size > 0
     and rounds[rounds.size - 1].end == whistles.size
     and (every whistle in whistles { whistle.rival < names.size })
@@ -17,19 +29,31 @@ pub data Rivalry { names: List<Text>, whistles: List<Whistle>, rounds: List<Roun
     and (every i in 1..rounds.size { rounds[i - 1].end < rounds[i].end })
     and (every i in 1..rounds.size { rounds[i - 1].at <= rounds[i].at })
 
-// A whistle as it was logged.
-pub data Event { at: Moment, clock: Moment, whistle: Whistle }
+// A whistle as it was logged, in the row that begins on `line`.
+pub data Event { at: Moment, clock: Moment, line: Size, whistle: Whistle }
 
-// Each whistle is a round of its own. Those at the same time stay in the order of the log.
-pub fn Rivalry.of(take names: List<Text>, take events: List<Event>) -> Rivalry {
+fn Grouping.joins(self, earlier: Event, later: Event) -> Bool {
+  match self {
+    :singly => false
+    :by_row => earlier.line == later.line
+    :by_instant => earlier.at == later.at
+  }
+}
+
+// Events at the same time stay in the order of the log, and a round is dated by its first. Its
+// whistles are then put in the order of their rivals, so that no tie turns on who was written
+// first.
+pub fn Rivalry.of(take names: List<Text>, take events: List<Event>, grouping: Grouping) -> Rivalry {
   events.sort_by(event => event.at)
-  var whistles = List<Whistle>(), rounds = List<Round>()
-  for event in events {
-    whistles.push(event.whistle)
-    rounds.push(Round { at: event.at, clock: event.clock, end: whistles.size })
+  var whistles = events.map(event => event.whistle), rounds = List<Round>(), first: Size = 0
+  for end in 1..=events.size {
+    if end < events.size and grouping.joins(events[first], events[end]) { continue }
+    whistles[first..end].sort_by(whistle => whistle.rival)
+    rounds.push(Round { at: events[first].at, clock: events[first].clock, end })
+    first = end
   }
 
-  Rivalry { names, whistles, rounds }
+  Rivalry { names, whistles, rounds, grouping }
 }
 
 // How many whistles sounded in the first `count` rounds.
