@@ -12,7 +12,7 @@ import ./story { Story, are_true_changes }
 pub data Aurora { columns: List<Column>, drape: Drape, colors: List<Color> }
 
 pub fn aurora_of(rivalry: Rivalry, story: Story) -> Aurora {
-  proved require are_true_changes(rivalry.whistles, story.changes)
+  proved require are_true_changes(rivalry, story.changes)
   claim result.columns == weave(rivalry, story.changes)
   claim are_strips_of(result.drape.strips, result.columns)
 

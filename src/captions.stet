@@ -35,7 +35,7 @@ pub fn captions_of(rivalry: Rivalry, names: [Name], story: Story) -> List<Captio
 
 fn reign_caption(rivalry: Rivalry, names: [Name], reign: Reign) -> Caption {
   length = if reign.length < 1s {
-    reign.whistles.with_noun("whistle", "whistles")
+    reign.rounds.with_noun("whistle", "whistles")
   } else {
     rounded_down(reign.length)
   }
@@ -102,7 +102,7 @@ fn decider_caption(rivalry: Rivalry, names: [Name], decider: Decider) -> Caption
     subject: names[decider.rival].text,
     number: names[decider.rival].number(),
     verb,
-    detail: "{stamp(rivalry, decider.whistle)}, {outcome}",
+    detail: "{stamp(rivalry, decider.round)}, {outcome}",
   }
 }
 

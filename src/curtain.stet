@@ -74,7 +74,7 @@ spec fn has_true_chip(stone: Stone, columns: [Column], at: Int) -> Bool {
 }
 
 pub fn weave(rivalry: Rivalry, changes: [Bool]) -> List<Column> {
-  proved require are_true_changes(rivalry.whistles, changes)
+  proved require are_true_changes(rivalry, changes)
   claim result.size == timeline.column_count
   claim result[result.size - 1].heard == rivalry.rounds.size
   claim every i in 1..result.size { result[i - 1].heard <= result[i].heard }
@@ -105,25 +105,23 @@ pub fn weave(rivalry: Rivalry, changes: [Bool]) -> List<Column> {
   claim result[0].heard == 1 and result[0].folds == 0
   claim every i in 1..result.size {
     result[i].folds
-      == change_count(rivalry.whistles, result[i].heard)
-        - change_count(rivalry.whistles, result[i - 1].heard)
+      == change_count(rivalry, result[i].heard) - change_count(rivalry, result[i - 1].heard)
   }
 
   claim every column in result {
-    column.is_flipped == (change_count(rivalry.whistles, column.heard) % 2 == 1)
+    column.is_flipped == (change_count(rivalry, column.heard) % 2 == 1)
   }
 
   // Nobody comes into the lead unseen.
   claim every i in 1..result.size {
     result[i].folds > 0
-      or true_leader(rivalry.whistles[..result[i].heard])
-        == true_leader(rivalry.whistles[..result[i - 1].heard])
+      or true_leader(rivalry, result[i].heard) == true_leader(rivalry, result[i - 1].heard)
   }
 
   var columns = List<Column>()
   for heard in timeline.heard_by_column(rivalry.rounds, changes) {
     proof if columns.last() is some(previous) {
-      changes_add_up(rivalry.whistles, changes, previous.heard, heard)
+      changes_add_up(rivalry, changes, previous.heard, heard)
     }
 
     counts = shares.divide(rivalry.scores_after(heard), row_count)

@@ -42,8 +42,13 @@ pub fn rivalry_over(nights: [Night], grouping: Grouping = :by_row) -> Rivalry {
 
 // A round a day, with a point for each initial, as in "AAB BC".
 pub fn nightly(rounds: Str) -> Rivalry {
-  rivalry_over(rounds.words()
-    .map(initials => Night { hands: initials.bytes.map(letter => (Seat(letter - 'A'), Few(1))) }))
+  var events = List<Event>()
+  for line, initials in rounds.words().list() {
+    at = Moment.epoch() + 24h * (line + 1)
+    for letter in initials.bytes { events.push(event_of(at, line, letter - 'A', 1)) }
+  }
+
+  Rivalry.of(["Ann", "Bo", "Cy", "Di"], events, :by_row)
 }
 
 // One point a day, to the rival whose initial is next in `initials`, as in "ABBA".

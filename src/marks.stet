@@ -86,14 +86,14 @@ fn inside_frame(x: F64, half_width: F64) -> F64 {
 // lasted.
 pub fn lay_emblems(edit mason: Mason, aurora: Aurora, story: Story) {
   above = aurora.top().offset(-72)
-  star_x = inside_frame(x_of(aurora, story.decider.whistle, row_count), emblem_size / 2)
+  star_x = inside_frame(x_of(aurora, story.decider.round, row_count), emblem_size / 2)
   counts = fold_counts(aurora)
   star = perch(star_x, above, counts)
   Emblem.star.lay(edit mason, star, emblem_size, aurora.colors[story.decider.rival].lit(1.3))
 
   reign = story.reign
   from = x_of(aurora, reign.first, row_count)
-  is_unbeaten = reign.first + reign.whistles == story.changes.size
+  is_unbeaten = reign.first + reign.rounds == story.changes.size
   to = if is_unbeaten { layout.right } else { x_of(aurora, reign.last, row_count) }
   var crown = perch(crown_x(from, to, star_x), above, counts)
   if (crown.x - star.x).abs() < emblem_size + 4 { crown.y = min(crown.y, star.y - emblem_size) }

@@ -251,14 +251,14 @@ fn clear_of_frame(x: F64) -> F64 { x.clamp(77, 2323) }
 // The story's moments are proved, so this only has to find them on the poster.
 fn expect_true_emblems(sky: [Piece], columns: [Drawn], story: Story, colors: [Color]) {
   [star] = sightings_of(sky, :star) else panic("there's one whole star")
-  decided = column_showing(columns, story.decider.whistle).top()
+  decided = column_showing(columns, story.decider.round).top()
   expect (star.center.x - clear_of_frame(decided.x)).abs() < 6 and star.center.y < decided.y
   expect is_plainly(star.color, colors[story.decider.rival].lit(1.3))
 
   [crown] = sightings_of(sky, :crown) else panic("there's one whole crown")
   reign = story.reign
   from = column_showing(columns, reign.first).top()
-  is_unbeaten = reign.first + reign.whistles == story.changes.size
+  is_unbeaten = reign.first + reign.rounds == story.changes.size
   to = if is_unbeaten { 2356.0 } else { column_showing(columns, reign.last).top().x }
   expect clear_of_frame(from.x) - 6 < crown.center.x < clear_of_frame(to) + 6
   expect is_plainly(crown.color, colors[reign.rival].lit(1.3))

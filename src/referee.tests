@@ -3,9 +3,11 @@
 import ./rivalry { Rivalry }
 import ./timeline
 
+// The scores after this many rounds.
 pub fn scores_at(rivalry: Rivalry, heard: Int) -> List<Int> {
   var scores = List.filled(rivalry.names.size, 0)
-  for whistle in rivalry.whistles[..heard] { scores[whistle.rival] += whistle.points }
+  end = if heard == 0 { 0 } else { rivalry.rounds[heard - 1].end }
+  for whistle in rivalry.whistles[..end] { scores[whistle.rival] += whistle.points }
   scores
 }
 
@@ -19,20 +21,30 @@ fn tiles_for(scores: [Int]) -> List<Int> {
   tiles
 }
 
-// Whether each whistle passed the leader.
-fn passes_of(rivalry: Rivalry) -> List<Bool> {
-  var scores = List.filled(rivalry.names.size, 0), leader = rivalry.whistles[0].rival
-  var passes = List<Bool>()
-  for whistle in rivalry.whistles {
-    scores[whistle.rival] += whistle.points
-    passes.push(scores[whistle.rival] > scores[leader])
-    if scores[whistle.rival] > scores[leader] { leader = whistle.rival }
+// Who leads after each round.
+pub fn leaders_of(rivalry: Rivalry) -> List<Int> {
+  var scores = List.filled(rivalry.names.size, 0), leaders = List<Int>(), start = 0
+  for round in rivalry.rounds {
+    for whistle in rivalry.whistles[start..round.end] { scores[whistle.rival] += whistle.points }
+    start = round.end
+    top = scores.max() else panic("there's a rival")
+    if leaders.last() is some(leader) and scores[leader] == top {
+      leaders.push(leader)
+    } else {
+      leaders.push(scores.find(top) else panic("somebody has it"))
+    }
   }
 
-  passes
+  leaders
 }
 
-// A column is the first to show the whistles in `first..heard`, of which `passes` changed the
+// Whether the leader was passed in each round.
+fn passes_of(rivalry: Rivalry) -> List<Bool> {
+  leaders = leaders_of(rivalry)
+  List.filled_by(leaders.size, i => leaders[i] != leaders[max(i - 1, 0)])
+}
+
+// A column is the first to show the rounds in `first..heard`, of which `passes` changed the
 // leader. `owners` runs from the hem to the top.
 pub data Ruling { first: Int, heard: Int, passes: Int, tiles: List<Int>, owners: List<Int> }
 

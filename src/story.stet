@@ -3,7 +3,7 @@ part proofs/story
 
 import ./rivalry { Rival, Rivalry, Round, Whistle, true_score }
 
-// The top of the table after a whistle. `second` is the best score apart from the leader's.
+// The top of the table after a round. `second` is the best score apart from the leader's.
 pub data Standing { leader: Rival, top: Int, second: Int }
 
 // How far a rival with this score is ahead of the best of the others. It's negative if they trail.
@@ -11,34 +11,50 @@ fn Standing.margin(self, rival: Rival, score: Int) -> Int {
   score - (if rival == @leader { @second } else { @top })
 }
 
-// Who leads after these whistles: the first to score, until somebody passes them. It's -1 if nobody
-// has scored.
-pub spec fn true_leader(whistles: [Whistle]) -> Int {
-  last = whistles.last() else return -1
-  earlier = true_leader(whistles[..whistles.size - 1])
-  if true_score(whistles, last.rival) > true_score(whistles, earlier) {
-    last.rival
+// Of the first `rivals` to appear in the log, the first who has the best score among them.
+spec fn first_at_top(whistles: [Whistle], rivals: Int) -> Int {
+  claim 0 <= result < max(rivals, 1)
+  claim every other in 0..rivals { true_score(whistles, other) <= true_score(whistles, result) }
+  claim every other in 0..result { true_score(whistles, other) < true_score(whistles, result) }
+
+  if rivals <= 1 { return 0 }
+  earlier = first_at_top(whistles, rivals - 1)
+  if true_score(whistles, rivals - 1) > true_score(whistles, earlier) {
+    rivals - 1
   } else {
     earlier
   }
 }
 
-// The first whistle only starts the race.
-spec fn changes_leader(whistles: [Whistle], at: Int) -> Bool {
-  0 < at < whistles.size and true_leader(whistles[..at + 1]) != true_leader(whistles[..at])
+// Who leads after `count` rounds. After the first, and whenever the leader is passed, it's the
+// first of those with the top score. It's -1 if nobody has scored.
+pub spec fn true_leader(rivalry: Rivalry, count: Int) -> Int {
+  if count <= 0 { return -1 }
+  whistles = rivalry.played(count)
+  (earlier, front) = (true_leader(rivalry, count - 1), first_at_top(whistles, rivalry.names.size))
+  if count == 1 or true_score(whistles, front) > true_score(whistles, earlier) {
+    front
+  } else {
+    earlier
+  }
 }
 
-pub spec fn are_true_changes(whistles: [Whistle], changes: [Bool]) -> Bool {
-  changes.size == whistles.size
-    and every at, changed in changes { changed == changes_leader(whistles, at) }
+// The first round only starts the race.
+spec fn changes_leader(rivalry: Rivalry, at: Int) -> Bool {
+  0 < at < rivalry.rounds.size and true_leader(rivalry, at + 1) != true_leader(rivalry, at)
 }
 
-// How often the leader changed in the first `count` whistles.
-pub spec fn change_count(whistles: [Whistle], count: Int) -> Int {
+pub spec fn are_true_changes(rivalry: Rivalry, changes: [Bool]) -> Bool {
+  changes.size == rivalry.rounds.size
+    and every at, changed in changes { changed == changes_leader(rivalry, at) }
+}
+
+// How often the leader changed in the first `count` rounds.
+pub spec fn change_count(rivalry: Rivalry, count: Int) -> Int {
   claim result >= 0
 
   if count <= 0 { return 0 }
-  change_count(whistles, count - 1) + Int(changes_leader(whistles, count - 1))
+  change_count(rivalry, count - 1) + Int(changes_leader(rivalry, count - 1))
 }
 
 // The best score of anybody but this rival.
@@ -54,10 +70,10 @@ spec fn best_of_others(whistles: [Whistle], rival: Int) -> Int {
   if last.rival == rival { earlier } else { max(earlier, true_score(whistles, last.rival)) }
 }
 
-// How far a rival was ahead of everybody else, just after whistle `at`.
-spec fn true_margin(whistles: [Whistle], rival: Int, at: Int) -> Int {
-  if at < 0 or at >= whistles.size { return 0 }
-  true_score(whistles[..at + 1], rival) - best_of_others(whistles[..at + 1], rival)
+// How far a rival was ahead of everybody else, just after round `at`.
+spec fn true_margin(rivalry: Rivalry, rival: Int, at: Int) -> Int {
+  if at < 0 or at >= rivalry.rounds.size { return 0 }
+  true_score(rivalry.played(at + 1), rival) - best_of_others(rivalry.played(at + 1), rival)
 }
 
 spec fn is_true_standing(whistles: [Whistle], standing: Standing) -> Bool {
@@ -69,49 +85,47 @@ spec fn is_true_standing(whistles: [Whistle], standing: Standing) -> Bool {
     }
 }
 
-spec fn are_true_standings(whistles: [Whistle], standings: [Standing]) -> Bool {
-  standings.size == whistles.size and every i, standing in standings {
-    standing.leader == true_leader(whistles[..i + 1])
-      and is_true_standing(whistles[..i + 1], standing)
+spec fn are_true_standings(rivalry: Rivalry, standings: [Standing]) -> Bool {
+  standings.size == rivalry.rounds.size and every i, standing in standings {
+    standing.leader == true_leader(rivalry, i + 1)
+      and is_true_standing(rivalry.played(i + 1), standing)
   }
 }
 
-// Returns the standing after each whistle.
+// Returns the standing after each round.
 pub fn standings_of(rivalry: Rivalry) -> List<Standing> {
-  claim result.size == rivalry.whistles.size
-  claim are_true_standings(rivalry.whistles, result)
-  claim every i, standing in result { is_ahead(rivalry.whistles[..i + 1], standing.leader) }
+  claim result.size == rivalry.rounds.size
+  claim are_true_standings(rivalry, result)
+  claim every i, standing in result { is_ahead(rivalry.played(i + 1), standing.leader) }
   claim every i in 1..result.size {
-    kept_or_passed(rivalry.whistles[..i + 1], result[i - 1].leader, result[i].leader)
+    kept_or_passed(rivalry.played(i + 1), result[i - 1].leader, result[i].leader)
   }
 
   var scores = List.filled(rivalry.names.size, 0), standings = List<Standing>()
-  var now = Standing { leader: rivalry.whistles[0].rival, top: 0, second: 0 }
-  for done, whistle in rivalry.whistles {
-    invariant standings.size == done and (done == 0 or standings[done - 1] == now)
-    invariant is_true_standing(rivalry.whistles[..done], now)
-    invariant are_true_standings(rivalry.whistles[..done], standings)
-    invariant every rival, points in scores {
-      points == true_score(rivalry.whistles[..done], rival)
+  var front = Standing { leader: 0, top: 0, second: 0 }
+  for round in 0..rivalry.rounds.size {
+    for whistle in rivalry.whistles_in(round, round + 1) {
+      scores[whistle.rival] += whistle.points
+      front = front_with(front, whistle.rival, scores[whistle.rival])
     }
 
-    invariant now.leader
-      == if done == 0 { rivalry.whistles[0].rival } else { true_leader(rivalry.whistles[..done]) }
-
-    scores[whistle.rival] += whistle.points
-    score = scores[whistle.rival]
-    now = if whistle.rival == now.leader {
-      Standing { ..now, top: score }
-    } else if score > now.top {
-      Standing { leader: whistle.rival, top: score, second: now.top }
-    } else {
-      Standing { ..now, second: max(now.second, score) }
-    }
-
-    standings.push(now)
+    leader = standings.last()?.leader else front.leader
+    standings.push(if scores[leader] == front.top { Standing { ..front, leader } } else { front })
   }
 
   standings
+}
+
+// The top of the table once a rival's score has risen to this. Its leader is just the first to
+// appear of those with the top score, whoever led before.
+fn front_with(front: Standing, rival: Rival, score: Int) -> Standing {
+  if rival == front.leader {
+    Standing { ..front, top: score }
+  } else if score > front.top or (score == front.top and rival < front.leader) {
+    Standing { leader: rival, top: score, second: front.top }
+  } else {
+    Standing { ..front, second: max(front.second, score) }
+  }
 }
 
 spec fn is_ahead(whistles: [Whistle], leader: Int) -> Bool {
@@ -123,14 +137,14 @@ spec fn kept_or_passed(whistles: [Whistle], before: Int, after: Int) -> Bool {
   after == before or true_score(whistles, after) > true_score(whistles, before)
 }
 
-// Returns whether each whistle changed the leader. The first one only starts the race.
+// Returns whether each round changed the leader. The first one only starts the race.
 pub fn lead_changes(standings: [Standing]) -> List<Bool> {
   List.filled_by(standings.size, i => i > 0 and standings[i].leader != standings[i - 1].leader)
 }
 
-// `first` and `last` are positions in the list of whistles, here and below. A reign lasts from the
-// whistle that took the lead until the one that took it away, or the end of the log.
-pub data Reign { rival: Rival, first: Size, last: Size, length: Duration, whistles: Size }
+// `first` and `last` are positions in the list of rounds, here and below. A reign lasts from the
+// round that took the lead until the one that took it away, or the end of the log.
+pub data Reign { rival: Rival, first: Size, last: Size, length: Duration, rounds: Size }
 
 // A fall from `peak` points ahead to `trough`, which is negative if the rival ended up behind.
 pub data Collapse { rival: Rival, first: Size, last: Size, peak: Int, trough: Int }
@@ -140,51 +154,51 @@ pub data Collapse { rival: Rival, first: Size, last: Size, peak: Int, trough: In
 fn Collapse.severity(self) -> (Int, Int) { (@peak - max(@trough, -@peak), @peak - @trough) }
 
 pub type Ending = wire_to_wire | ahead_for_good | dead_heat
-pub data Decider { rival: Rival, whistle: Size, ending: Ending }
+pub data Decider { rival: Rival, round: Size, ending: Ending }
 
 pub data Story { changes: List<Bool>, reign: Reign, collapse: Collapse?, decider: Decider }
 
 pub fn story_of(rivalry: Rivalry) -> Story {
-  claim are_true_changes(rivalry.whistles, result.changes)
+  claim are_true_changes(rivalry, result.changes)
   claim is_longest_reign(rivalry, result.reign)
-  claim is_worst_collapse(rivalry.whistles, rivalry.names.size, result.collapse)
-  claim is_decisive(rivalry.whistles, result.decider)
+  claim is_worst_collapse(rivalry, result.collapse)
+  claim is_decisive(rivalry, result.decider)
 
   standings = standings_of(rivalry)
   Story {
     changes: lead_changes(standings),
     reign: longest_reign(rivalry, standings),
     collapse: worst_collapse(rivalry, standings),
-    decider: decisive_whistle(rivalry.whistles, standings),
+    decider: decisive_whistle(rivalry, standings),
   }
 }
 
-// Nobody took the lead after whistle `first` and before whistle `end`.
-spec fn is_unbroken(whistles: [Whistle], first: Int, end: Int) -> Bool {
-  0 <= first < end <= whistles.size
-    and every at in first + 1..end { not changes_leader(whistles, at) }
+// Nobody took the lead after round `first` and before round `end`.
+spec fn is_unbroken(rivalry: Rivalry, first: Int, end: Int) -> Bool {
+  0 <= first < end <= rivalry.rounds.size
+    and every at in first + 1..end { not changes_leader(rivalry, at) }
 }
 
 spec fn is_reign(rivalry: Rivalry, reign: Reign) -> Bool {
-  end = reign.first + reign.whistles
-  is_unbroken(rivalry.whistles, reign.first, end)
-    and reign.rival == true_leader(rivalry.whistles[..reign.first + 1])
-    and (reign.first == 0 or changes_leader(rivalry.whistles, reign.first))
+  end = reign.first + reign.rounds
+  is_unbroken(rivalry, reign.first, end)
+    and reign.rival == true_leader(rivalry, reign.first + 1)
+    and (reign.first == 0 or changes_leader(rivalry, reign.first))
     and (if end == rivalry.rounds.size {
       reign.last == end - 1
     } else {
-      reign.last == end and changes_leader(rivalry.whistles, end)
+      reign.last == end and changes_leader(rivalry, end)
     })
     and reign.length == rivalry.rounds[reign.last].at - rivalry.rounds[reign.first].at
 }
 
-// No spell in the lead that ended by whistle `until` was longer than this reign.
+// No spell in the lead that ended by round `until` was longer than this reign.
 spec fn outlasts_all(rivalry: Rivalry, reign: Reign, until: Int) -> Bool {
   every end in 1..=until {
     every first in 0..end {
-      if is_unbroken(rivalry.whistles, first, end) {
+      if is_unbroken(rivalry, first, end) {
         length = rivalry.rounds[min(end, rivalry.rounds.size - 1)].at - rivalry.rounds[first].at
-        length < reign.length or (length == reign.length and end - first <= reign.whistles)
+        length < reign.length or (length == reign.length and end - first <= reign.rounds)
       }
     }
   }
@@ -194,21 +208,21 @@ spec fn is_longest_reign(rivalry: Rivalry, reign: Reign) -> Bool {
   is_reign(rivalry, reign) and outlasts_all(rivalry, reign, rivalry.rounds.size)
 }
 
-// Longest in time, and then in whistles, which settles a log whose events all have one date.
+// Longest in time, and then in rounds, which settles a log whose events all have one date.
 fn longest_reign(rivalry: Rivalry, standings: [Standing]) -> Reign {
-  proved require are_true_standings(rivalry.whistles, standings)
+  proved require are_true_standings(rivalry, standings)
   claim is_longest_reign(rivalry, result)
 
   var longest: Reign? = none, first: Size = 0
   for at, standing in standings {
-    invariant first <= at and (first == at or is_unbroken(rivalry.whistles, first, at))
+    invariant first <= at and (first == at or is_unbroken(rivalry, first, at))
     invariant if at == rivalry.rounds.size {
       first == at
     } else {
-      first == 0 or changes_leader(rivalry.whistles, first)
+      first == 0 or changes_leader(rivalry, first)
     }
 
-    invariant at == rivalry.rounds.size or is_unbroken(rivalry.whistles, first, at + 1)
+    invariant at == rivalry.rounds.size or is_unbroken(rivalry, first, at + 1)
     invariant at == rivalry.rounds.size or standings[at].leader == standings[first].leader
     invariant if longest is some(best) {
       is_reign(rivalry, best) and outlasts_all(rivalry, best, first)
@@ -221,20 +235,20 @@ fn longest_reign(rivalry: Rivalry, standings: [Standing]) -> Reign {
 
     last = min(end, rivalry.rounds.size - 1)
     length = rivalry.rounds[last].at - rivalry.rounds[first].at
-    reign = Reign { rival: standing.leader, first, last, length, whistles: end - first }
+    reign = Reign { rival: standing.leader, first, last, length, rounds: end - first }
     proof time_runs_on(rivalry.rounds)
     best = longest else reign
-    longest = if (length, reign.whistles) > (best.length, best.whistles) { reign } else { best }
+    longest = if (length, reign.rounds) > (best.length, best.rounds) { reign } else { best }
     first = end
   }
 
   longest else panic("somebody has led")
 }
 
-spec fn is_collapse(whistles: [Whistle], fall: Collapse) -> Bool {
-  fall.first < fall.last < whistles.size
-    and fall.peak == true_margin(whistles, fall.rival, fall.first)
-    and fall.trough == true_margin(whistles, fall.rival, fall.last)
+spec fn is_collapse(rivalry: Rivalry, fall: Collapse) -> Bool {
+  fall.first < fall.last < rivalry.rounds.size
+    and fall.peak == true_margin(rivalry, fall.rival, fall.first)
+    and fall.trough == true_margin(rivalry, fall.rival, fall.last)
     and fall.peak > 0
     and fall.trough < fall.peak
 }
@@ -248,100 +262,81 @@ spec fn is_no_worse(peak: Int, trough: Int, worst: Collapse?) -> Bool {
   blown < most_blown or (blown == most_blown and peak - trough <= fall.peak - fall.trough)
 }
 
-spec fn is_worst_collapse(whistles: [Whistle], rivals: Int, worst: Collapse?) -> Bool {
-  (if worst is some(fall) { is_collapse(whistles, fall) })
-    and every rival in 0..rivals { has_no_worse_fall(whistles, rival, worst) }
+spec fn is_worst_collapse(rivalry: Rivalry, worst: Collapse?) -> Bool {
+  (if worst is some(fall) { is_collapse(rivalry, fall) })
+    and every rival in 0..rivalry.names.size { has_no_worse_fall(rivalry, rival, worst) }
 }
 
-spec fn has_no_worse_fall(whistles: [Whistle], rival: Int, worst: Collapse?) -> Bool {
-  every last in 0..whistles.size {
+spec fn has_no_worse_fall(rivalry: Rivalry, rival: Int, worst: Collapse?) -> Bool {
+  every last in 0..rivalry.rounds.size {
     every first in 0..=last {
-      is_no_worse(true_margin(whistles, rival, first), true_margin(whistles, rival, last), worst)
+      is_no_worse(true_margin(rivalry, rival, first), true_margin(rivalry, rival, last), worst)
     }
   }
 }
 
-// The best lead that a rival has had, the latest whistle that gave it to them, and their latest of
-// all.
-data Peak { margin: Int, whistle: Size, latest: Size }
+// The best lead that a rival has had, the latest round in which they scored and had it, and the
+// latest in which they scored at all.
+data Peak { margin: Int, round: Size, latest: Size }
 
-// A rival's margin only rises when they score. So its peaks come at their own whistles, and its
-// troughs just before them or at the end, and one pass finds them all however many rivals there
-// are.
+// A rival's margin only rises when they score. So its peaks come at rounds in which they do, and
+// its troughs just before those or at the end, and one pass finds them all however many rivals
+// there are.
 fn worst_collapse(rivalry: Rivalry, standings: [Standing]) -> Collapse? {
-  proved require are_true_standings(rivalry.whistles, standings)
-  claim is_worst_collapse(rivalry.whistles, rivalry.names.size, result)
+  proved require are_true_standings(rivalry, standings)
+  claim is_worst_collapse(rivalry, result)
 
   var scores = List.filled(rivalry.names.size, 0), peaks = Map<Rival, Peak>()
   var worst: Collapse? = none
-  for i, whistle in rivalry.whistles {
-    invariant if worst is some(fall) { is_collapse(rivalry.whistles, fall) }
-    invariant every each, points in scores { points == true_score(rivalry.whistles[..i], each) }
+  for i, standing in standings {
+    invariant if worst is some(fall) { is_collapse(rivalry, fall) }
+    invariant every each, points in scores { points == true_score(rivalry.played(i), each) }
     invariant every each in 0..rivalry.names.size {
-      is_followed(rivalry.whistles, i, each, peaks.get(each), worst)
+      is_followed(rivalry, i, each, peaks.get(each), worst)
     }
 
-    rival = whistle.rival
-    spec (peaks_before, worst_before) = (peaks, worst)
-    if peaks.get(rival) is some(peak) {
-      worst = worse_of(
-        worst,
-        fall_from(proof_only(rivalry.whistles), peak, rival, scores[rival], standings[..i]),
-      )
+    whistles = rivalry.whistles_in(i, i + 1)
+    for whistle in whistles {
+      rival = whistle.rival
+      peak = peaks.get(rival) else continue
+      worst =
+        worse_of(worst, fall_from(proof_only(rivalry), peak, rival, scores[rival], standings[..i]))
     }
 
-    scores[rival] += whistle.points
-    margin = standings[i].margin(rival, scores[rival])
-    prove margin == true_margin(rivalry.whistles, rival, i)
-    if margin >= (peaks.get(rival)?.margin else 1) {
-      peaks[rival] = Peak { margin, whistle: i, latest: i }
-    } else if edit peaks.get(rival) is some(peak) {
-      peak.latest = i
-    }
+    for whistle in whistles { scores[whistle.rival] += whistle.points }
 
-    proof follow_scorer(
-      rivalry.whistles,
-      i,
-      peaks_before.get(rival),
-      peaks.get(rival),
-      worst_before,
-      worst,
-    )
-    prove every other in 0..rivalry.names.size {
-      if other != rival {
-        is_followed(rivalry.whistles, i + 1, other, peaks.get(other), worst)
+    for whistle in whistles {
+      rival = whistle.rival
+      margin = standing.margin(rival, scores[rival])
+      if margin >= (peaks.get(rival)?.margin else 1) {
+        peaks[rival] = Peak { margin, round: i, latest: i }
+      } else if edit peaks.get(rival) is some(peak) {
+        peak.latest = i
       }
-    } by {
-      follow_bystander(rivalry.whistles, i, other, peaks.get(other), worst_before, worst)
     }
   }
 
   for rival, peak in peaks {
     invariant every each in 0..rivalry.names.size {
-      is_followed(rivalry.whistles, standings.size, each, peaks.get(each), worst)
+      is_followed(rivalry, standings.size, each, peaks.get(each), worst)
     }
 
     invariant every each, best in peaks {
       _rest.has(each)
-        or is_no_worse(best.margin, true_margin(rivalry.whistles, each, standings.size - 1), worst)
+        or is_no_worse(best.margin, true_margin(rivalry, each, standings.size - 1), worst)
     }
 
     spec worst_before = worst
-    worst = worse_of(
-      worst,
-      fall_from(proof_only(rivalry.whistles), peak, rival, scores[rival], standings),
-    )
+    worst = worse_of(worst, fall_from(proof_only(rivalry), peak, rival, scores[rival], standings))
     prove every each in 0..rivalry.names.size {
-      is_followed(rivalry.whistles, standings.size, each, peaks.get(each), worst)
+      is_followed(rivalry, standings.size, each, peaks.get(each), worst)
     } by {
-      still_followed(rivalry.whistles, standings.size, each, peaks.get(each), worst_before, worst)
+      still_followed(rivalry, standings.size, each, peaks.get(each), worst_before, worst)
     }
   }
 
-  prove every rival in 0..rivalry.names.size {
-    has_no_worse_fall(rivalry.whistles, rival, worst)
-  } by {
-    all_falls_weighed(rivalry.whistles, rival, peaks.get(rival), worst)
+  prove every rival in 0..rivalry.names.size { has_no_worse_fall(rivalry, rival, worst) } by {
+    all_falls_weighed(rivalry, rival, peaks.get(rival), worst)
   }
 
   worst
@@ -359,18 +354,22 @@ fn worse_of(worst: Collapse?, fall: Collapse) -> Collapse? {
 
 // The fall from a peak to the last of these standings.
 fn fall_from(
-  whistles: ProofOnly<[Whistle]>,
+  rivalry: ProofOnly<Rivalry>,
   peak: Peak,
   rival: Rival,
   score: Int,
   standings: [Standing],
 ) -> Collapse {
-  proved require standings.size <= whistles.size and is_peak(whistles, standings.size, rival, peak)
-  proved require every i, standing in standings { is_true_standing(whistles[..i + 1], standing) }
-  proved require score == true_score(whistles[..standings.size], rival)
+  proved require standings.size <= rivalry.rounds.size
+    and is_peak(rivalry, standings.size, rival, peak)
+  proved require every i, standing in standings {
+    is_true_standing(rivalry.played(i + 1), standing)
+  }
+
+  proved require score == true_score(rivalry.played(standings.size), rival)
   claim result.peak == peak.margin
-    and result.trough == true_margin(whistles, rival, standings.size - 1)
-  claim if result.trough < result.peak { is_collapse(whistles, result) }
+    and result.trough == true_margin(rivalry, rival, standings.size - 1)
+  claim if result.trough < result.peak { is_collapse(rivalry, result) }
 
   trough = standings[standings.size - 1].margin(rival, score)
 
@@ -378,28 +377,28 @@ fn fall_from(
   since_scoring = standings[peak.latest..]
   last = peak.latest + since_scoring.partition_point(each => each.margin(rival, score) > trough)
   prove last < standings.size and standings[last].margin(rival, score) <= trough
-  proof nothing_drops(whistles, rival, last + 1, standings.size)
-  Collapse { rival, first: peak.whistle, last, peak: peak.margin, trough }
+  proof nothing_drops(rivalry, rival, last + 1, standings.size)
+  Collapse { rival, first: peak.round, last, peak: peak.margin, trough }
 }
 
 // From this whistle to the end its scorer was alone in front, or level at the top in a dead heat.
 // Just before it, they weren't.
-spec fn is_decisive(whistles: [Whistle], decider: Decider) -> Bool {
+spec fn is_decisive(rivalry: Rivalry, decider: Decider) -> Bool {
   least = if decider.ending == :dead_heat { 0 } else { 1 }
-  decider.whistle < whistles.size
-    and decider.rival == whistles[decider.whistle].rival
-    and (decider.ending == :wire_to_wire) == (decider.whistle == 0)
-    and (decider.whistle == 0 or true_margin(whistles, decider.rival, decider.whistle - 1) < least)
-    and every at in decider.whistle..whistles.size {
-      margin = true_margin(whistles, decider.rival, at)
+  decider.round < rivalry.rounds.size
+    and decider.rival == rivalry.whistles[decider.round].rival
+    and (decider.ending == :wire_to_wire) == (decider.round == 0)
+    and (decider.round == 0 or true_margin(rivalry, decider.rival, decider.round - 1) < least)
+    and every at in decider.round..rivalry.rounds.size {
+      margin = true_margin(rivalry, decider.rival, at)
       if decider.ending == :dead_heat { margin == 0 } else { margin > 0 }
     }
 }
 
 // The whistle after which the winner was never caught, or the one that made the final tie.
-fn decisive_whistle(whistles: [Whistle], standings: [Standing]) -> Decider {
-  proved require are_true_standings(whistles, standings)
-  claim is_decisive(whistles, result)
+fn decisive_whistle(rivalry: Rivalry, standings: [Standing]) -> Decider {
+  proved require are_true_standings(rivalry, standings)
+  claim is_decisive(rivalry, result)
 
   end = standings[standings.size - 1]
   is_tied = end.top == end.second
@@ -407,20 +406,20 @@ fn decisive_whistle(whistles: [Whistle], standings: [Standing]) -> Decider {
     standing.leader != end.leader or (standing.top == standing.second) != is_tied
   })
 
-  before = undecided else return Decider { rival: end.leader, whistle: 0, ending: :wire_to_wire }
-  prove before + 1 < whistles.size
-  spec scorer = whistles[before + 1].rival
+  before = undecided else return Decider { rival: end.leader, round: 0, ending: :wire_to_wire }
+  prove before + 1 < rivalry.rounds.size
+  spec scorer = rivalry.whistles[before + 1].rival
   prove if not is_tied { scorer == end.leader }
   prove if is_tied {
-    true_score(whistles[..before + 2], scorer) == standings[before + 1].top
+    true_score(rivalry.played(before + 2), scorer) == standings[before + 1].top
   }
 
-  prove every at in before + 1..whistles.size {
-    if is_tied { true_margin(whistles, scorer, at) == 0 }
+  prove every at in before + 1..rivalry.rounds.size {
+    if is_tied { true_margin(rivalry, scorer, at) == 0 }
   } by {
-    a_tie_lasts(whistles, standings, before + 1, at)
+    a_tie_lasts(rivalry, standings, before + 1, at)
   }
 
   ending: Ending = if is_tied { :dead_heat } else { :ahead_for_good }
-  Decider { rival: whistles[before + 1].rival, whistle: before + 1, ending }
+  Decider { rival: rivalry.whistles[before + 1].rival, round: before + 1, ending }
 }

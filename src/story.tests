@@ -1,7 +1,29 @@
-import ./examples { Turn, Turns, daily, rivalry_of }
+import ./examples { Nights, Turn, Turns, daily, nightly, rivalry_of, rivalry_over }
+import ./referee
 
 test "drawing level doesn't change the leader, but passing does" {
   expect story_of(daily("ABBAA")).changes == [false, false, true, false, true]
+}
+
+fn leaders(rounds: Str) -> Text {
+  standings_of(nightly(rounds))
+    .map(standing => "ABCD"[standing.leader..standing.leader + 1])
+    .join("")
+}
+
+test leaders {
+  "ABB AB AB"    => "BBB"  // Nobody leads for part of a round.
+  "DCB"          => "B"
+  "B A"          => "BB"
+  "B ABC AC"     => "BBB"
+  "A DDCC"       => "AC"
+  "C BBDD AAABD" => "CBB"
+}
+
+test "a lead can shrink in a round in which the leader scores, but not for part of one" {
+  expect story_of(nightly("AAA ABBB AB")).collapse
+    == Collapse { rival: 0, first: 0, last: 1, peak: 3, trough: 1 }
+  expect story_of(nightly("ABB AAABBB AB")).collapse is none
 }
 
 test "the longest reign is measured in time" {
@@ -13,7 +35,7 @@ test "the longest reign is measured in time" {
   ]
 
   expect story_of(rivalry_of(turns)).reign
-    == Reign { rival: 0, first: 0, last: 1, length: 720h, whistles: 1 }
+    == Reign { rival: 0, first: 0, last: 1, length: 720h, rounds: 1 }
 }
 
 test "the worst collapse runs from the peak of a lead to the bottom of the fall" {
@@ -28,24 +50,33 @@ test "a blown lead is a worse collapse than a straggler's long drift" {
 }
 
 test "the decisive whistle is the one after which the winner was never caught" {
-  expect story_of(daily("AAB")).decider == Decider { rival: 0, whistle: 0, ending: :wire_to_wire }
+  expect story_of(daily("AAB")).decider == Decider { rival: 0, round: 0, ending: :wire_to_wire }
   expect story_of(daily("ABBABB")).decider
-    == Decider { rival: 1, whistle: 4, ending: :ahead_for_good }
-  expect story_of(daily("AABBC")).decider == Decider { rival: 1, whistle: 3, ending: :dead_heat }
+    == Decider { rival: 1, round: 4, ending: :ahead_for_good }
+  expect story_of(daily("AABBC")).decider == Decider { rival: 1, round: 3, ending: :dead_heat }
 }
 
 // The rest compares the story with a slow model, which recounts the scores for every question.
-fn margin_after(rivalry: Rivalry, rival: Size, whistle: Size) -> Int {
-  var scores = rivalry.scores_after(whistle + 1)
+fn margin_after(rivalry: Rivalry, rival: Size, round: Size) -> Int {
+  var scores = referee.scores_at(rivalry, round + 1)
   own = scores.remove(rival)
   own - (scores.max() else 0)
 }
 
-test "no fall is worse than the worst collapse" (turns: Turns) {
-  rivalry = rivalry_of(turns)
+test "the leaders and their margins are the referee's" (nights: Nights) {
+  rivalry = rivalry_over(nights)
+  standings = standings_of(rivalry)
+  expect standings.map(standing => Int(standing.leader)) == referee.leaders_of(rivalry)
+  for i, standing in standings {
+    expect standing.top - standing.second == margin_after(rivalry, standing.leader, i)
+  }
+}
+
+test "no fall is worse than the worst collapse" (turns: Turns, nights: Nights) {
+  rivalry = if each(false, true) { rivalry_over(nights) } else { rivalry_of(turns) }
   var worst = (0, 0)
   for rival in 0..4 {
-    margins = List.filled_by(turns.size, i => margin_after(rivalry, rival, i))
+    margins = List.filled_by(rivalry.rounds.size, i => margin_after(rivalry, rival, i))
     for first, peak in margins {
       for trough in margins[first..] {
         severity = (min(peak - trough, 2 * peak), peak - trough)
@@ -81,17 +112,30 @@ test "nobody stayed on top for longer than the longest reign" (turns: Turns) {
   }
 }
 
+test "nobody led for longer, or for as long and more rounds" (nights: Nights) {
+  rivalry = rivalry_over(nights)
+  var reigns = List<Reign>(), first = 0
+  for spell in referee.leaders_of(rivalry).chunks_by(leader => leader) {
+    last = min(first + spell.size, nights.size - 1)
+    length = rivalry.rounds[last].at - rivalry.rounds[first].at
+    reigns.push(Reign { rival: spell[0], first, last, length, rounds: spell.size })
+    first += spell.size
+  }
+
+  expect story_of(rivalry).reign == reigns.max_by(reign => (reign.length, reign.rounds))
+}
+
 test "the result never changes after the decisive whistle" (turns: Turns) {
   rivalry = rivalry_of(turns)
   decider = story_of(rivalry).decider
   outcome = if decider.ending == :dead_heat { 0 } else { 1 }
-  expect rivalry.whistles[decider.whistle].rival == decider.rival
-  expect (decider.ending == :wire_to_wire) == (decider.whistle == 0)
-  for i in decider.whistle..turns.size {
+  expect rivalry.whistles[decider.round].rival == decider.rival
+  expect (decider.ending == :wire_to_wire) == (decider.round == 0)
+  for i in decider.round..turns.size {
     expect margin_after(rivalry, decider.rival, i).sign() == outcome
   }
 
-  if decider.whistle > 0 {
-    expect margin_after(rivalry, decider.rival, decider.whistle - 1).sign() < outcome
+  if decider.round > 0 {
+    expect margin_after(rivalry, decider.rival, decider.round - 1).sign() < outcome
   }
 }
