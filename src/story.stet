@@ -381,45 +381,76 @@ fn fall_from(
   Collapse { rival, first: peak.round, last, peak: peak.margin, trough }
 }
 
-// From this whistle to the end its scorer was alone in front, or level at the top in a dead heat.
-// Just before it, they weren't.
+// From round `from` to the end, this rival was level at the top.
+spec fn stays_level(rivalry: Rivalry, rival: Int, from: Int) -> Bool {
+  every at in from..rivalry.rounds.size { true_margin(rivalry, rival, at) == 0 }
+}
+
+// Apart from the final leader, nobody stayed level from an earlier round, or from the same one and
+// appears earlier in the log.
+spec fn drew_level_first(rivalry: Rivalry, rival: Int, round: Int) -> Bool {
+  leader = true_leader(rivalry, rivalry.rounds.size)
+  rival != leader and every other in 0..rivalry.names.size, from in 0..rivalry.rounds.size {
+    if other != leader and stays_level(rivalry, other, from) {
+      round < from or (round == from and rival <= other)
+    }
+  }
+}
+
+// The rival scored in this round, and from then to the end was alone in front, or level at the top
+// in a dead heat. Just before it, they weren't.
 spec fn is_decisive(rivalry: Rivalry, decider: Decider) -> Bool {
+  (rival, round) = (decider.rival, decider.round)
   least = if decider.ending == :dead_heat { 0 } else { 1 }
-  decider.round < rivalry.rounds.size
-    and decider.rival == rivalry.whistles[decider.round].rival
-    and (decider.ending == :wire_to_wire) == (decider.round == 0)
-    and (decider.round == 0 or true_margin(rivalry, decider.rival, decider.round - 1) < least)
-    and every at in decider.round..rivalry.rounds.size {
-      margin = true_margin(rivalry, decider.rival, at)
-      if decider.ending == :dead_heat { margin == 0 } else { margin > 0 }
+  round < rivalry.rounds.size
+    and true_score(rivalry.played(round), rival) < true_score(rivalry.played(round + 1), rival)
+    and (round == 0 or true_margin(rivalry, rival, round - 1) < least)
+    and if decider.ending == :dead_heat {
+      stays_level(rivalry, rival, round) and drew_level_first(rivalry, rival, round)
+    } else {
+      (decider.ending == :wire_to_wire) == (round == 0)
+        and every at in round..rivalry.rounds.size { true_margin(rivalry, rival, at) > 0 }
     }
 }
 
-// The whistle after which the winner was never caught, or the one that made the final tie.
+// The round after which the winner was never caught, or the one that made the final tie.
 fn decisive_whistle(rivalry: Rivalry, standings: [Standing]) -> Decider {
   proved require are_true_standings(rivalry, standings)
   claim is_decisive(rivalry, result)
 
   end = standings[standings.size - 1]
-  is_tied = end.top == end.second
+  if end.top == end.second { return first_to_draw_level(rivalry, standings) }
+
   undecided = standings.find_last_where(standing => {
-    standing.leader != end.leader or (standing.top == standing.second) != is_tied
+    standing.leader != end.leader or standing.top == standing.second
   })
 
   before = undecided else return Decider { rival: end.leader, round: 0, ending: :wire_to_wire }
-  prove before + 1 < rivalry.rounds.size
-  spec scorer = rivalry.whistles[before + 1].rival
-  prove if not is_tied { scorer == end.leader }
-  prove if is_tied {
-    true_score(rivalry.played(before + 2), scorer) == standings[before + 1].top
+  Decider { rival: end.leader, round: before + 1, ending: :ahead_for_good }
+}
+
+// A tie can last while those who share it come and go. But a winner has been at the top ever since
+// the last round that they began behind, and they scored in that one.
+fn first_to_draw_level(rivalry: Rivalry, standings: [Standing]) -> Decider {
+  var scores = List.filled(rivalry.names.size, 0), since = List.filled(rivalry.names.size, Size(0))
+  var top = 0
+  for round, standing in standings {
+    for whistle in rivalry.whistles_in(round, round + 1) {
+      if scores[whistle.rival] < top { since[whistle.rival] = round }
+      scores[whistle.rival] += whistle.points
+    }
+
+    top = standing.top
   }
 
-  prove every at in before + 1..rivalry.rounds.size {
-    if is_tied { true_margin(rivalry, scorer, at) == 0 }
-  } by {
-    a_tie_lasts(rivalry, standings, before + 1, at)
+  leader = standings[standings.size - 1].leader
+  var first: Rival? = none
+  for rival, score in scores {
+    if rival == leader or score < top { continue }
+    if first is some(known) and since[known] <= since[rival] { continue }
+    first = rival
   }
 
-  ending: Ending = if is_tied { :dead_heat } else { :ahead_for_good }
-  Decider { rival: rivalry.whistles[before + 1].rival, round: before + 1, ending }
+  rival = first else panic("a dead heat has two winners")
+  Decider { rival, round: since[rival], ending: :dead_heat }
 }

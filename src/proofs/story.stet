@@ -24,16 +24,6 @@ proof fn nothing_drops(rivalry: Rivalry, rival: Int, from: Int, to: Int) {
   if from < to { nothing_drops(rivalry, rival, from, to - 1) }
 }
 
-// Whoever makes the last tie stays level, since a point for anyone at the top would have ended it.
-proof fn a_tie_lasts(rivalry: Rivalry, standings: [Standing], from: Int, to: Int) {
-  require are_true_standings(rivalry, standings), 0 <= from <= to < rivalry.rounds.size
-  require every i in from..=to { standings[i].top == standings[i].second }
-  claim standings[to].top == standings[from].top
-  decreases to
-
-  if from < to { a_tie_lasts(rivalry, standings, from, to - 1) }
-}
-
 proof fn time_runs_on(rounds: [Round]) {
   require every i in 1..rounds.size { rounds[i - 1].at <= rounds[i].at }
   claim every j in 0..rounds.size {
