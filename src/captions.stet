@@ -35,7 +35,7 @@ pub fn captions_of(rivalry: Rivalry, names: [Name], story: Story) -> List<Captio
 
 fn reign_caption(rivalry: Rivalry, names: [Name], reign: Reign) -> Caption {
   length = if reign.length < 1s {
-    reign.rounds.with_noun("whistle", "whistles")
+    counted(rivalry, reign.rounds)
   } else {
     rounded_down(reign.length)
   }
@@ -106,6 +106,10 @@ fn decider_caption(rivalry: Rivalry, names: [Name], decider: Decider) -> Caption
   }
 }
 
+fn counted(rivalry: Rivalry, rounds: Size) -> Text {
+  rounds.with_noun(rivalry.grouping.unit, "{rivalry.grouping.unit}s")
+}
+
 fn rounded_down(length: Duration) -> Text {
   seconds = length.seconds()
   for (size, unit) in [(86_400, "day"), (3600, "hour"), (60, "minute")] {
@@ -122,7 +126,7 @@ pub fn subtitle(rivalry: Rivalry) -> Text {
   (first, last) = (full_date(earliest), full_date(latest))
   var parts: List<Text> = [
     if first == last { first } else { "{first} – {last}" },
-    rivalry.rounds.size.with_noun("whistle", "whistles"),
+    counted(rivalry, rivalry.rounds.size),
   ]
 
   shown = palette.featured(rivalry.final_scores()).size
@@ -139,7 +143,7 @@ pub fn stamp(rivalry: Rivalry, round: Size) -> Text {
   clock = rivalry.rounds[round].clock
   hour = time.time_of_day(clock)
   hour_text = "{hour.hour.zero_pad(2)}:{hour.minute.zero_pad(2)}"
-  if last.at - first.at < 1m { return "whistle {round + 1}" }
+  if last.at - first.at < 1m { return "{rivalry.grouping.unit} {round + 1}" }
 
   (date, ends) = (time.date(clock), [time.date(first.clock), time.date(last.clock)])
   if ends.all(end => end == date) { return hour_text }

@@ -73,6 +73,22 @@ test "a log with one date is told in whistles" {
   ]
 }
 
+test "with rounds, it's told in rounds" {
+  rivalry = logged("2026-03-05,Ann\n2026-03-05,Bo\n2026-03-05T00:00:00.5,Bo", rounds: true)
+  expect subtitle(rivalry) == "5 Mar 2026 · 2 rounds"
+  expect told(rivalry) == [
+    "Ann rules: 1 round, from round 1",
+    "Nobody cracks: No lead ever shrank",
+    "Bo takes the sky: round 2, ahead for good",
+  ]
+}
+
+test "a round has only the date of its first whistle" {
+  log =
+    "2026-03-07T00:00+03:00,Cy,0\n2026-03-06T21:00Z,Bo\n2026-03-07T06:00+09:00,Ann\n2026-03-01,Cy"
+  expect subtitle(logged(log, rounds: true)) == "1 Mar 2026 – 6 Mar 2026 · 2 rounds"
+}
+
 test "a time has as much detail as the length of the rivalry calls for" {
   expect stamp(logged("2026-03-05 09:05,A\n2026-03-05 23:00,A"), 0) == "09:05"
   expect stamp(logged("2026-03-05 09:05,A\n2026-03-06 23:00,A"), 0) == "5 Mar 09:05"

@@ -56,7 +56,17 @@ pub fn daily(initials: Str) -> Rivalry {
   rivalry_of(initials.bytes.map(letter => Turn { rival: letter - 'A', points: 1, days_later: 1 }))
 }
 
-pub fn logged(log: [u8]) -> Rivalry { read_log(log).rivalry }
+pub fn logged(log: [u8], rounds: Bool = false) -> Rivalry { read_log(log, rounds).rivalry }
+
+// Bo leads after every night, but Ann does for part of each.
+pub const card_nights = """
+  2026-03-05,Ann,5
+  2026-03-05,Bo,7
+  2026-03-12,Ann,5
+  2026-03-12,Bo,5
+  2026-03-19,Ann,9
+  2026-03-19,Bo,9
+  """
 
 // Two of these differ by an accent that can't be tiled, and two by more than the lake has room for.
 pub const ten_lookalikes = """
@@ -121,10 +131,11 @@ pub type Surnames = Int where 0 <= it <= 8  // The last few make a name too long
 pub type Scoring = singles | handfuls | windfalls | scramble
 pub type Pace = steady | bursts | all_at_once
 
-pub fn Season.rivalry(self) -> Rivalry {
+// Each round has `seats` whistles.
+pub fn Season.rivalry(self, seats: Size = 1) -> Rivalry {
   var rng = random.new(@seed), scores = List.filled(@rivals, 0)
   var events = List<Event>(), at = Moment.epoch()
-  for line in 0..@events {
+  for i in 0..@events {
     rival = rng.below(@rivals)
     points = match @scoring {
       :singles => 1
@@ -140,12 +151,12 @@ pub fn Season.rivalry(self) -> Rivalry {
     }
 
     scores[rival] += points
-    events.push(event_of(at, line, rival, points))
+    events.push(event_of(at, i / seats, rival, points))
   }
 
   names = List.filled_by(
     @rivals,
     i => "{["Ann", "Bo", "Cy", "Di", "Zoë"][i % 5]} {i / 5 + 1}{" Smith".repeat(@surnames)}",
   )
-  Rivalry.of(names, events, :singly)
+  Rivalry.of(names, events, if seats == 1 { :singly } else { :by_row })
 }

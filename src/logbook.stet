@@ -2,7 +2,7 @@
 import csv
 import time
 import unicode
-import ./rivalry { Event, Points, Rival, Rivalry, Whistle }
+import ./rivalry { Event, Grouping, Points, Rival, Rivalry, Whistle }
 
 pub table Mistake | message: Str {
   bad_header      | "the header needs one column called when and one called who"
@@ -143,7 +143,8 @@ fn Reading.add_row(edit self, row: [Text], line: Size, columns: Columns) {
   }
 }
 
-pub fn read_log(bytes: [u8]) -> Logbook {
+// With `rounds`, all the whistles at one instant make a round.
+pub fn read_log(bytes: [u8], rounds: Bool = false) -> Logbook {
   text = bytes.utf8() else fail LogError.not_utf8
   var reader = csv.reader(text, ','), reading = Reading {}, columns: Columns? = none
   while (reader.next() catch e { fail LogError.bad_csv(e) }) {
@@ -163,7 +164,8 @@ pub fn read_log(bytes: [u8]) -> Logbook {
   }
 
   if reading.events.is_empty() { fail LogError.no_points }
-  rivalry = Rivalry.of(take reading.names, take reading.events, :singly)
+  grouping: Grouping = if rounds { :by_instant } else { :singly }
+  rivalry = Rivalry.of(take reading.names, take reading.events, grouping)
   Logbook { rivalry, warning: columns?.warning() }
 }
 

@@ -1,7 +1,7 @@
 // These tests run the real main on a simulated machine.
 import unicode
 import server/scenarios { CommandResult, read_file, run_command }
-import ./examples { ten_lookalikes }
+import ./examples { card_nights, ten_lookalikes }
 
 const small_log = "2026-03-05,Ann\n2026-03-06,Bo,2\n"
 
@@ -200,5 +200,14 @@ test "a number that's only on the lake gets no warning" with scenarios {
     expect drawn.exit_code == 0 and drawn.stdout.contains("Thị #1 strikes first")
     expect drawn.stderr.lines().map(line => line.cut_text("appears as ").1)
       == [some("\"Thị #1\""), some("\"Thi #2\"")]
+  })
+}
+
+test "with --rounds, a card night invents no leads" with scenarios {
+  with_tool(() => {
+    expect run_command("", input: card_nights).stdout.contains("Ann sinks. From 7 up to 2 down.")
+    drawn = run_command("--rounds", input: card_nights)
+    expect drawn.exit_code == 0 and drawn.stderr == ""
+    expect drawn.stdout.contains("Nobody cracks") and drawn.stdout.contains("Bo strikes first")
   })
 }

@@ -3,7 +3,7 @@ import ./alphabet
 import ./captions
 import ./color { Color, gold, ivory, rgb }
 import ./emblem { Emblem }
-import ./examples { Season, daily, logged, ten_lookalikes }
+import ./examples { Season, daily, logged, nightly, ten_lookalikes }
 import ./lettering { width_of }
 import ./palette
 import ./poster
@@ -130,7 +130,7 @@ fn number_of(rival: Int, numbers: [Int]) -> Text {
 // Each rival has a parka in their band's color, with their name and score below it. Only the
 // winners have crowns.
 fn expect_a_true_lake(pieces: [Piece], rivalry: Rivalry, colors: [Color], numbers: [Int]) {
-  scores = scores_at(rivalry, rivalry.whistles.size)
+  scores = scores_at(rivalry, rivalry.rounds.size)
   lake = pieces.filter(piece => 1195 < piece.center.y < 1655)
   crowns = sightings_of(lake, :crown)
   rivals = top_ten(scores)
@@ -172,7 +172,7 @@ fn expect_true_captions(
   numbers: [Int],
 ) {
   sentences = picture.description.trim_suffix(".").split_text(". ").list()
-  scores = scores_at(rivalry, rivalry.whistles.size)
+  scores = scores_at(rivalry, rivalry.rounds.size)
   results = List.filled_by(scores.size, rival => "{rivalry.names[rival]} {scores[rival]}")
   expect sentences.size == 8 and sentences[1] == "Final score: {results.join(", ")}"
 
@@ -241,8 +241,8 @@ fn expect_true_counts(sky: [Piece], columns: [Drawn]) {
   }
 }
 
-fn column_showing(columns: [Drawn], whistle: Int) -> Drawn {
-  columns.first_where(column => whistle < column.ruling.heard) else panic("the last shows them all")
+fn column_showing(columns: [Drawn], round: Int) -> Drawn {
+  columns.first_where(column => round < column.ruling.heard) else panic("the last shows them all")
 }
 
 // The frame pushes an emblem in from the first and last two columns.
@@ -276,10 +276,9 @@ fn expect_true_emblems(sky: [Piece], columns: [Drawn], story: Story, colors: [Co
 fn expect_true_beads(sky: [Piece], columns: [Drawn], rivalry: Rivalry, colors: [Color]) {
   for column in columns {
     if column.ruling.first == column.ruling.heard { continue }
-    var scored = List.filled(colors.size, 0)
-    for whistle in rivalry.whistles[column.ruling.first..column.ruling.heard] {
-      scored[whistle.rival] += whistle.points
-    }
+    before = scores_at(rivalry, column.ruling.first)
+    after = scores_at(rivalry, column.ruling.heard)
+    scored = List.filled_by(colors.size, rival => after[rival] - before[rival])
 
     hem = column.hem()
     below = Box { left: hem.x - 6, top: hem.y, right: hem.x + 6, bottom: hem.y + 110 }
@@ -289,7 +288,7 @@ fn expect_true_beads(sky: [Piece], columns: [Drawn], rivalry: Rivalry, colors: [
   }
 }
 
-// Each tick on the shore is below a column, and has the date of that column's first whistle.
+// Each tick on the shore is below a column, and has the date of that column's first round.
 fn expect_true_dates(pieces: [Piece], columns: [Drawn], rivalry: Rivalry) {
   shore = ink_in(pieces, Box { left: 44, top: 1155, right: 2356, bottom: 1200 }, ivory)
   ticks = shore.filter(piece => piece.center.y < 1168)
@@ -309,7 +308,7 @@ fn expect_true_dates(pieces: [Piece], columns: [Drawn], rivalry: Rivalry) {
 // `numbers` have to follow their rivals' names everywhere, and `lake_numbers` only on the lake.
 fn expect_a_true_poster(rivalry: Rivalry, numbers: [Int] = [], lake_numbers: [Int] = []) {
   picture = picture_of(poster.draw(rivalry, "Dishes"))
-  colors = palette.colors_of(scores_at(rivalry, rivalry.whistles.size))
+  colors = palette.colors_of(scores_at(rivalry, rivalry.rounds.size))
   curtain = picture.curtain()
   expect_a_grid(curtain.strips)
   columns = columns_of(curtain.strips, rulings_of(rivalry))
@@ -359,6 +358,18 @@ test "so is that of more rivals than the lake holds, or than a column has tiles"
 test "so is that of any season" (season: Season) {
   set_time_limit(120s)
   expect_a_true_poster(season.rivalry())
+}
+
+test "so is that of any season that's played in rounds" (season: Season, seats: Seats) {
+  set_time_limit(120s)
+  expect_a_true_poster(season.rivalry(seats))
+}
+
+type Seats = Int where 2 <= it <= 9
+
+test "so is that of a single round, of a lead that's shared, and of a hundred nights' changes" {
+  set_time_limit(120s)
+  expect_a_true_poster(nightly(each("AB", "A DDCC ABCD", "A " + "ABBB AAAB ".repeat(50))))
 }
 
 test "so is that of a dozen winners with long names" {
