@@ -68,6 +68,17 @@ pub const card_nights = """
   2026-03-19,Bo,9
   """
 
+// Its rows are out of order, and two of them have no points.
+pub const five_on_a_sheet = """
+  Night,Ann,Bo,Cy,Di,Ed
+  2026-03-05,6,2,1,,
+  2026-03-26,4,,1,1,0
+  2026-03-12,,6,7,3,
+  2026-03-19,0,0,,,
+  2026-04-02,,1,,5,
+  2026-04-09,,,,,
+  """
+
 // Two of these differ by an accent that can't be tiled, and two by more than the lake has room for.
 pub const ten_lookalikes = """
   2026-03-01,Thị,12

@@ -1,4 +1,5 @@
-// Reads a log: CSV with a row for each event, as in `2026-03-05,Ingrid,2`.
+// Reads a log: CSV with a row for each event, as in `2026-03-05,Ingrid,2`. Or it's a score
+// sheet, with a column for each rival and a row for each round.
 import csv
 import time
 import unicode
@@ -6,9 +7,13 @@ import ./rivalry { Event, Grouping, Points, Rival, Rivalry, Whistle }
 
 pub table Mistake | message: Str {
   bad_header      | "the header needs one column called when and one called who"
+  no_who          | "the header needs one column called when and one called who. If each rival has a column, use --sheet"
   when_twice      | "the header gives when twice"
   who_twice       | "the header gives who twice"
   points_twice    | "the header gives points twice"
+  no_header       | "a sheet has to begin with a header, such as date,Ann,Bo"
+  no_rival        | "the header has no rival after the column for the time"
+  rival_twice     | "the header gives a rival twice"
   wrong_cells     | "expected when, who and perhaps points, with commas between them"
   uneven_cells    | "the row doesn't have as many cells as the header"
   bad_time        | "expected a date such as 2026-03-05, or 2026-03-05 21:30"
@@ -75,9 +80,10 @@ fn read_header(row: [Text]) -> Columns? {
     ignored.push(if name.is_empty() { "column {at + 1}" } else { "\"{name}\"" })
   }
 
+  who = headings.find(:who) else fail Mistake.no_who
   Columns {
     when: headings.find(:when) else fail Mistake.bad_header,
-    who: headings.find(:who) else fail Mistake.bad_header,
+    who,
     points: headings.find(:points),
     width: row.size,
     ignored,
@@ -110,7 +116,9 @@ type Reading {
 
 // A name is the same in any case, with any white space between its words, and with either
 // apostrophe.
-fn Reading.rival_named(edit self, typed: Str) -> Rival {
+fn Reading.rival_named(edit self, cell: Str) -> Rival {
+  typed = unicode.trim(cell)
+  if typed.is_empty() { fail Mistake.no_name }
   if @rivals_as_typed.get(typed) is some(known) { return known }
   name = unicode.words(typed).join(" ")
   rival = @rivals_by_key.get_or_insert(unicode.name_key(name.replace("’", "'")), @names.size)
@@ -126,30 +134,57 @@ fn Reading.add_row(edit self, row: [Text], line: Size, columns: Columns) {
   }
 
   (at, clock) = read_time(unicode.trim(row[columns.when])) else fail Mistake.bad_time
-  name = unicode.trim(row[columns.who])
-  if name.is_empty() { fail Mistake.no_name }
-
-  var count = 1
-  if columns.points is some(column) and row.get(column) is some(cell) and not cell.is_blank() {
-    count = cell.trim().to_int() else fail Mistake.bad_points
-    if count < 0 { fail Mistake.bad_points }
+  rival = @rival_named(row[columns.who])
+  cell: Str = if columns.points is some(column) and column < row.size { row[column] } else { "" }
+  if @counted(cell, if_blank: 1) is some(points) {
+    @events.push(Event { at, clock, line, whistle: Whistle { rival, points } })
   }
+}
+
+// Reads a score, and adds it to the total. It's none for 0, which makes no whistle.
+fn Reading.counted(edit self, cell: Str, if_blank: Size) -> Points? {
+  count = if cell.is_blank() { if_blank } else { cell.trim().to_int() else fail Mistake.bad_points }
+  if count < 0 { fail Mistake.bad_points }
 
   // No score can overflow later, since all of them together fit.
   @total = @total.checked_add(count) else fail Mistake.too_many
-  rival = @rival_named(name)
-  if Points.of(count) is some(points) {
+  Points.of(count)
+}
+
+fn Reading.add_sheet_header(edit self, row: [Text]) {
+  if read_time(unicode.trim(row[0])) is not none { fail Mistake.no_header }
+  if row.size == 1 { fail Mistake.no_rival }
+  for rival, cell in row[1..] {
+    if @rival_named(cell) != rival { fail Mistake.rival_twice }
+  }
+}
+
+fn Reading.add_sheet_row(edit self, row: [Text], line: Size) {
+  if row.size != 1 + @names.size { fail Mistake.uneven_cells }
+  (at, clock) = read_time(unicode.trim(row[0])) else fail Mistake.bad_time
+  for rival, cell in row[1..] {
+    points = @counted(cell, if_blank: 0) else continue
     @events.push(Event { at, clock, line, whistle: Whistle { rival, points } })
   }
 }
 
 // With `rounds`, all the whistles at one instant make a round.
-pub fn read_log(bytes: [u8], rounds: Bool = false) -> Logbook {
+pub fn read_log(bytes: [u8], rounds: Bool = false, sheet: Bool = false) -> Logbook {
   text = bytes.utf8() else fail LogError.not_utf8
   var reader = csv.reader(text, ','), reading = Reading {}, columns: Columns? = none
   while (reader.next() catch e { fail LogError.bad_csv(e) }) {
     if reader.row.all(cell => cell.is_blank()) { continue }
     {
+      if sheet {
+        if reading.names.is_empty() {
+          reading.add_sheet_header(reader.row)
+        } else {
+          reading.add_sheet_row(reader.row, reader.line)
+        }
+
+        continue
+      }
+
       if columns is none {
         columns = read_header(reader.row)
         if columns is not none { continue }
@@ -164,7 +199,7 @@ pub fn read_log(bytes: [u8], rounds: Bool = false) -> Logbook {
   }
 
   if reading.events.is_empty() { fail LogError.no_points }
-  grouping: Grouping = if rounds { :by_instant } else { :singly }
+  grouping: Grouping = if rounds { :by_instant } else if sheet { :by_row } else { :singly }
   rivalry = Rivalry.of(take reading.names, take reading.events, grouping)
   Logbook { rivalry, warning: columns?.warning() }
 }

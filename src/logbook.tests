@@ -57,6 +57,11 @@ test "a name is the same with any spaces, and with either apostrophe" {
   expect scorers("2026-03-05,O’Neil\t\u{a0}Jr\n2026-03-06,o'neil jr") == "O’Neil Jr+1 O’Neil Jr+1"
 }
 
+test "but ‘ or a zero-width space makes another name" {
+  log = "2026-03-05,O'Neil\n2026-03-05,O‘Neil\n2026-03-05,O'\u{200b}Neil"
+  expect read_log(log).rivalry.final_scores() == [1, 1, 1]
+}
+
 test "a row with no points adds a rival but no whistle" {
   expect read_log("2026-03-05,Ann,0\n2026-03-05,Bo,2").rivalry.final_scores() == [0, 2]
 }
@@ -70,7 +75,8 @@ test "a mistake is reported with its line" {
   expect read_log("2026-03-05,Ann,-1") fails :bad_row(1, :bad_points)
   expect read_log("2026-03-05,Ann,0.5") fails :bad_row(1, :bad_points)
   expect read_log("2026-03-05,A,9223372036854775807\n2026-03-05,B") fails :bad_row(2, :too_many)
-  expect read_log("when,points\n2026-03-05,1") fails :bad_row(1, :bad_header)
+  expect read_log("when,points\n2026-03-05,1") fails :bad_row(1, :no_who)
+  expect read_log("who,points\nAnn,1") fails :bad_row(1, :bad_header)
   expect read_log("date,time,who\n2026-03-05,21:30,A") fails :bad_row(1, :when_twice)
   expect read_log("when,who\n2026-03-05,Ann,2") fails :bad_row(2, :uneven_cells)
   expect read_log("2026-03-05,\"Ann") fails :bad_csv(_)
@@ -209,4 +215,68 @@ test "a damaged log is read or refused, and never panics" (position: u16, new_by
 
 test "any log with an event looks like one" (rows: List<Row>, has_header: Bool) {
   expect looks_like_a_log(log_of(rows, has_header).join("\n")) == (rows.size > 0)
+}
+
+test "a sheet's first column is the time, and its other headings are rivals" {
+  time_heading = each("", "who", "\u{feff}Night")
+  log = read_log(
+    "\n{time_heading}, Ann  Lee ,points,date\r\n,,,\n2026-03-05, 5 , ,7\n",
+    sheet: true,
+  )
+  expect log.rivalry.names == ["Ann Lee", "points", "date"] and log.warning is none
+  expect log.rivalry.final_scores() == [5, 0, 7]
+}
+
+test "a mistake in a sheet is reported with its line" {
+  for (sheet, line, mistake) in [
+    ("\n 2026-03-05 21:30,5,7", 2, Mistake.no_header),
+    ("\u{feff}2026-03-05,5,7\n2026-03-06,1,2", 1, :no_header),
+    ("date\n2026-03-05", 1, :no_rival),
+    ("date,Ann,\u{a0}\n2026-03-05,1,2", 1, :no_name),
+    ("date,Ann,\n2026-03-05,1,", 1, :no_name),
+    ("date,Ann Lee,Bo,ann  lee", 1, :rival_twice),
+    ("date,Ann,Ann", 1, :rival_twice),
+    ("date,Ann,Bo\n2026-03-05,1", 2, :uneven_cells),
+    ("date,Ann,Bo\n2026-03-05,1,2,", 2, :uneven_cells),
+    ("date,Ann\n2026-03-05,1\n\nTotal,1", 4, :bad_time),
+    ("date,Ann\n2026-02-30,", 2, :bad_time),
+    ("date,Ann\n,1", 2, :bad_time),
+    ("date,Ann,Bo\n2026-03-05,1,-1", 2, :bad_points),
+    ("date,Ann,Bo\n2026-03-05,0.5,1", 2, :bad_points),
+    ("date,Ann,Bo\n2026-03-05,9223372036854775807,1", 2, :too_many),
+  ] {
+    expect read_log(sheet, sheet: true) fails :bad_row(at, found)
+      and at == line
+      and found == mistake
+  }
+
+  expect read_log(each("", "date,Ann", "date,Ann\n2026-03-05,0"), sheet: true) fails :no_points
+}
+
+type Score = Int where 0 <= it <= 2
+data SheetRow { minutes: Minutes, zone: Zone, scores: [Score?; 3] }
+
+test "a sheet says what its retyped log would, and each row with points is a round" (
+  rows: List<SheetRow>,
+) {
+  names = ["Cy", "Ann", "Bo"]
+  var sheet = "date,Cy,Ann,Bo\n", log = names.map(name => "2026-01-01,{name},0\n").join("")
+  for row in rows {
+    when = "2026-03-05T{12 + row.zone}:0{row.minutes}{["-01:00", "", "+01:00"][row.zone + 1]}"
+    sheet += "{when},{row.scores.map(score => score.map(n => "{n}") else "").join(",")}\n"
+    for i, score in reverse row.scores { log += "{when},{names[i]},{score else 0}\n" }
+  }
+
+  played = rows.filter(row => row.scores.any(score => (score else 0) > 0))
+  if played.is_empty() { return }
+  expect read_log(sheet, rounds: true, sheet: true).rivalry == read_log(log, rounds: true).rivalry
+
+  rivalry = read_log(sheet, sheet: true).rivalry
+  expect rivalry.rounds.size == played.size
+  var totals = List.filled(3, 0)
+  for round, row in played.sorted_by(each => each.minutes) {
+    for i, score in row.scores { totals[i] += score else 0 }
+    expect rivalry.scores_after(round + 1) == totals
+    expect time.time_of_day(rivalry.rounds[round].clock).hour == 12 + row.zone
+  }
 }

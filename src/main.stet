@@ -10,7 +10,7 @@ import ./rivalry { Rivalry }
 
 // The output is left alone until the log has been read without a mistake, and its poster drawn.
 claim before io.save_or_print(_, _) {
-  any logbook.read_log(_, _) returned log {
+  any logbook.read_log(_, _, _) returned log {
     any poster.draw(drawn, _) returned _ { drawn == log.rivalry }
   }
 }
@@ -30,7 +30,10 @@ data Options {
   title: Title = "Whistling for the Sky",  // the words across the top
   sample: Bool,  // draw an invented year of washing dishes, in place of a log
   rounds: Bool,  // judge all the whistles at one instant together, as a round
-} where not sample or log is none, "--sample takes the place of a log"
+  sheet: Bool,  // read a score sheet, with a header such as date,Ann,Bo and a row for each round
+}
+  where not sample or log is none, "--sample takes the place of a log",
+    not (sample and sheet), "the sample isn't a score sheet, so --sheet can't go with --sample"
 
 type Title = Text
   where alphabet.can_spell(it), "can only have Latin letters, digits and common punctuation"
@@ -108,7 +111,10 @@ fn warn_of_renamed(rivalry: Rivalry) {
 
 fn run(options: Options) {
   input = read_input(options) catch io.Error(error) { fail Failure.cannot_start("{error}") }
-  log = logbook.read_log(input, options.rounds) catch e { fail Failure.bad_log(e.message()) }
+  log = logbook.read_log(input, options.rounds, options.sheet) catch e {
+    fail Failure.bad_log(e.message())
+  }
+
   out = options.out?.path()
   if holds_a_log(out) {
     fail Failure.cannot_start("the poster would overwrite a log")

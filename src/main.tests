@@ -1,7 +1,7 @@
 // These tests run the real main on a simulated machine.
 import unicode
 import server/scenarios { CommandResult, read_file, run_command }
-import ./examples { card_nights, ten_lookalikes }
+import ./examples { card_nights, five_on_a_sheet, ten_lookalikes }
 
 const small_log = "2026-03-05,Ann\n2026-03-06,Bo,2\n"
 
@@ -209,5 +209,38 @@ test "with --rounds, a card night invents no leads" with scenarios {
     drawn = run_command("--rounds", input: card_nights)
     expect drawn.exit_code == 0 and drawn.stderr == ""
     expect drawn.stdout.contains("Nobody cracks") and drawn.stdout.contains("Bo strikes first")
+  })
+}
+
+test "with --sheet, a score sheet makes a poster" with scenarios {
+  with_tool(() => {
+    expect run_command("--sheet -o poster.svg", input: five_on_a_sheet) == CommandResult {}
+    expect (read_file("poster.svg") else "").contains(
+      "Final score: Ann 10, Bo 9, Cy 9, Di 9, Ed 0. Longest reign: Bo rules. 14 days, from 12 Mar. "
+        + "Worst collapse: Ann sinks. From 4 up to 2 down. "
+        + "Decisive whistle: Ann takes the sky. 26 Mar, ahead for good."
+    )
+  })
+}
+
+test "a sheet that gives a rival twice is refused, and the sample isn't a sheet" with scenarios {
+  with_tool(() => {
+    expect run_command("--sheet -o poster.svg", input: "date,O'Neil,Bo,o’neil\n2026-03-05,1,2,3\n")
+      == CommandResult { exit_code: 1, stderr: "whistle: line 1: the header gives a rival twice\n" }
+    expect read_file("poster.svg") is none
+    expect run_command("--sheet --sample").exit_code == 2
+  })
+}
+
+test "a header with no who gets a suggestion of --sheet" with scenarios {
+  (log, is_suggested) = each(
+    ("date,Ann,Bo\n2026-03-05,5,7\n", true),
+    ("Night,Ann,Score\n2026-03-05,5,7\n", true),
+    ("who,points\nAnn,5\n", false),
+  )
+  with_tool(() => {
+    refused = run_command("", input: log)
+    expect refused.exit_code == 1 and refused.stdout == ""
+    expect refused.stderr.contains("--sheet") == is_suggested
   })
 }

@@ -3,8 +3,9 @@ import ./alphabet
 import ./captions
 import ./color { Color, gold, ivory, rgb }
 import ./emblem { Emblem }
-import ./examples { Season, daily, logged, nightly, ten_lookalikes }
+import ./examples { Season, daily, five_on_a_sheet, logged, nightly, ten_lookalikes }
 import ./lettering { width_of }
+import ./logbook { read_log }
 import ./palette
 import ./poster
 import ./referee { Ruling, rulings_of, scores_at }
@@ -370,6 +371,20 @@ type Seats = Int where 2 <= it <= 9
 test "so is that of a single round, of a lead that's shared, and of a hundred nights' changes" {
   set_time_limit(120s)
   expect_a_true_poster(nightly(each("AB", "A DDCC ABCD", "A " + "ABBB AAAB ".repeat(50))))
+}
+
+test "so is that of a score sheet, which shows only the shares after whole rows" {
+  set_time_limit(120s)
+  rivalry = read_log(five_on_a_sheet, sheet: true).rivalry
+  expect_a_true_poster(rivalry)
+  expect captions.subtitle(rivalry) == "5 Mar 2026 – 2 Apr 2026 · 4 rounds"
+
+  rulings = rulings_of(rivalry)
+  expect rulings.count(ruling => ruling.passes > 0) == 2
+  var shares = rulings.map(ruling => "{ruling.tiles}")
+  shares.dedup()
+  expect shares
+    == ["[32, 11, 5, 0, 0]", "[12, 15, 15, 6, 0]", "[16, 12, 14, 6, 0]", "[13, 12, 12, 11, 0]"]
 }
 
 test "so is that of a dozen winners with long names" {
