@@ -25,6 +25,9 @@ pub fn Caption.ending(self) -> Text { "{@number} {@verb}" }
 
 pub fn Caption.headline(self) -> Text { @subject + @ending() }
 
+// As it's given in the poster's description and in the report.
+pub fn Caption.in_words(self) -> Text { "{@heading}: {@headline()}. {@detail}." }
+
 pub fn captions_of(rivalry: Rivalry, names: [Name], story: Story) -> List<Caption> {
   [
     reign_caption(rivalry, names, story.reign),
@@ -141,8 +144,7 @@ pub fn subtitle(rivalry: Rivalry) -> Text {
 pub fn stamp(rivalry: Rivalry, round: Size) -> Text {
   (first, last) = (rivalry.rounds[0], rivalry.rounds[rivalry.rounds.size - 1])
   clock = rivalry.rounds[round].clock
-  hour = time.time_of_day(clock)
-  hour_text = "{hour.hour.zero_pad(2)}:{hour.minute.zero_pad(2)}"
+  hour_text = hour_and_minute(clock)
   if last.at - first.at < 1m { return "{rivalry.grouping.unit} {round + 1}" }
 
   (date, ends) = (time.date(clock), [time.date(first.clock), time.date(last.clock)])
@@ -153,6 +155,11 @@ pub fn stamp(rivalry: Rivalry, round: Size) -> Text {
   }
 
   day_and_month(clock)
+}
+
+pub fn hour_and_minute(clock: Moment) -> Text {
+  hour = time.time_of_day(clock)
+  "{hour.hour.zero_pad(2)}:{hour.minute.zero_pad(2)}"
 }
 
 fn day_and_month(clock: Moment) -> Text {

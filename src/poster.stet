@@ -45,8 +45,7 @@ fn mosaic_of(rivalry: Rivalry, names: [Name], title: Str) -> Mosaic {
 fn description(rivalry: Rivalry, names: [Name]) -> Text {
   scores = rivalry.final_scores()
   results = List.filled_by(scores.size, rival => "{rivalry.names[rival]} {scores[rival]}")
-  told = captions.captions_of(rivalry, names, story_of(rivalry))
-    .map(caption => { "{caption.heading}: {caption.headline()}. {caption.detail}." })
+  told = captions.captions_of(rivalry, names, story_of(rivalry)).map(caption => caption.in_words())
 
   "A mosaic of northern lights. Final score: {results.join(", ")}. {told.join(" ")}"
 }

@@ -9,6 +9,7 @@ import ./logbook { read_log }
 import ./palette
 import ./poster
 import ./referee { Ruling, rulings_of, scores_at }
+import ./report
 import ./rivalry { Rival, Rivalry }
 import ./shape { Point, point }
 import ./viewer {
@@ -306,6 +307,32 @@ fn expect_true_dates(pieces: [Piece], columns: [Drawn], rivalry: Rivalry) {
   }
 }
 
+// The report has the poster's scores, a leader for each of its folds, and its captions, though it
+// keeps the symbols that they lose and has none of their numbers.
+fn expect_the_report_to_agree(
+  picture: Picture,
+  columns: [Drawn],
+  rivalry: Rivalry,
+  numbers: [Int],
+) {
+  [standings, leaders, told] =
+    report.write(rivalry).split_text("\n\n").list() else panic("it has three parts")
+  expect standings.lines().size == 1 + rivalry.names.size
+  for line in standings.lines()[1..] {
+    result = line.cut(' ').1 else panic("it has a place")
+    expect picture.description.contains(" {result},") or picture.description.contains(" {result}.")
+  }
+
+  expect leaders.lines().size == 2 + columns.sum(column => column.ruling.passes)
+
+  var tiled = told.lines().join(" ")
+  for rival, name in rivalry.names {
+    tiled = tiled.replace(": {name} ", ": {without_symbols(name)}{number_of(rival, numbers)} ")
+  }
+
+  expect picture.description.ends_with(". {tiled}")
+}
+
 // `numbers` have to follow their rivals' names everywhere, and `lake_numbers` only on the lake.
 fn expect_a_true_poster(rivalry: Rivalry, numbers: [Int] = [], lake_numbers: [Int] = []) {
   picture = picture_of(poster.draw(rivalry, "Dishes"))
@@ -319,6 +346,7 @@ fn expect_a_true_poster(rivalry: Rivalry, numbers: [Int] = [], lake_numbers: [In
   expect_a_true_heading(curtain.rest, "Dishes", rivalry)
   story = story_of(rivalry)
   expect_true_captions(picture, story, rivalry, colors, numbers)
+  expect_the_report_to_agree(picture, columns, rivalry, numbers)
 
   // The gold piping along the curtain's edges comes before the frame.
   frame = curtain.rest.find_where(piece => piece.center.y < 44) else panic("there's a frame")
