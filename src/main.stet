@@ -1,4 +1,4 @@
-// The command: reads a log, and prints or saves its poster.
+// The command: reads a log, and prints or saves its poster or its report.
 import cli
 import io
 import system
@@ -6,12 +6,15 @@ import ./alphabet
 import ./logbook
 import ./naming
 import ./poster
+import ./report
 import ./rivalry { Rivalry }
 
-// The output is left alone until the log has been read without a mistake, and its poster drawn.
+// The output is left alone until the log has been read without a mistake, and its poster drawn or
+// its report written.
 claim before io.save_or_print(_, _) {
   any logbook.read_log(_, _, _) returned log {
-    any poster.draw(drawn, _) returned _ { drawn == log.rivalry }
+    (any poster.draw(drawn, _) returned _ { drawn == log.rivalry })
+      or (any report.write(told) returned _ { told == log.rivalry })
   }
 }
 
@@ -26,11 +29,12 @@ const sample_log: [u8] = embed "../samples/dishes.csv"
 // rows such as 2026-03-05,Ingrid or 2026-03-05 21:30,Ingrid,2 for two points.
 data Options {
   log: cli.FileOrDash?,  // the log, which is read from standard input if it isn't named
-  out: cli.FileOrDash?,  // save the poster to this file, and don't print it
+  out: cli.FileOrDash?,  // save the poster or the report to this file, and don't print it
   title: Title = "Whistling for the Sky",  // the words across the top
   sample: Bool,  // draw an invented year of washing dishes, in place of a log
   rounds: Bool,  // judge all the whistles at one instant together, as a round
   sheet: Bool,  // read a score sheet, with a header such as date,Ann,Bo and a row for each round
+  report: Bool,  // give the standings, the leaders and the captions as text, in place of the poster
 }
   where not sample or log is none, "--sample takes the place of a log",
     not (sample and sheet), "the sample isn't a score sheet, so --sheet can't go with --sample"
@@ -40,6 +44,10 @@ type Title = Text
 
 Options is cli.Cli {
   log as "LOG", out as "-o --out FILE", title as "-t --title TEXT"
+}
+
+fn Options.product(self) -> Str {
+  if @report { "report" } else { "poster" }
 }
 
 type Failure = bad_log(Text) | cannot_start(Text) | cannot_write(Text)
@@ -58,7 +66,7 @@ fn output_file(options: Options) -> system.Stat? {
 
 fn refuse_to_overwrite(log: system.Stat, options: Options) {
   if output_file(options) is some(output) and output.is_same_file(log) {
-    fail Failure.cannot_start("the poster would overwrite the log")
+    fail Failure.cannot_start("the {options.product()} would overwrite the log")
   }
 }
 
@@ -117,16 +125,21 @@ fn run(options: Options) {
 
   out = options.out?.path()
   if holds_a_log(out) {
-    fail Failure.cannot_start("the poster would overwrite a log")
+    fail Failure.cannot_start("the {options.product()} would overwrite a log")
   }
 
   if log.warning is some(warning) { Log.line("whistle: {system.unquoted_line(warning)}") }
-  warn_of_renamed(log.rivalry)
-  picture = poster.draw(log.rivalry, options.title)
-  io.save_or_print(out, add => add(picture)) catch e { fail Failure.cannot_write("{e}") }
+  text = if options.report {
+    report.write(log.rivalry)
+  } else {
+    warn_of_renamed(log.rivalry)
+    poster.draw(log.rivalry, options.title)
+  }
+
+  io.save_or_print(out, add => add(text)) catch e { fail Failure.cannot_write("{e}") }
 }
 
-fn report(exit_code: u8, message: Str) -> u8 {
+fn complain(exit_code: u8, message: Str) -> u8 {
   io.report(exit_code, "whistle: {system.unquoted_line(message)}")
 }
 
@@ -134,9 +147,9 @@ fn main() -> u8 {
   options = cli.read<Options>("whistle") catch e { return cli.report(e) }
   run(options) catch failure {
     return match failure {
-      :bad_log(message) => report(1, message)
-      :cannot_start(message) => report(2, message)
-      :cannot_write(message) => report(3, message)
+      :bad_log(message) => complain(1, message)
+      :cannot_start(message) => complain(2, message)
+      :cannot_write(message) => complain(3, message)
     }
   }
 
