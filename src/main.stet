@@ -19,7 +19,7 @@ claim before io.save_or_print(_, _) {
 }
 
 // The place that's written to is one in which no log was found.
-claim before io.save_or_print(out, _) { holds_a_log(out) returned false }
+claim before io.save_or_print(out, _) { holds_a_log(out, _) returned false }
 
 claim never uses files except [files.read, io.save_or_print]
 
@@ -90,13 +90,14 @@ fn read_input(options: Options) -> List<u8> {
 }
 
 // A pipe hides where the log came from, so this goes by what's in the output. One that can't be
-// read wasn't the source.
-fn holds_a_log(out: Path?) -> Bool {
+// read wasn't the source. It looks at least as far as the log went, since a sheet's header can be
+// of any length.
+fn holds_a_log(out: Path?, log_size: Size) -> Bool {
   path = out else "/dev/stdout"
   var start = List<u8>()
   {
     if io.stat(path)?.kind != :file { return false }
-    io.open(path).read_with(max_bytes: 64 * 1024, chunk => start.extend(chunk))
+    io.open(path).read_with(max_bytes: max(64 * 1024, log_size), chunk => start.extend(chunk))
   } catch _ {
     return false
   }
@@ -124,7 +125,7 @@ fn run(options: Options) {
   }
 
   out = options.out?.path()
-  if holds_a_log(out) {
+  if holds_a_log(out, input.size) {
     fail Failure.cannot_start("the {options.product()} would overwrite a log")
   }
 

@@ -59,6 +59,17 @@ done
 expect_log_kept "when,who\noops\n$events" 'grep -v oops log.csv | whistle'
 expect_log_kept "The \"Dish War\"\n$events" '{ read -r title; whistle; } < log.csv'
 
+sheet='date,Ann,Bo\n2026-03-05,5,7\n'
+expect_log_kept "$events" 'whistle --report log.csv'
+expect_log_kept "$sheet" 'cat log.csv | whistle --sheet --report'
+
+# A sheet's first dated row can come after a very long header.
+wide=$(awk 'BEGIN {
+  printf "date"; for (i = 1; i <= 20000; i++) printf ",P%d", i
+  printf "\n2026-03-05"; for (i = 1; i <= 20000; i++) printf ",1"
+}')
+expect_log_kept "$wide" 'cat log.csv | whistle --sheet --report'
+
 # An output that can't be written exits with 3, wherever the log came from.
 printf '2026-03-05,Ann\n' > log.csv
 ln -s loop.svg loop.svg
@@ -86,6 +97,20 @@ if [ "$tiles" -lt 30000 ] || [ "$tiles" -gt 45000 ]; then
   echo "expected 30,000 to 45,000 tiles, but got $tiles"
   exit 1
 fi
+
+# The report lists every one of those changes. In rounds, the two are level from start to end.
+expect_exit 0 "$PROGRAM" long.csv --report
+[ "$(grep -c ' leads, ' out)" = 100000 ] || { echo "expected 100,000 leaders"; exit 1; }
+expect_exit 0 "$PROGRAM" long.csv --rounds --report
+[ "$(grep -c ' leads, ' out)" = 1 ] || { echo "expected one leader"; exit 1; }
+expect_text out 'B draws level. 1 Jan 2000, a dead heat.'
+
+# A sheet's 20,000 rivals all share first place.
+printf '%s\n' "$wide" > wide.csv
+expect_exit 0 "$PROGRAM" wide.csv --sheet --report
+expect_text out '1. P20000 1'
+expect_exit 0 "$PROGRAM" wide.csv --sheet
+expect_text out 'P2 draws level. round 1, a dead heat.'
 
 # Each of 20,000 rivals passes the one before.
 awk 'BEGIN { for (i = 1; i <= 20000; i++) printf "2026-03-05,P%d,%d\n", i, i }' > crowd.csv
