@@ -3,7 +3,7 @@ import time
 import ./captions
 import ./naming { Name }
 import ./rivalry { Rival, Rivalry }
-import ./story { Standing, standings_of, story_of }
+import ./story { Standing, change_count, is_true_standing, standings_of, story_of, true_leader }
 
 pub fn write(rivalry: Rivalry) -> Text {
   names = List.filled_by(rivalry.names.size, rival => Name {
@@ -46,9 +46,32 @@ data Placing { place: Size, rival: Rival, score: Int }
 
 // Highest first. Equal scores share a place, in the order of the log.
 fn ranking(scores: [Int]) -> List<Placing> {
+  claim result.size == scores.size
+  claim every row in result { row.rival < scores.size and row.score == scores[row.rival] }
+  claim every j in 0..result.size, i in 0..j {
+    result[i].score > result[j].score
+      or (result[i].score == result[j].score and result[i].rival < result[j].rival)
+  }
+
+  // A place is one more than the number of rows with a higher score, which come first.
+  claim every at, row in result {
+    1 <= row.place <= at + 1
+      and result[row.place - 1].score == row.score
+      and (row.place == 1 or result[row.place - 2].score > row.score)
+  }
+
   ranked = List.filled_by(scores.size, rival => Rival(rival)).sorted_by(rival => -scores[rival])
   var rows = List<Placing>()
-  for rival in ranked {
+  for done, rival in ranked {
+    invariant rows.size == done
+    invariant every at, row in rows {
+      row.rival == ranked[at]
+        and row.score == scores[row.rival]
+        and 1 <= row.place <= at + 1
+        and rows[row.place - 1].score == row.score
+        and (row.place == 1 or rows[row.place - 2].score > row.score)
+    }
+
     score = scores[rival]
     place = if rows.last() is some(above) and above.score == score {
       above.place
@@ -64,14 +87,31 @@ fn ranking(scores: [Int]) -> List<Placing> {
 
 data Lead { round: Size, standing: Standing }
 
-// The first leader, and then every change.
+// The first leader, and then every change. They're the same changes that fold the poster's curtain.
 fn leads_of(rivalry: Rivalry) -> List<Lead> {
-  var leads = List<Lead>()
-  for round, standing in standings_of(rivalry) {
-    if leads.last()?.standing.leader != standing.leader { leads.push(Lead { round, standing }) }
+  claim result.size == 1 + change_count(rivalry, rivalry.rounds.size)
+  claim every i, lead in result { is_lead(rivalry, lead, i) }
+
+  standings = standings_of(rivalry)
+  var leads: List<Lead> = [Lead { round: 0, standing: standings[0] }]
+  for round in 1..standings.size {
+    invariant leads.size == 1 + change_count(rivalry, round)
+    invariant every i, lead in leads { is_lead(rivalry, lead, i) }
+
+    standing = standings[round]
+    if standing.leader != standings[round - 1].leader { leads.push(Lead { round, standing }) }
   }
 
   leads
+}
+
+// This is the first round by whose end the leader had changed so often, with its true standing.
+spec fn is_lead(rivalry: Rivalry, lead: Lead, changes: Int) -> Bool {
+  lead.round < rivalry.rounds.size
+    and change_count(rivalry, lead.round + 1) == changes
+    and (lead.round == 0 or change_count(rivalry, lead.round) < changes)
+    and lead.standing.leader == true_leader(rivalry, lead.round + 1)
+    and is_true_standing(rivalry.played(lead.round + 1), lead.standing)
 }
 
 fn as_written(clock: Moment) -> Text {

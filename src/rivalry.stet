@@ -63,6 +63,11 @@ fn Rivalry.whistle_count(self, count: Size) -> Size {
 
 // The whistles of the rounds in `from..to`.
 pub fn Rivalry.whistles_in(self, from: Size, to: Size) -> [Whistle] {
+  claim @played(to) == @played(from) + result
+  claim every rival: Int {
+    true_score(@played(to), rival) == true_score(@played(from), rival) + true_score(result, rival)
+  }
+
   @whistles[@whistle_count(from)..@whistle_count(to)]
 }
 
@@ -73,7 +78,15 @@ pub spec fn Rivalry.played(self, count: Int) -> [Whistle] {
 
 // What a rival scored in these whistles. The claims about scores all go back to this.
 pub spec fn true_score(whistles: [Whistle], rival: Int) -> Int {
+  claim result >= 0
+
   whistles.sum(whistle => if whistle.rival == rival { whistle.points } else { 0 })
+}
+
+// These are the rivals' scores after `count` rounds.
+pub spec fn Rivalry.has_scores(self, count: Int, scores: [Int]) -> Bool {
+  scores.size == @names.size
+    and every rival, score in scores { score == true_score(@played(count), rival) }
 }
 
 // Returns each rival's score once the first `count` rounds are over.
@@ -84,9 +97,14 @@ pub fn Rivalry.scores_after(self, count: Size) -> List<Int> {
   claim every score in result { score >= 0 }
 
   var scores = List.filled(@names.size, 0)
-  for whistle in @whistles_in(0, count) { scores[whistle.rival] += whistle.points }
-
+  add_points(edit scores, @whistles_in(0, count))
   scores
+}
+
+pub fn add_points(edit scores: [Int], whistles: [Whistle]) {
+  claim every rival, score in scores { score == (old scores)[rival] + true_score(whistles, rival) }
+
+  for whistle in whistles { scores[whistle.rival] += whistle.points }
 }
 
 pub fn Rivalry.final_scores(self) -> List<Int> { @scores_after(@rounds.size) }

@@ -1,7 +1,7 @@
 // Follows the lead through a rivalry, and picks the three moments that get captions.
 part proofs/story
 
-import ./rivalry { Rival, Rivalry, Round, Whistle, true_score }
+import ./rivalry { Rival, Rivalry, Round, Whistle, add_points, true_score }
 
 // The top of the table after a round. `second` is the best score apart from the leader's.
 pub data Standing { leader: Rival, top: Int, second: Int }
@@ -76,7 +76,7 @@ spec fn true_margin(rivalry: Rivalry, rival: Int, at: Int) -> Int {
   true_score(rivalry.played(at + 1), rival) - best_of_others(rivalry.played(at + 1), rival)
 }
 
-spec fn is_true_standing(whistles: [Whistle], standing: Standing) -> Bool {
+pub spec fn is_true_standing(whistles: [Whistle], standing: Standing) -> Bool {
   standing.top == true_score(whistles, standing.leader)
     and standing.second <= standing.top
     and standing.second == best_of_others(whistles, standing.leader)
@@ -104,16 +104,36 @@ pub fn standings_of(rivalry: Rivalry) -> List<Standing> {
   var scores = List.filled(rivalry.names.size, 0), standings = List<Standing>()
   var front = Standing { leader: 0, top: 0, second: 0 }
   for round in 0..rivalry.rounds.size {
-    for whistle in rivalry.whistles_in(round, round + 1) {
+    invariant standings.size == round and rivalry.has_scores(round, scores)
+    invariant is_front(rivalry.played(round), front) and front.leader < rivalry.names.size
+    invariant every i, standing in standings {
+      standing.leader == true_leader(rivalry, i + 1)
+        and is_true_standing(rivalry.played(i + 1), standing)
+    }
+
+    spec before = rivalry.played(round)
+    whistles = rivalry.whistles_in(round, round + 1)
+    for done, whistle in whistles {
+      invariant is_front(before + whistles[..done], front) and front.leader < rivalry.names.size
+      invariant every rival, points in scores {
+        points == true_score(before + whistles[..done], rival)
+      }
+
       scores[whistle.rival] += whistle.points
       front = front_with(front, whistle.rival, scores[whistle.rival])
     }
 
+    prove front.leader == first_at_top(rivalry.played(round + 1), rivalry.names.size)
     leader = standings.last()?.leader else front.leader
     standings.push(if scores[leader] == front.top { Standing { ..front, leader } } else { front })
   }
 
   standings
+}
+
+spec fn is_front(whistles: [Whistle], front: Standing) -> Bool {
+  is_true_standing(whistles, front)
+    and every rival in 0..front.leader { true_score(whistles, rival) < front.top }
 }
 
 // The top of the table once a rival's score has risen to this. Its leader is just the first to
@@ -290,29 +310,34 @@ fn worst_collapse(rivalry: Rivalry, standings: [Standing]) -> Collapse? {
   var worst: Collapse? = none
   for i, standing in standings {
     invariant if worst is some(fall) { is_collapse(rivalry, fall) }
-    invariant every each, points in scores { points == true_score(rivalry.played(i), each) }
+    invariant rivalry.has_scores(i, scores)
     invariant every each in 0..rivalry.names.size {
       is_followed(rivalry, i, each, peaks.get(each), worst)
     }
 
+    spec (peaks_before, worst_before) = (peaks, worst)
     whistles = rivalry.whistles_in(i, i + 1)
-    for whistle in whistles {
+    for done, whistle in whistles {
+      invariant is_as_bad(worst, worst_before)
+        and if worst is some(fall) { is_collapse(rivalry, fall) }
+      invariant every each in 0..rivalry.names.size {
+        if true_score(whistles[..done], each) > 0 and peaks.get(each) is some(best) {
+          is_no_worse(best.margin, true_margin(rivalry, each, i - 1), worst)
+        }
+      }
+
       rival = whistle.rival
       peak = peaks.get(rival) else continue
       worst =
         worse_of(worst, fall_from(proof_only(rivalry), peak, rival, scores[rival], standings[..i]))
     }
 
-    for whistle in whistles { scores[whistle.rival] += whistle.points }
-
-    for whistle in whistles {
-      rival = whistle.rival
-      margin = standing.margin(rival, scores[rival])
-      if margin >= (peaks.get(rival)?.margin else 1) {
-        peaks[rival] = Peak { margin, round: i, latest: i }
-      } else if edit peaks.get(rival) is some(peak) {
-        peak.latest = i
-      }
+    add_points(edit scores, whistles)
+    note_peaks(edit peaks, whistles, i, scores, standing)
+    prove every each in 0..rivalry.names.size {
+      is_followed(rivalry, i + 1, each, peaks.get(each), worst)
+    } by {
+      follow_round(rivalry, i, each, peaks_before.get(each), peaks.get(each), worst_before, worst)
     }
   }
 
@@ -340,6 +365,61 @@ fn worst_collapse(rivalry: Rivalry, standings: [Standing]) -> Collapse? {
   }
 
   worst
+}
+
+// A rival's peak before and after a round in which they scored, and which left them this margin.
+spec fn is_noted(before: Peak?, after: Peak?, round: Int, margin: Int) -> Bool {
+  if margin >= (before?.margin else 1) {
+    after is some(peak) and peak.margin == margin and peak.round == round and peak.latest == round
+  } else if before is some(was) {
+    after is some(peak)
+      and peak.margin == was.margin
+      and peak.round == was.round
+      and peak.latest == round
+  } else {
+    after is none
+  }
+}
+
+// Brings up to date the peaks of those who scored in a round, once it's over.
+fn note_peaks(
+  edit peaks: Map<Rival, Peak>,
+  whistles: [Whistle],
+  round: Size,
+  scores: [Int],
+  standing: Standing,
+) {
+  claim are_noted(old peaks, peaks, whistles, round, scores, standing)
+
+  for done, whistle in whistles {
+    invariant are_noted(old peaks, peaks, whistles[..done], round, scores, standing)
+
+    rival = whistle.rival
+    margin = standing.margin(rival, scores[rival])
+    if margin >= (peaks.get(rival)?.margin else 1) {
+      peaks[rival] = Peak { margin, round, latest: round }
+    } else if edit peaks.get(rival) is some(peak) {
+      peak.latest = round
+    }
+  }
+}
+
+spec fn are_noted(
+  before: Map<Rival, Peak>,
+  after: Map<Rival, Peak>,
+  whistles: [Whistle],
+  round: Int,
+  scores: [Int],
+  standing: Standing,
+) -> Bool {
+  every rival, score in scores {
+    if true_score(whistles, rival) > 0 {
+      margin = score - (if rival == standing.leader { standing.second } else { standing.top })
+      is_noted(before.get(rival), after.get(rival), round, margin)
+    } else {
+      after.get(rival) == before.get(rival)
+    }
+  }
 }
 
 // In a tie, the one that was found first stays.
@@ -425,32 +505,82 @@ fn decisive_whistle(rivalry: Rivalry, standings: [Standing]) -> Decider {
     standing.leader != end.leader or standing.top == standing.second
   })
 
-  before = undecided else return Decider { rival: end.leader, round: 0, ending: :wire_to_wire }
-  Decider { rival: end.leader, round: before + 1, ending: :ahead_for_good }
+  round = undecided.map(before => before + 1) else 0
+  prove every at in round..standings.size { true_margin(rivalry, end.leader, at) > 0 }
+  proof scores_to_arrive(rivalry, end.leader, round)
+  Decider {
+    rival: end.leader,
+    round,
+    ending: if round == 0 { :wire_to_wire } else { :ahead_for_good },
+  }
 }
 
 // A tie can last while those who share it come and go. But a winner has been at the top ever since
 // the last round that they began behind, and they scored in that one.
 fn first_to_draw_level(rivalry: Rivalry, standings: [Standing]) -> Decider {
-  var scores = List.filled(rivalry.names.size, 0), since = List.filled(rivalry.names.size, Size(0))
-  var top = 0
-  for round, standing in standings {
-    for whistle in rivalry.whistles_in(round, round + 1) {
-      if scores[whistle.rival] < top { since[whistle.rival] = round }
-      scores[whistle.rival] += whistle.points
-    }
+  proved require are_true_standings(rivalry, standings)
+  claim is_decisive(rivalry, result)
 
-    top = standing.top
-  }
-
-  leader = standings[standings.size - 1].leader
+  since = rounds_begun_behind(rivalry, standings)
+  end = standings[standings.size - 1]
+  scores = rivalry.final_scores()
   var first: Rival? = none
   for rival, score in scores {
-    if rival == leader or score < top { continue }
+    invariant if first is some(known) {
+      known < rival and known != end.leader and scores[known] >= end.top
+    }
+
+    invariant every other in 0..rival {
+      if other != end.leader and scores[other] >= end.top {
+        first is some(known)
+          and (since[known] < since[other] or (since[known] == since[other] and known <= other))
+      }
+    }
+
+    if rival == end.leader or score < end.top { continue }
     if first is some(known) and since[known] <= since[rival] { continue }
     first = rival
   }
 
   rival = first else panic("a dead heat has two winners")
+  proof level_from(rivalry, standings, rival, since[rival])
+  proof scores_to_arrive(rivalry, rival, since[rival])
   Decider { rival, round: since[rival], ending: :dead_heat }
+}
+
+// For each rival, the last round that they began behind the leader and scored in, or else the first
+// round.
+fn rounds_begun_behind(rivalry: Rivalry, standings: [Standing]) -> List<Size> {
+  proved require are_true_standings(rivalry, standings)
+  claim result.size == rivalry.names.size
+  claim every rival, round in result { is_since(rivalry, standings.size, rival, round) }
+
+  var scores = List.filled(rivalry.names.size, 0), since = List.filled(rivalry.names.size, Size(0))
+  for round in 1..standings.size {
+    invariant rivalry.has_scores(round - 1, scores)
+    invariant every rival, from in since { is_since(rivalry, round, rival, from) }
+
+    add_points(edit scores, rivalry.whistles_in(round - 1, round))
+    spec before = since
+    whistles = rivalry.whistles_in(round, round + 1)
+    for done, whistle in whistles {
+      invariant every rival, from in since {
+        from
+          == if true_score(whistles[..done], rival) > 0
+              and scores[rival] < standings[round - 1].top {
+                round
+              } else {
+                before[rival]
+              }
+      }
+
+      if scores[whistle.rival] < standings[round - 1].top { since[whistle.rival] = round }
+    }
+
+    prove every rival, from in since { is_since(rivalry, round + 1, rival, from) } by {
+      since_goes_on(rivalry, round, rival, before[rival], from)
+    }
+  }
+
+  since
 }

@@ -21,7 +21,19 @@ proof fn nothing_drops(rivalry: Rivalry, rival: Int, from: Int, to: Int) {
   claim best_of_others(rivalry.played(from), rival) <= best_of_others(rivalry.played(to), rival)
   decreases to
 
-  if from < to { nothing_drops(rivalry, rival, from, to - 1) }
+  if from < to {
+    nothing_drops(rivalry, rival, from, to - 1)
+    no_whistle_lowers(rivalry.whistles, rival, rivalry.played(to - 1).size, rivalry.played(to).size)
+  }
+}
+
+proof fn no_whistle_lowers(whistles: [Whistle], rival: Int, from: Int, to: Int) {
+  require 0 <= from <= to <= whistles.size
+  claim true_score(whistles[..from], rival) <= true_score(whistles[..to], rival)
+  claim best_of_others(whistles[..from], rival) <= best_of_others(whistles[..to], rival)
+  decreases to
+
+  if from < to { no_whistle_lowers(whistles, rival, from, to - 1) }
 }
 
 proof fn time_runs_on(rounds: [Round]) {
@@ -85,44 +97,34 @@ proof fn still_followed(
   claim is_followed(rivalry, done, rival, peak, worst)
 }
 
-proof fn follow_bystander(
+spec fn scores_in(rivalry: Rivalry, rival: Int, at: Int) -> Bool {
+  true_score(rivalry.played(at + 1), rival) > true_score(rivalry.played(at), rival)
+}
+
+proof fn follow_round(
   rivalry: Rivalry,
   at: Int,
   rival: Int,
-  peak: Peak?,
-  earlier: Collapse?,
-  worst: Collapse?,
-) {
-  require 0 <= at < rivalry.rounds.size, rival != rivalry.whistles[at].rival
-  require is_followed(rivalry, at, rival, peak, earlier), is_as_bad(worst, earlier)
-  claim is_followed(rivalry, at + 1, rival, peak, worst)
-
-  still_followed(rivalry, at, rival, peak, earlier, worst)
-}
-
-proof fn follow_scorer(
-  rivalry: Rivalry,
-  at: Int,
   before: Peak?,
   after: Peak?,
   earlier: Collapse?,
   worst: Collapse?,
 ) {
   require 0 <= at < rivalry.rounds.size
-
-  spec rival = rivalry.whistles[at].rival
-
   require is_followed(rivalry, at, rival, before, earlier), is_as_bad(worst, earlier)
-  require if before is some(peak) {
-    is_no_worse(peak.margin, true_margin(rivalry, rival, at - 1), worst)
+  require if scores_in(rivalry, rival, at) {
+    is_noted(before, after, at, true_margin(rivalry, rival, at))
+      and if before is some(peak) {
+        is_no_worse(peak.margin, true_margin(rivalry, rival, at - 1), worst)
+      }
+  } else {
+    after == before
   }
-
-  require if after is some(peak) { is_peak(rivalry, at + 1, rival, peak) }
-  require (after?.margin else 0) >= max(before?.margin else 0, true_margin(rivalry, rival, at))
 
   claim is_followed(rivalry, at + 1, rival, after, worst)
 
   still_followed(rivalry, at, rival, before, earlier, worst)
+  nothing_drops(rivalry, rival, at, at + 1)
 }
 
 proof fn all_falls_weighed(rivalry: Rivalry, rival: Int, peak: Peak?, worst: Collapse?) {
@@ -132,4 +134,49 @@ proof fn all_falls_weighed(rivalry: Rivalry, rival: Int, peak: Peak?, worst: Col
   }
 
   claim has_no_worse_fall(rivalry, rival, worst)
+}
+
+// The rival was behind just before round `from`. If they're at the top after `done` rounds, they
+// have been since that one.
+spec fn is_since(rivalry: Rivalry, done: Int, rival: Int, from: Int) -> Bool {
+  0 <= from < done
+    and (from == 0 or true_margin(rivalry, rival, from - 1) < 0)
+    and if true_margin(rivalry, rival, done - 1) >= 0 {
+      every at in from..done { true_margin(rivalry, rival, at) >= 0 }
+    }
+}
+
+proof fn since_goes_on(rivalry: Rivalry, at: Int, rival: Int, before: Int, after: Int) {
+  require 0 < at < rivalry.rounds.size, is_since(rivalry, at, rival, before)
+  require after
+    == if scores_in(rivalry, rival, at) and true_margin(rivalry, rival, at - 1) < 0 {
+      at
+    } else {
+      before
+    }
+
+  claim is_since(rivalry, at + 1, rival, after)
+
+  nothing_drops(rivalry, rival, at, at + 1)
+}
+
+// Nobody reaches the top without scoring.
+proof fn scores_to_arrive(rivalry: Rivalry, rival: Int, at: Int) {
+  require 0 <= at < rivalry.rounds.size, true_margin(rivalry, rival, at) >= 0
+  require at == 0 or true_margin(rivalry, rival, at - 1) < true_margin(rivalry, rival, at)
+  claim scores_in(rivalry, rival, at)
+
+  nothing_drops(rivalry, rival, at, at + 1)
+  prove true_score(rivalry.played(at + 1), rivalry.whistles[0].rival) > 0
+}
+
+// A rival who stays at the top and doesn't end as the leader was never passed, so never led.
+proof fn level_from(rivalry: Rivalry, standings: [Standing], rival: Size, from: Int) {
+  require are_true_standings(rivalry, standings), 0 <= from < standings.size
+  require rival != standings[standings.size - 1].leader
+  require every at in from..standings.size { true_margin(rivalry, rival, at) >= 0 }
+  claim standings[from].leader != rival and stays_level(rivalry, rival, from)
+  decreases standings.size - from
+
+  if from + 1 < standings.size { level_from(rivalry, standings, rival, from + 1) }
 }
