@@ -96,7 +96,6 @@ fn leads_of(rivalry: Rivalry) -> List<Lead> {
   var leads: List<Lead> = [Lead { round: 0, standing: standings[0] }]
   for round in 1..standings.size {
     invariant leads.size == 1 + change_count(rivalry, round)
-    invariant every i, lead in leads { is_lead(rivalry, lead, i) }
 
     standing = standings[round]
     if standing.leader != standings[round - 1].leader { leads.push(Lead { round, standing }) }

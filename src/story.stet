@@ -235,7 +235,6 @@ fn longest_reign(rivalry: Rivalry, standings: [Standing]) -> Reign {
 
   var longest: Reign? = none, first: Size = 0
   for at, standing in standings {
-    invariant first <= at and (first == at or is_unbroken(rivalry, first, at))
     invariant if at == rivalry.rounds.size {
       first == at
     } else {

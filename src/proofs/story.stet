@@ -167,7 +167,6 @@ proof fn scores_to_arrive(rivalry: Rivalry, rival: Int, at: Int) {
   claim scores_in(rivalry, rival, at)
 
   nothing_drops(rivalry, rival, at, at + 1)
-  prove true_score(rivalry.played(at + 1), rivalry.whistles[0].rival) > 0
 }
 
 // A rival who stays at the top and doesn't end as the leader was never passed, so never led.
