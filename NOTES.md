@@ -21,7 +21,7 @@ None.
 ## Other rules
 - Times are read to the microsecond, and events at the same time count in the order of the log. A time with no offset is taken as UTC, and dates are shown as they were written.
 - Time is elastic, so that one busy night or a scramble for the lead still has room. Dates are marked along the far shore.
-- Printing the poster into the log, as with `>> log.csv`, is refused too. A pipe hides where the log came from, so the poster isn't written to any file that begins as CSV with a dated row. But `> log.csv` empties the log before the program starts.
+- Printing the poster into the log, as with `>> log.csv`, is refused too. A pipe hides where the log came from, so neither the poster nor the report is written to any file that begins as CSV with a dated row. But `> log.csv` empties the log before the program starts.
 - Points are whole numbers. A row with 0 adds a rival but no whistle, and a negative or fractional score is refused. So is a log with no points at all.
 - A header's columns are `when` (or `date`, `time`), `who` (or `name`, `player`, `rival`) and `points` (or `pts`, `score`), in any case of letters. Two columns for one thing are refused, and the message says which is given twice.
 - A header with no points column and some ignored ones still makes a poster, with exit code 0. One warning names each ignored column (a blank one by its position), says that every row counts 1, and says to call the column `points` if it holds them.
@@ -63,3 +63,5 @@ None.
 - Standings list every rival, highest first. Equal scores share a place (1, 1, 3), in order of appearance.
 - Leaders lists the first leader and every change, with their score and the best of the others' (0 if there's nobody). The date is as written, followed by hours and minutes unless they're 00:00. Neither list has commas in its numbers.
 - The captions are worded as in the SVG's description, even where that rounds a number down. Names keep their letters and symbols, with no numbers and no warnings about lettering. The warning about a header with no points column is still given.
+- A control character in a name is shown as �, as it is in the SVG, since a terminal would obey it.
+- The report has no title, though a `--title` that can't be tiled is still refused.
