@@ -5,7 +5,7 @@ None.
 
 ## Rules that must always hold
 1. Each column divides its tiles by the true scores so far, as closely as whole tiles allow.
-2. Time runs left to right. No point is lost or counted twice, and the last column shows the final score.
+2. Time runs left to right. No point in the days that are told is lost or counted twice, and the last column shows their final score.
 3. No two tiles overlap.
 4. Every change of leader folds the curtain over at a gold seam, and there's no seam without one.
 5. A chip has the color of a rival who really did just lose that tile.
@@ -17,6 +17,8 @@ None.
 11. With rounds, nothing on the poster or in the report rests on part of a round.
 12. The report and the poster agree on every score, change of leader and caption.
 13. `--rounds`, `--sheet` and `--report` change nothing for a poster that's made without them.
+14. A rival's points until one day and their points from the next add up to their points in the whole log.
+15. Without `--from` and `--until`, or with days that cover the whole log, every poster and report is that of the whole log.
 
 ## Other rules
 - Times are read to the microsecond, and events at the same time count in the order of the log. A time with no offset is taken as UTC, and dates are shown as they were written.
@@ -57,6 +59,15 @@ None.
 - A blank score is 0. Each row is a round of its own, unless `--rounds` joins the rows at one instant. A wholly blank row is skipped, as in any log.
 - These are refused with exit code 1 and their line: a header that's missing (its first cell is a date), has no rival, has a blank name or gives a rival twice, an uneven row, and a bad time or score.
 - `--sheet` with `--sample` is a wrong option. Without `--sheet`, a header that's refused for having no who gets a suggestion of `--sheet`. A first row with no known heading isn't taken for a header, so it gets none.
+
+### Choosing days
+- `--from DAY` and `--until DAY` tell the story of those days alone, both in full, with everyone starting from 0. Days go by the dates as they were written.
+- A round is kept or left out whole, by its own date, which is its first whistle's. That matters only where one instant was written with two dates, in different time zones (rule 11).
+- The subtitle gives the first and last dates that count, and not the days that were asked for. Whistles and rounds are counted and numbered from the first that counts, and the last reign ends at the last.
+- The rivals, their spellings and their order come from the whole log, and someone who didn't score in those days has 0. Past ten rivals, the top ten go by those days' scores, so colors can change from season to season.
+- A mistake in the log is refused even if it's outside those days, and the warnings are the whole log's.
+- With no points in those days, even if the log has none at all, the exit code is 1 and the message is "nobody scored in those days".
+- A value that isn't a real day written as 2026-03-05 is a wrong option, and so is a `--from` that's later than `--until`.
 
 ### The report
 - `--report` prints or saves text in place of the poster: the standings, the leaders and the three captions.
