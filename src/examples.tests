@@ -68,6 +68,19 @@ pub const card_nights = """
   2026-03-19,Bo,9
   """
 
+// Ann has a big first night, Bo does best over the next three, and Cy only comes to the last.
+pub const five_nights = """
+  2026-02-26,Ann,8
+  2026-02-26,Bo,1
+  2026-03-05,Bo,4
+  2026-03-05,Ann,4
+  2026-03-12,Ann,1
+  2026-03-12,Bo,3
+  2026-03-19,Ann,3
+  2026-03-19,Bo,9
+  2026-03-26,Cy,30
+  """
+
 // Its rows are out of order, and two of them have no points.
 pub const five_on_a_sheet = """
   Night,Ann,Bo,Cy,Di,Ed

@@ -3,6 +3,7 @@
 import csv
 import time
 import unicode
+import ./period { Period }
 import ./rivalry { Event, Grouping, Points, Rival, Rivalry, Whistle }
 
 pub table Mistake | message: Str {
@@ -22,12 +23,18 @@ pub table Mistake | message: Str {
   too_many        | "there are too many points to add up"
 }
 
-pub type LogError = not_utf8 | no_points | bad_csv(csv.ParseError) | bad_row(line: Int, Mistake)
+pub type LogError =
+  | not_utf8
+  | no_points
+  | no_points_in_period
+  | bad_csv(csv.ParseError)
+  | bad_row(line: Int, Mistake)
 
 pub fn LogError.message(self) -> Text {
   match self {
     :not_utf8 => "the log isn't UTF-8 text"
     :no_points => "nobody has scored yet, so there's nothing to draw"
+    :no_points_in_period => "nobody scored in those days"
     :bad_csv(error) => "line {error.line}: {error.kind.message()}"
     :bad_row(line, mistake) => "line {line}: {mistake.message}"
   }
@@ -168,8 +175,14 @@ fn Reading.add_sheet_row(edit self, row: [Text], line: Size) {
   }
 }
 
-// With `rounds`, all the whistles at one instant make a round.
-pub fn read_log(bytes: [u8], rounds: Bool = false, sheet: Bool = false) -> Logbook {
+// With `rounds`, all the whistles at one instant make a round. The whole log is read whatever the
+// period, for its rivals and for its mistakes.
+pub fn read_log(
+  bytes: [u8],
+  rounds: Bool = false,
+  sheet: Bool = false,
+  period: Period = Period {},
+) -> Logbook {
   text = bytes.utf8() else fail LogError.not_utf8
   var reader = csv.reader(text, ','), reading = Reading {}, columns: Columns? = none
   while (reader.next() catch e { fail LogError.bad_csv(e) }) {
@@ -198,9 +211,11 @@ pub fn read_log(bytes: [u8], rounds: Bool = false, sheet: Bool = false) -> Logbo
     }
   }
 
-  if reading.events.is_empty() { fail LogError.no_points }
+  nobody_scored: LogError = if period.is_all_time() { :no_points } else { :no_points_in_period }
+  if reading.events.is_empty() { fail nobody_scored }
   grouping: Grouping = if rounds { :by_instant } else if sheet { :by_row } else { :singly }
-  rivalry = Rivalry.of(take reading.names, take reading.events, grouping)
+  whole = Rivalry.of(take reading.names, take reading.events, grouping)
+  rivalry = period.cut_from(whole) else fail nobody_scored
   Logbook { rivalry, warning: columns?.warning() }
 }
 

@@ -2,9 +2,11 @@
 import cli
 import io
 import system
+import time
 import ./alphabet
 import ./logbook
 import ./naming
+import ./period { Period }
 import ./poster
 import ./report
 import ./rivalry { Rivalry }
@@ -12,7 +14,7 @@ import ./rivalry { Rivalry }
 // The output is left alone until the log has been read without a mistake, and its poster drawn or
 // its report written.
 claim before io.save_or_print(_, _) {
-  any logbook.read_log(_, _, _) returned log {
+  any logbook.read_log(_, _, _, _) returned log {
     (any poster.draw(drawn, _) returned _ { drawn == log.rivalry })
       or (any report.write(told) returned _ { told == log.rivalry })
   }
@@ -35,15 +37,23 @@ data Options {
   rounds: Bool,  // judge all the whistles at one instant together, as a round
   sheet: Bool,  // read a score sheet, with a header such as date,Ann,Bo and a row for each round
   report: Bool,  // give the standings, the leaders and the captions as text, in place of the poster
+  from: time.Date?,  // start everyone from 0 on this day, which is written as 2026-03-05
+  until: time.Date?,  // stop at the end of this day
 }
   where not sample or log is none, "--sample takes the place of a log",
-    not (sample and sheet), "the sample isn't a score sheet, so --sheet can't go with --sample"
+    not (sample and sheet), "the sample isn't a score sheet, so --sheet can't go with --sample",
+    not (from is some(first) and until is some(last) and first.is_after(last)),
+    "--from is later than --until"
 
 type Title = Text
   where alphabet.can_spell(it), "can only have Latin letters, digits and common punctuation"
 
 Options is cli.Cli {
-  log as "LOG", out as "-o --out FILE", title as "-t --title TEXT"
+  log as "LOG",
+  out as "-o --out FILE",
+  title as "-t --title TEXT",
+  from as "--from DAY",
+  until as "--until DAY"
 }
 
 fn Options.product(self) -> Str {
@@ -120,7 +130,8 @@ fn warn_of_renamed(rivalry: Rivalry) {
 
 fn run(options: Options) {
   input = read_input(options) catch io.Error(error) { fail Failure.cannot_start("{error}") }
-  log = logbook.read_log(input, options.rounds, options.sheet) catch e {
+  period = Period { from: options.from, until: options.until }
+  log = logbook.read_log(input, options.rounds, options.sheet, period) catch e {
     fail Failure.bad_log(e.message())
   }
 

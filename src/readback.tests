@@ -1,12 +1,14 @@
 // Draws whole posters, reads them back with the viewer, and compares them with the referee.
+import time { Date }
 import ./alphabet
 import ./captions
 import ./color { Color, gold, ivory, rgb }
 import ./emblem { Emblem }
-import ./examples { Season, daily, five_on_a_sheet, logged, nightly, ten_lookalikes }
+import ./examples { Season, daily, five_nights, five_on_a_sheet, logged, nightly, ten_lookalikes }
 import ./lettering { width_of }
 import ./logbook { read_log }
 import ./palette
+import ./period { Period }
 import ./poster
 import ./referee { Ruling, rulings_of, scores_at }
 import ./report
@@ -413,6 +415,20 @@ test "so is that of a score sheet, which shows only the shares after whole rows"
   shares.dedup()
   expect shares
     == ["[32, 11, 5, 0, 0]", "[12, 15, 15, 6, 0]", "[16, 12, 14, 6, 0]", "[13, 12, 12, 11, 0]"]
+}
+
+test "so is that of three nights out of five, with a rival who only scored later" {
+  set_time_limit(120s)
+  period = Period { from: Date.of(2026, 3, 5), until: Date.of(2026, 3, 22) }
+  rivalry = read_log(five_nights, rounds: true, period: period).rivalry
+  expect_a_true_poster(rivalry)
+  expect captions.subtitle(rivalry) == "5 Mar 2026 – 19 Mar 2026 · 3 rounds"
+
+  rulings = rulings_of(rivalry)
+  expect rulings.count(ruling => ruling.passes > 0) == 1
+  var shares = rulings.map(ruling => "{ruling.tiles}")
+  shares.dedup()
+  expect shares == ["[24, 24, 0]", "[20, 28, 0]", "[16, 32, 0]"]
 }
 
 test "so is that of a dozen winners with long names" {

@@ -85,6 +85,8 @@ expect_text err 'no such file or folder'
 
 expect_exit 0 "$PROGRAM" --help
 expect_text out usage
+expect_text out '--from DAY'
+expect_text out '--until DAY'
 
 # 200,000 events, in which the lead changes at every other one, make a poster of the usual size.
 awk 'BEGIN {
@@ -104,6 +106,10 @@ expect_exit 0 "$PROGRAM" long.csv --report
 expect_exit 0 "$PROGRAM" long.csv --rounds --report
 [ "$(grep -c ' leads, ' out)" = 1 ] || { echo "expected one leader"; exit 1; }
 expect_text out 'B draws level. 1 Jan 2000, a dead heat.'
+
+# A century is half of that log.
+expect_exit 0 "$PROGRAM" long.csv --from 2050-01-01 --until 2149-12-31
+expect_text out 'Final score: A 50000, B 50000.'
 
 # A sheet's 20,000 rivals all share first place.
 printf '%s\n' "$wide" > wide.csv
