@@ -90,10 +90,8 @@ pub proof fn no_point_falls_between(whole: Rivalry, last: Date, next: Date, riva
       + score_in(Period { from: next }.cut_from(whole), rival)
     == true_score(whole.whistles, rival)
 
-  time.date_round_trip_from_day(last.day_number() + 1)
   halves_add_up(Period { until: last }, Period { from: next }, whole, whole.rounds.size, rival)
   all_or_nothing(Period { until: last }, whole, whole.rounds.size)
-  all_or_nothing(Period { from: next }, whole, whole.rounds.size)
 }
 
 // Days that cover the whole log change nothing.
