@@ -1,6 +1,6 @@
 // These tests run the real main on a simulated machine.
 import unicode
-import server/scenarios { CommandResult, read_file, run_command }
+import server/scenarios { CommandResult, read_file, run_command, write_file }
 import ./examples { card_nights, five_nights, five_on_a_sheet, ten_lookalikes }
 
 const small_log = "2026-03-05,Ann\n2026-03-06,Bo,2\n"
@@ -49,6 +49,23 @@ test "nor is a log that came through a pipe" with scenarios {
   with_tool(() => {
     expect run_command("-o log.csv", input: small_log).exit_code == 2
     expect read_file("log.csv") == small_log
+  })
+}
+
+const ann_and_bo = "2026-03-05,Ann,2\n2026-03-06,Bo,3\n"
+
+test "nor is one that had to be converted, or that wasn't read at all" with scenarios {
+  log = each(
+    "2026-03-05;Ann;2\n2026-03-06;Bo;3\n",
+    "05/03/2026,Ann,2\n06/03/2026,Bo,3\n",
+    "The \"Dish War\"\n2026-03-05,Ann,2\n2026-03-06,Bo,3\n",
+  )
+  options = each("", "--report", "--sample")
+  with_tool(() => {
+    write_file("log.csv", log)
+    refused = run_command("{options} -o log.csv", input: ann_and_bo)
+    expect refused.exit_code == 2 and refused.stdout == "" and refused.stderr.contains("overwrite")
+    expect read_file("log.csv") == log
   })
 }
 
