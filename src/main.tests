@@ -1,6 +1,6 @@
 // These tests run the real main on a simulated machine.
 import unicode
-import server/scenarios { CommandResult, read_file, run_command, write_file }
+import server/scenarios { CommandResult, read_file, read_file_bytes, run_command, write_file }
 import ./examples { card_nights, five_nights, five_on_a_sheet, ten_lookalikes }
 
 const small_log = "2026-03-05,Ann\n2026-03-06,Bo,2\n"
@@ -66,6 +66,43 @@ test "nor is one that had to be converted, or that wasn't read at all" with scen
     refused = run_command("{options} -o log.csv", input: ann_and_bo)
     expect refused.exit_code == 2 and refused.stdout == "" and refused.stderr.contains("overwrite")
     expect read_file("log.csv") == log
+  })
+}
+
+// How every poster and every report begins. They're written out, since files that were saved long
+// ago have to be recognized too.
+const openings = [
+  `<svg xmlns="http://www.w3.org/2000/svg" width="2400" height="1920" viewBox="0 0 24000 19200" role="img">`,
+  "Standings\n1. ",
+]
+
+// A file that begins as a poster or a report does, but may lack some of that opening or have
+// something before it.
+data OldFile { before: u8?, is_poster: Bool, missing: u8, rest: List<u8> }
+
+fn OldFile.contents(self) -> List<u8> {
+  opening = openings[if @is_poster { 0 } else { 1 }]
+  kept = opening.first_bytes(max(opening.size - Int(@missing), 0))
+  if @before is some(byte) { concat([[byte], kept, @rest]) } else { concat([kept, @rest]) }
+}
+
+test "whatever a file holds, it's only replaced if it's empty or begins as a poster or a report" (
+  file: OldFile,
+) with scenarios {
+  set_time_limit(120s)
+  contents = file.contents()
+  way_in = each("", "log.csv", "--sample")
+  with_tool(() => {
+    write_file("old", contents)
+    saved = run_command("{way_in} --report -o old", input: small_log)
+    if contents.is_empty() or openings.any(opening => contents.starts_with(opening)) {
+      expect saved == CommandResult {}
+      expect read_file("old") == run_command("{way_in} --report", input: small_log).stdout
+    } else {
+      expect saved.exit_code == 2 and read_file_bytes("old") == contents
+      expect saved.stderr.contains("won't overwrite \"old\"")
+        and saved.stderr.contains("delete it or choose another name")
+    }
   })
 }
 
