@@ -19,11 +19,14 @@ None.
 13. `--rounds`, `--sheet` and `--report` change nothing for a poster that's made without them.
 14. A rival's points until one day and their points from the next add up to their points in the whole log.
 15. Without `--from` and `--until`, or with days that cover the whole log, every poster and report is that of the whole log.
+16. `-o` never replaces a file that begins as anything but a poster or a report.
 
 ## Other rules
 - Times are read to the microsecond, and events at the same time count in the order of the log. A time with no offset is taken as UTC, and dates are shown as they were written.
 - Time is elastic, so that one busy night or a scramble for the lead still has room. Dates are marked along the far shore.
-- Printing the poster into the log, as with `>> log.csv`, is refused too. A pipe hides where the log came from, so neither the poster nor the report is written to any file that begins as CSV with a dated row. But `> log.csv` empties the log before the program starts.
+- Printing the poster into the log, as with `>> log.csv`, is refused too. A pipe hides where the log came from, so neither the poster nor the report is written to any file that begins as CSV with a dated row. That holds even if it begins as a report does, as one can whose rival has a date between two commas in their name.
+- A file begins as a poster does if it has a poster's whole `<svg …>` tag, so other pictures are kept. A report begins with the line "Standings" and then "1. ". A file that isn't empty and can't be read is kept.
+- `-o /dev/stdout` and `-o /dev/stderr` count as printing, and so does a link straight to either. A mistake in the log is reported before an output is refused, unless that's the very file being read.
 - Points are whole numbers. A row with 0 adds a rival but no whistle, and a negative or fractional score is refused. So is a log with no points at all.
 - A header's columns are `when` (or `date`, `time`), `who` (or `name`, `player`, `rival`) and `points` (or `pts`, `score`), in any case of letters. Two columns for one thing are refused, and the message says which is given twice.
 - A header with no points column and some ignored ones still makes a poster, with exit code 0. One warning names each ignored column (a blank one by its position), says that every row counts 1, and says to call the column `points` if it holds them.

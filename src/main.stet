@@ -1,5 +1,6 @@
 // The command: reads a log, and prints or saves its poster or its report.
 import cli
+import file_details
 import io
 import system
 import time
@@ -22,6 +23,9 @@ claim before io.save_or_print(_, _) {
 
 // The place that's written to is one in which no log was found.
 claim before io.save_or_print(out, _) { holds_a_log(out, _) returned false }
+
+// And if it's a file that would be replaced, it was found to be empty, a poster or a report.
+claim before io.save_or_print(out, _) { may_save_to(out) returned true }
 
 claim never uses files except [files.read, io.save_or_print]
 
@@ -74,9 +78,36 @@ fn output_file(options: Options) -> system.Stat? {
   io.stat(path) catch e { fail Failure.cannot_write("{e}") }
 }
 
+const stream_names = [
+  "/dev/stdout",
+  "/dev/stderr",
+  "/dev/fd/1",
+  "/dev/fd/2",
+  "/proc/self/fd/1",
+  "/proc/self/fd/2",
+]
+
+// Saving to a standard stream, or a link to one, is printing. The file behind it isn't replaced.
+fn is_a_stream(path: Path) -> Bool {
+  if stream_names.has(path.display()) { return true }
+  target = file_details.link_target(path) catch _ { return false }
+  stream_names.any(name => name.bytes == target)
+}
+
+// The refusal for an output that holds `what`.
+fn overwriting(what: Str, options: Options) -> Failure {
+  if options.out?.path() is some(path) and not is_a_stream(path) {
+    return :cannot_start(
+      "won't overwrite \"{path}\", which holds {what}: delete it or choose another name"
+    )
+  }
+
+  :cannot_start("the {options.product()} would overwrite {what}")
+}
+
 fn refuse_to_overwrite(log: system.Stat, options: Options) {
   if output_file(options) is some(output) and output.is_same_file(log) {
-    fail Failure.cannot_start("the {options.product()} would overwrite the log")
+    fail overwriting("the log", options)
   }
 }
 
@@ -115,6 +146,20 @@ fn holds_a_log(out: Path?, log_size: Size) -> Bool {
   logbook.looks_like_a_log(start)
 }
 
+// Nobody can recognize every log, so the only files that may be replaced are the empty ones, and
+// those that are seen to begin as a poster or a report does.
+fn may_save_to(out: Path?) -> Bool {
+  path = out else return true
+  if is_a_stream(path) { return true }
+  file = (io.stat(path) catch e { fail Failure.cannot_write("{e}") }) else return true
+  if file.kind != :file or file.size == 0 { return true }
+  [poster.opening, report.opening].any(opening => begins_with(path, opening) catch _ { false })
+}
+
+fn begins_with(path: Path, opening: [u8]) -> Bool {
+  io.open(path).read_exact(0, opening.size) is some(start) and start == opening
+}
+
 fn warn_of_renamed(rivalry: Rivalry) {
   for tiled in naming.names_of(rivalry) {
     name = rivalry.names[tiled.rival]
@@ -136,9 +181,8 @@ fn run(options: Options) {
   }
 
   out = options.out?.path()
-  if holds_a_log(out, input.size) {
-    fail Failure.cannot_start("the {options.product()} would overwrite a log")
-  }
+  if holds_a_log(out, input.size) { fail overwriting("a log", options) }
+  if not may_save_to(out) { fail overwriting("no poster or report", options) }
 
   if log.warning is some(warning) { Log.line("whistle: {system.unquoted_line(warning)}") }
   text = if options.report {

@@ -1,6 +1,8 @@
 // These tests run the real main on a simulated machine.
 import unicode
-import server/scenarios { CommandResult, read_file, read_file_bytes, run_command, write_file }
+import server/scenarios {
+  CommandResult, main_host, read_file, read_file_bytes, run_command, write_file,
+}
 import ./examples { card_nights, five_nights, five_on_a_sheet, ten_lookalikes }
 
 const small_log = "2026-03-05,Ann\n2026-03-06,Bo,2\n"
@@ -36,10 +38,15 @@ test "the poster can be saved, with a title" with scenarios {
   })
 }
 
+const log_is_kept = CommandResult {
+  exit_code: 2,
+  stderr: "whistle: won't overwrite \"./log.csv\", which holds the log: "
+    + "delete it or choose another name\n",
+}
+
 test "the log is never overwritten, and a bad log leaves the output alone" with scenarios {
   with_tool(() => {
-    expect run_command("log.csv -o ./log.csv")
-      == CommandResult { exit_code: 2, stderr: "whistle: the poster would overwrite the log\n" }
+    expect run_command("log.csv -o ./log.csv") == log_is_kept
     expect run_command("-o log.csv", input: "nonsense").exit_code == 1
     expect read_file("log.csv") == small_log
   })
@@ -103,6 +110,44 @@ test "whatever a file holds, it's only replaced if it's empty or begins as a pos
       expect saved.stderr.contains("won't overwrite \"old\"")
         and saved.stderr.contains("delete it or choose another name")
     }
+  })
+}
+
+test "a poster can replace a report, and the reverse" with scenarios {
+  with_tool(() => {
+    write_file("out", "")
+    for options in ["--sample --report", "log.csv", "--report"] {
+      expect run_command("{options} -o out", input: ann_and_bo) == CommandResult {}
+      expect read_file("out") == run_command(options, input: ann_and_bo).stdout
+    }
+
+    expect (read_file("out") else "").starts_with("Standings\n1. Bo 3\n2. Ann 2\n")
+  })
+}
+
+test "another picture is kept, and so is a log that begins like a report" with scenarios {
+  contents = each(
+    `<svg xmlns="http://www.w3.org/2000/svg" width="2400" height="1920"></svg>`,
+    "Standings\n2026-03-05;Ann;2\n",
+    "Standings\n1. Ann\n2026-03-05,Ann,2\n",
+    "\n",
+  )
+  with_tool(() => {
+    write_file("old", contents)
+    expect run_command("log.csv -o old").exit_code == 2
+    expect read_file("old") == contents
+  })
+}
+
+test "a file that can't be read is kept too" with scenarios {
+  with_tool(() => {
+    main_host().edit_disk(disk => {
+      with Fs, Disk, FileInfo, FileControl = edit disk { file_details.chmod("log.csv", 0o200) }
+    })
+
+    refused = run_command("--sample --report -o log.csv")
+    expect refused.exit_code == 2 and refused.stderr.contains("holds no poster or report")
+    expect read_file("log.csv") == small_log
   })
 }
 
@@ -429,8 +474,7 @@ test "the report can be saved, over an earlier one but never over the log" with 
     expect run_command("log.csv --report -o who.txt") == CommandResult {}
     expect read_file("who.txt") == run_command("log.csv --report").stdout
 
-    expect run_command("log.csv --report -o ./log.csv")
-      == CommandResult { exit_code: 2, stderr: "whistle: the report would overwrite the log\n" }
+    expect run_command("log.csv --report -o ./log.csv") == log_is_kept
     expect run_command("--report -o log.csv", input: small_log).exit_code == 2
     expect read_file("log.csv") == small_log
     expect run_command("log.csv --report -o nowhere/who.txt").exit_code == 3

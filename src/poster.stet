@@ -15,6 +15,10 @@ import ./sky
 import ./story { story_of }
 import ./svg
 
+// Every poster begins with this, and another program's SVG is very unlikely to.
+pub const opening = `<svg xmlns="http://www.w3.org/2000/svg" width="2400" height="1920" `
+  + `viewBox="0 0 24000 19200" role="img">`
+
 pub fn draw(rivalry: Rivalry, title: Str) -> Text {
   (width, height) = (units(layout.width), units(layout.height))
   names = names_of(rivalry)

@@ -5,6 +5,9 @@ import ./naming { Name }
 import ./rivalry { Rival, Rivalry }
 import ./story { Standing, change_count, is_true_standing, standings_of, story_of, true_leader }
 
+// Every report begins with this. The heading alone could be the title of a log.
+pub const opening = "Standings\n1. "
+
 pub fn write(rivalry: Rivalry) -> Text {
   names = List.filled_by(rivalry.names.size, rival => Name {
     rival,

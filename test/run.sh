@@ -35,7 +35,10 @@ for arguments in '-o log.csv < log.csv' 'log.csv -o hard.csv' 'log.csv -o soft.c
   'soft.csv -o log.csv' 'log.csv >> log.csv' 'log.csv 1<> log.csv' '-o - < log.csv >> log.csv' \
   'log.csv -o /dev/stdout >> log.csv' '-o log.csv <> log.csv'; do
   expect_exit 2 sh -c "\"\$PROGRAM\" $arguments"
-  expect_text err 'would overwrite the log'
+  case $arguments in
+    *'>> '* | *'1<> '*) expect_text err 'would overwrite the log' ;;
+    *) expect_text err 'which holds the log' ;;
+  esac
   cmp log.csv kept.csv
 done
 
@@ -45,7 +48,10 @@ expect_log_kept() {
   for way_out in '-o log.csv' '-o hard.csv' '-o soft.csv' '>> log.csv' '1<> log.csv' \
     '-o /dev/stdout >> log.csv'; do
     expect_exit 2 sh -c "whistle() { \"\$PROGRAM\" \"\$@\" $way_out; }; $2"
-    expect_text err 'would overwrite'
+    case $way_out in
+      *'>'*) expect_text err 'would overwrite' ;;
+      *) expect_text err "won't overwrite" ;;
+    esac
     cmp log.csv kept.csv
   done
 }
@@ -69,6 +75,32 @@ wide=$(awk 'BEGIN {
   printf "\n2026-03-05"; for (i = 1; i <= 20000; i++) printf ",1"
 }')
 expect_log_kept "$wide" 'cat log.csv | whistle --sheet --report'
+
+# A file that isn't recognized as a log is kept too, even if it's also the standard output.
+printf '2026-03-05;Ann;2\n' | tee kept.csv > log.csv
+for way_out in '-o log.csv' '-o hard.csv' '-o soft.csv' '-o log.csv >> log.csv' \
+  '-o soft.csv >> log.csv'; do
+  expect_exit 2 sh -c "tr ';' , < log.csv | \"\$PROGRAM\" $way_out"
+  expect_text err 'delete it or choose another name'
+  cmp log.csv kept.csv
+done
+
+# Printing can add to such a file, by any name for the stream. A device or a pipe takes anything.
+ln -s /dev/stdout stream
+{ echo Notes; "$PROGRAM" --sample --report; } > expected.txt
+for way_out in '>>' '-o - >>' '-o /dev/stdout >>' '-o /dev/fd/1 >>' '-o stream >>' \
+  '-o /dev/stderr 2>>'; do
+  echo Notes > notes.txt
+  expect_exit 0 sh -c "\"\$PROGRAM\" --sample --report $way_out notes.txt"
+  cmp notes.txt expected.txt
+done
+
+expect_exit 0 "$PROGRAM" --sample --report -o /dev/null
+mkfifo pipe
+{ echo Notes; timeout 60 cat pipe; } > notes.txt &
+expect_exit 0 "$PROGRAM" --sample --report -o pipe
+wait
+cmp notes.txt expected.txt
 
 # An output that can't be written exits with 3, wherever the log came from.
 printf '2026-03-05,Ann\n' > log.csv
