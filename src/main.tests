@@ -492,6 +492,22 @@ test "the report has the poster's refusals, and its warning of unread points" wi
   })
 }
 
+test "blank points count 1, with one warning for the whole log" with scenarios {
+  log = "when,who,points\n2026-03-05,Ann,2\n2026-03-06,Bo,1\n2026-03-12,Bo,\n2026-03-19,Bo,\n"
+  (options, told) = each(
+    ("", "Final score: Ann 2, Bo 3."),
+    ("--report", "Standings\n1. Bo 3\n2. Ann 2\n"),
+    ("--report --until 2026-03-06", "Standings\n1. Ann 2\n2. Bo 1\n"),
+  )
+  with_tool(() => {
+    made = run_command(options, input: log)
+    expect made.exit_code == 0 and made.stdout.contains(told)
+    expect made.stderr
+      == "whistle: the points are blank in 2 rows, starting at line 4, and each counts 1. "
+        + "For no score, write 0.\n"
+  })
+}
+
 const over_new_year = """
   2025-12-18,Cy,9
   2025-12-31 23:30,Ann,4
