@@ -198,6 +198,48 @@ test "how spaces and apostrophes were typed never changes anyone's score" (rows:
   expect rivalry.names == names.values()
 }
 
+// What a row has in the place for its points. An empty row is one with nothing in any cell.
+type Entry = written(Score) | empty | spaces(Spaces) | zero_width | no_cell | empty_row
+
+test "a blank points cell never scores without a warning, and nothing else gets that warning" (
+  entries: List<Entry>,
+  has_header: Bool,
+) {
+  var log = if has_header { "points,who,when\n1,Ann,2026-03-05\n" } else { "2026-03-05,Ann,1\n" }
+  var written = 1, blank_lines = List<Int>()
+  for entry in entries {
+    line = log.count("\n") + 1
+    cell: Text = match entry {
+      :written(points) => "{points}"
+      :empty => ""
+      :spaces(spaces) => "\"{spaces.map(at => "{white_space.char_list()[at]}").join("")}\""
+      :zero_width => "\u{200b}"
+      :no_cell if not has_header => {
+        log += "2026-03-06,Bo\n"
+        written += 1
+        continue
+      }
+      :no_cell | :empty_row => {
+        log += ", ,\n"
+        continue
+      }
+    }
+
+    if entry is :written(points) { written += points } else { blank_lines.push(line) }
+    log += if has_header { "{cell},Bo,2026-03-06\n" } else { "2026-03-06,Bo,{cell}\n" }
+  }
+
+  logbook = read_log(log)
+  expect logbook.rivalry.final_scores().sum() == written + blank_lines.size
+  if blank_lines.first() is some(first) {
+    expect logbook.warning is some(warning)
+      and warning.contains(" {blank_lines.size} row")
+      and warning.contains("line {first},")
+  } else {
+    expect logbook.warning is none
+  }
+}
+
 test "one bad row, wherever it is, spoils the whole log" (rows: List<Row>, position: u8) {
   var lines = log_of(rows, false)
   at = Int(position) % (lines.size + 1)
