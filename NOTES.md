@@ -20,6 +20,7 @@ None.
 14. A rival's points until one day and their points from the next add up to their points in the whole log.
 15. Without `--from` and `--until`, or with days that cover the whole log, every poster and report is that of the whole log.
 16. `-o` never replaces a file that begins as anything but a poster or a report.
+17. A blank points cell never scores without a warning.
 
 ## Other rules
 - Times are read to the microsecond, and events at the same time count in the order of the log. A time with no offset is taken as UTC, and dates are shown as they were written.
@@ -28,6 +29,7 @@ None.
 - A file begins as a poster does if it has a poster's whole `<svg …>` tag, so other pictures are kept. A report begins with the line "Standings" and then "1. ". A file that isn't empty and can't be read is kept.
 - `-o /dev/stdout` and `-o /dev/stderr` count as printing, and so does a link straight to either. A mistake in the log is reported before an output is refused, unless that's the very file being read.
 - Points are whole numbers. A row with 0 adds a rival but no whistle, and a negative or fractional score is refused. So is a log with no points at all.
+- A points cell with only a zero-width space is blank too. A wholly blank row is skipped, so it neither scores nor counts in the warning.
 - A header's columns are `when` (or `date`, `time`), `who` (or `name`, `player`, `rival`) and `points` (or `pts`, `score`), in any case of letters. Two columns for one thing are refused, and the message says which is given twice.
 - A header with no points column and some ignored ones still makes a poster, with exit code 0. One warning names each ignored column (a blank one by its position), says that every row counts 1, and says to call the column `points` if it holds them.
 - Names are one rival if they differ only in case, in the apostrophes ' and ’, or in white space, any run of which counts as one ordinary space. "AnnLee" isn't "Ann Lee", and accents count. The name shown is the first spelling in the log, with its spaces tidied, and tidying gets no warning.
@@ -76,6 +78,6 @@ None.
 - `--report` prints or saves text in place of the poster: the standings, the leaders and the three captions.
 - Standings list every rival, highest first. Equal scores share a place (1, 1, 3), in order of appearance.
 - Leaders lists the first leader and every change, with their score and the best of the others' (0 if there's nobody). The date is as written, followed by hours and minutes unless they're 00:00. Neither list has commas in its numbers.
-- The captions are worded as in the SVG's description, even where that rounds a number down. Names keep their letters and symbols, with no numbers and no warnings about lettering. The warning about a header with no points column is still given.
+- The captions are worded as in the SVG's description, even where that rounds a number down. Names keep their letters and symbols, with no numbers and no warnings about lettering. The warnings about a header with no points column, and about blank points, are still given.
 - A control character in a name is shown as �, as it is in the SVG, since a terminal would obey it.
 - The report has no title, though a `--title` that can't be tiled is still refused.

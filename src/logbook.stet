@@ -40,7 +40,8 @@ pub fn LogError.message(self) -> Text {
   }
 }
 
-// `warning` is for a header that may have left the points unread.
+// `warning` is for rows that count 1 though they may not have been meant to: either the header may
+// have left the points unread, or some are blank. It can't be both.
 pub data Logbook { rivalry: Rivalry, warning: Text? }
 
 // Where each fact is in a row. If there's a header, `width` is its size, and `ignored` names the
@@ -119,6 +120,18 @@ type Reading {
   rivals_as_typed: Map<Text, Rival> = Map(),  // This saves making a key for every row.
   events: List<Event> = [],
   total: Int = 0,
+  blank_lines: List<Size> = [],  // These rows have a points cell, with nothing in it.
+}
+
+fn Reading.warning(self) -> Text? {
+  first = try @blank_lines.first()
+  rows = if @blank_lines.size == 1 {
+    "1 row, at line {first}, and it counts 1"
+  } else {
+    "{@blank_lines.size} rows, starting at line {first}, and each counts 1"
+  }
+
+  "the points are blank in {rows}. For no score, write 0."
 }
 
 // A name is the same in any case, with any white space between its words, and with either
@@ -142,7 +155,8 @@ fn Reading.add_row(edit self, row: [Text], line: Size, columns: Columns) {
 
   (at, clock) = read_time(unicode.trim(row[columns.when])) else fail Mistake.bad_time
   rival = @rival_named(row[columns.who])
-  cell: Str = if columns.points is some(column) and column < row.size { row[column] } else { "" }
+  cell: Str = if columns.points is some(column) and column < row.size { row[column] } else { "1" }
+  if cell.is_blank() { @blank_lines.push(line) }
   if @counted(cell, if_blank: 1) is some(points) {
     @events.push(Event { at, clock, line, whistle: Whistle { rival, points } })
   }
@@ -214,9 +228,10 @@ pub fn read_log(
   nobody_scored: LogError = if period.is_all_time() { :no_points } else { :no_points_in_period }
   if reading.events.is_empty() { fail nobody_scored }
   grouping: Grouping = if rounds { :by_instant } else if sheet { :by_row } else { :singly }
+  warning = columns?.warning() else reading.warning()
   whole = Rivalry.of(take reading.names, take reading.events, grouping)
   rivalry = period.cut_from(whole) else fail nobody_scored
-  Logbook { rivalry, warning: columns?.warning() }
+  Logbook { rivalry, warning }
 }
 
 // Whether the start of some file has a dated row, as a log has even if it has mistakes too.

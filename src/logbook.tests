@@ -35,12 +35,18 @@ test "a header can reorder the columns, and others are ignored" {
   expect scorers("when,who\n2026-03-05,Ann") == "Ann+1"
 }
 
-test "only a header with no points and an ignored column gets a warning" {
+test "a header only gets a warning if it has no points and an ignored column" {
   expect read_log("when, Goals ,who,\n2026-03-05,2,Ann,").warning is some(warning)
     and warning.contains("Ignored: \"Goals\", column 4.")
   expect read_log(
-    each("2026-03-05,Ann", "who,when\nAnn,2026-03-05", "when,who,Pts,note\n2026-03-05,Ann,,2")
+    each("2026-03-05,Ann", "who,when\nAnn,2026-03-05", "when,who,Pts,note\n2026-03-05,Ann,1,2")
   ).warning is none
+}
+
+test "a single blank gets a warning too, but none does in a sheet" {
+  expect read_log("when,who,Pts,note\n2026-03-05,Ann,,2").warning
+    == "the points are blank in 1 row, at line 2, and it counts 1. For no score, write 0."
+  expect read_log("date,Ann,Bo\n2026-03-05,1,", sheet: true).warning is none
 }
 
 test "a rival who is called Player isn't taken for a header" {
