@@ -468,6 +468,36 @@ test "--rounds joins them, and the report keeps names that can't be tiled" with 
   expect_report("--sheet --rounds", sheet, expected)
 }
 
+test "a Turkish name in capitals is the same rival" with scenarios {
+  log = """
+    2026-03-05,Yıldız,3
+    2026-03-06,Bo,4
+    2026-03-08,YILDIZ,3
+    2026-03-09,İpek,2
+    2026-03-10,ipek,3
+    2026-03-12,Ípek,1
+    """
+
+  expected = """
+    Standings
+    1. Yıldız 6
+    2. İpek 5
+    3. Bo 4
+    4. Ípek 1
+
+    Leaders
+    2026-03-05 Yıldız leads, 3 to 0
+    2026-03-06 Bo leads, 4 to 3
+    2026-03-08 Yıldız leads, 6 to 4
+
+    Longest reign: Yıldız rules. 4 days, from 8 Mar.
+    Worst collapse: Yıldız sinks. From 3 up to 1 down.
+    Decisive whistle: Yıldız takes the sky. 8 Mar, ahead for good.
+    """
+
+  expect_report("", log, expected)
+}
+
 test "the report can be saved, over an earlier one but never over the log" with scenarios {
   with_tool(() => {
     expect run_command("--sample --rounds --report -o who.txt") == CommandResult {}
