@@ -57,6 +57,47 @@ test "a name is the same in any case" {
   expect scorers("2026-03-05,Åse\n2026-03-06,åSE") == "Åse+1 Åse+1"
 }
 
+// A name as it's typed, and in capitals and small letters, by the usual rules and by Turkish ones.
+// An accent may be part of its letter, or a character of its own.
+fn cases_of(name: Str) -> List<Text> {
+  [unicode.nfc(name), unicode.nfd(name)].flat_map(typed => [
+    typed,
+    unicode.upper(typed),
+    unicode.lower(typed),
+    unicode.upper(typed.replace("i", "İ")),
+    unicode.lower(typed.replace("I", "ı").replace("İ", "i")),
+  ])
+}
+
+fn rivals_among(names: [Text]) -> List<Text> {
+  read_log(names.map(name => "2026-03-05,{name}\n").join("")).rivalry.names
+}
+
+test "every letter that has a case is the same in capitals and in small letters" {
+  for code in 0..0x20000 {
+    letter = Char.of(u32(code)) else continue
+    if not unicode.is_upper(letter) and not unicode.is_lower(letter) { continue }
+    expect rivals_among(cases_of("{letter}")) == [unicode.nfc("{letter}")]
+  }
+}
+
+const letters = ["I", "i", "İ", "ı", "ş", "ß", "Σ", "z", " z", "\u{301}", "\u{307}", "\u{323}"]
+type Letter = Int where 0 <= it < letters.size
+
+test "so is a whole name, in a log or in a sheet's header" (spelling: List<Letter>) {
+  names = cases_of("A" + spelling.map(at => letters[at]).join(""))
+  expect rivals_among(names) == [names[0]]
+  for other in names {
+    expect read_log("date,{names[0]},{other}", sheet: true) fails :bad_row(1, :rival_twice)
+  }
+}
+
+test "I, i, İ and ı are one letter, but other accents count, and so does a dot on another letter" {
+  expect rivals_among(["Sıla", "Sila", "SİLA", "SILA", "SI\u{307}LA"]) == ["Sıla"]
+  others: List<Text> = ["iz", "íz", "ìz", "îz", "ïz", "įz", "ịz", "iż", "i\u{307}ž", "jz", "lz"]
+  expect rivals_among(others) == others
+}
+
 test "a name is the same with any spaces, and with either apostrophe" {
   expect scorers("2026-03-05,Ann Lee,2\n2026-03-06,Bo,3\n2026-03-07,Ann  Lee,2")
     == "Ann Lee+2 Bo+3 Ann Lee+2"
