@@ -21,6 +21,7 @@ None.
 15. Without `--from` and `--until`, or with days that cover the whole log, every poster and report is that of the whole log.
 16. `-o` never replaces a file that begins as anything but a poster or a report.
 17. A blank points cell never scores without a warning.
+18. A name in capitals or in small letters is the same rival, in Turkish too.
 
 ## Other rules
 - Times are read to the microsecond, and events at the same time count in the order of the log. A time with no offset is taken as UTC, and dates are shown as they were written.
@@ -33,6 +34,7 @@ None.
 - A header's columns are `when` (or `date`, `time`), `who` (or `name`, `player`, `rival`) and `points` (or `pts`, `score`), in any case of letters. Two columns for one thing are refused, and the message says which is given twice.
 - A header with no points column and some ignored ones still makes a poster, with exit code 0. One warning names each ignored column (a blank one by its position), says that every row counts 1, and says to call the column `points` if it holds them.
 - Names are one rival if they differ only in case, in the apostrophes ' and ’, or in white space, any run of which counts as one ordinary space. "AnnLee" isn't "Ann Lee", and accents count. The name shown is the first spelling in the log, with its spaces tidied, and tidying gets no warning.
+- A dot above an i is no accent, even if it's typed as a character of its own. A sheet whose header has both Sıla and Sila gives a rival twice. Headings such as `points` aren't names, so POİNTS is an ignored column.
 - White space is what Unicode calls so. A name typed with ‘ or a zero-width space is another rival, with a warning that it can't be spelled or is numbered.
 - Bands, colors and places on the lake go by the order in which names first appear in the log, and so does a tile that two rivals deserve equally.
 - The first whistle starts a reign, but isn't a change of leader. A tie doesn't unseat the leader, who has to be passed.

@@ -134,6 +134,18 @@ fn Reading.warning(self) -> Text? {
   "the points are blank in {rows}. For no score, write 0."
 }
 
+// Turkish pairs I with ı and İ with i, and a log doesn't give its language, so all four are one
+// letter. Taken apart, İ is an i with a dot among its accents.
+fn key_of(name: Str) -> Text {
+  var key = "", is_on_an_i = false
+  for part in unicode.nfd(unicode.name_key(name)).replace("’", "'").replace("ı", "i").chars {
+    if unicode.category(part) != :nonspacing_mark { is_on_an_i = part == 'i' }
+    if not (is_on_an_i and part == '\u{307}') { key.push_char(part) }
+  }
+
+  key
+}
+
 // A name is the same in any case, with any white space between its words, and with either
 // apostrophe.
 fn Reading.rival_named(edit self, cell: Str) -> Rival {
@@ -141,7 +153,7 @@ fn Reading.rival_named(edit self, cell: Str) -> Rival {
   if typed.is_empty() { fail Mistake.no_name }
   if @rivals_as_typed.get(typed) is some(known) { return known }
   name = unicode.words(typed).join(" ")
-  rival = @rivals_by_key.get_or_insert(unicode.name_key(name.replace("’", "'")), @names.size)
+  rival = @rivals_by_key.get_or_insert(key_of(name), @names.size)
   if rival == @names.size { @names.push(name) }
   @rivals_as_typed[typed] = rival
   rival
