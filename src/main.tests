@@ -498,6 +498,32 @@ test "a Turkish name in capitals is the same rival" with scenarios {
   expect_report("", log, expected)
 }
 
+test "a span of hours isn't taken for a time zone" with scenarios {
+  with_tool(() => {
+    refused =
+      run_command("--report", input: "2026-03-05 19:00-22:00,Ann,3\n2026-03-06 09:00,Bo,2\n")
+    expect refused.exit_code == 1 and refused.stdout == "" and refused.stderr.contains("line 1")
+  })
+}
+
+test "the furthest time zones are still read" with scenarios {
+  expected = """
+    Standings
+    1. Ann 3
+    2. Bo 2
+
+    Leaders
+    2026-03-06 09:00 Bo leads, 2 to 0
+    2026-03-05 19:00 Ann leads, 3 to 2
+
+    Longest reign: Bo rules. 12 hours, from 6 Mar 09:00.
+    Worst collapse: Bo sinks. From 2 up to 1 down.
+    Decisive whistle: Ann takes the sky. 5 Mar 19:00, ahead for good.
+    """
+
+  expect_report("", "2026-03-05T19:00-12:00,Ann,3\n2026-03-06T09:00+14:00,Bo,2\n", expected)
+}
+
 test "the report can be saved, over an earlier one but never over the log" with scenarios {
   with_tool(() => {
     expect run_command("--sample --rounds --report -o who.txt") == CommandResult {}
