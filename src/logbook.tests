@@ -29,6 +29,40 @@ test "an offset counts for the order, but the date stays as it was written" {
   expect "{time.date(rivalry.rounds[1].clock)}" == "2026-03-05"
 }
 
+// Each place where a time can be written refuses this one, with its line.
+fn expect_bad_time(when: Str) {
+  expect read_log("{when},Ann") fails :bad_row(1, :bad_time)
+  expect read_log("2026-03-05,Bo\n{when},Ann,0") fails :bad_row(2, :bad_time)
+  expect read_log("who,when\nAnn,{when}") fails :bad_row(2, :bad_time)
+  expect read_log("date,Ann\n{when},1", sheet: true) fails :bad_row(2, :bad_time)
+  expect read_log("{when},5,7\n2026-03-06,1,2", sheet: true) fails :bad_row(1, :bad_time)
+}
+
+test "an offset is a time zone from -12:00 to +14:00, and otherwise a bad time" {
+  (sign, furthest) = each(("-", 12), ("+", 14))
+  start = each("2026-03-05 19:00", "2026-03-05T19:00:00.5")
+  for hours in 0..=25 {
+    for (ending, minutes) in [("", 0), (":00", 0), ("00", 0), (":01", 1), ("01", 1), (":45", 45)] {
+      when = "{start}{sign}{hours.zero_pad(2)}{ending}"
+      size = 1h * hours + 1m * minutes
+      if size > 1h * furthest {
+        expect_bad_time(when)
+        continue
+      }
+
+      round = read_log("{when},Ann").rivalry.rounds[0]
+      expect round.at == if sign == "-" { round.clock + size } else { round.clock - size }
+      expect read_log("date,Ann\n{when},1", sheet: true).rivalry.rounds == [round]
+      expect read_log("{when},5,7", sheet: true) fails :bad_row(1, :no_header)
+    }
+  }
+}
+
+test "so is one that's badly written" {
+  offset = each(" - 22:00", " -2200", "–22:00", "−22:00", "-22:00:00", "-1:00", "+05:60", "-")
+  expect_bad_time("2026-03-05 19:00{offset}")
+}
+
 test "a header can reorder the columns, and others are ignored" {
   expect scorers("\u{feff}Player,Note,Date,Score\r\n\"Lee, Jr\",lucky,2026-03-05,2\r\n")
     == "Lee, Jr+2"
