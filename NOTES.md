@@ -62,7 +62,7 @@ None.
 - The order of the rows within a round settles only its date and who first appears. It doesn't choose between two equal collapses, or two scorers for a bead.
 
 ### Score sheets
-- With `--sheet`, the first column is the time, whatever its heading. Each other heading is a rival, in order of appearance, under the usual rules for names.
+- With `--sheet`, the first column is the time, whatever its heading. But a date and an hour that are followed by a sign or a dash, as in `2026-03-05 19:00 - 24:00`, are never a heading. Each other heading is a rival, in order of appearance, under the usual rules for names.
 - A blank score is 0. Each row is a round of its own, unless `--rounds` joins the rows at one instant. A wholly blank row is skipped, as in any log.
 - These are refused with exit code 1 and their line: a header that's missing (its first cell is a date), has no rival, has a blank name or gives a rival twice, an uneven row, and a bad time or score.
 - `--sheet` with `--sample` is a wrong option. Without `--sheet`, a header that's refused for having no who gets a suggestion of `--sheet`. A first row with no known heading isn't taken for a header, so it gets none.

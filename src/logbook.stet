@@ -98,10 +98,26 @@ fn read_header(row: [Text]) -> Columns? {
   }
 }
 
-fn has_a_time(row: [Text]) -> Bool { row.any(cell => read_time(unicode.trim(cell)) is not none) }
+fn has_a_time(row: [Text]) -> Bool { row.any(cell => parse_time(unicode.trim(cell)) is not none) }
 
-// Returns the true time and the time on the writer's clock. They differ only if there's an offset.
-fn read_time(text: Str) -> (Moment, Moment)? {
+// Whether a date and an hour are followed by a sign or a dash, however the rest is written.
+fn has_an_offset(text: Str) -> Bool {
+  (start, some(rest)) = text.cut(':') else return false
+  (minutes, offset) =
+    unicode.split_prefix_where(rest, letter => letter is not '+' | '-' | '–' | '−')
+  not offset.is_empty() and parse_time("{start}:{unicode.trim(minutes)}") is not none
+}
+
+// An offset that no time zone has is likely the end of a span of hours, as in 19:00-22:00.
+fn read_time(cell: Str) -> (Moment, Moment) {
+  (at, clock) = parse_time(unicode.trim(cell)) else fail Mistake.bad_time
+  if at - clock > 12h or clock - at > 14h { fail Mistake.bad_time }
+  (at, clock)
+}
+
+// Returns the true time and the time on the writer's clock. They differ only if there's an offset,
+// which needn't be a time zone's.
+fn parse_time(text: Str) -> (Moment, Moment)? {
   stamp = text.replace(" ", "T")
   (date_text, time_text) = stamp.cut('T')
   date = try time.Date.parse(date_text)
@@ -165,7 +181,7 @@ fn Reading.add_row(edit self, row: [Text], line: Size, columns: Columns) {
     none => if row.size < 2 or row.size > 3 { fail Mistake.wrong_cells }
   }
 
-  (at, clock) = read_time(unicode.trim(row[columns.when])) else fail Mistake.bad_time
+  (at, clock) = read_time(row[columns.when])
   rival = @rival_named(row[columns.who])
   cell: Str = if columns.points is some(column) and column < row.size { row[column] } else { "1" }
   if cell.is_blank() { @blank_lines.push(line) }
@@ -185,7 +201,11 @@ fn Reading.counted(edit self, cell: Str, if_blank: Size) -> Points? {
 }
 
 fn Reading.add_sheet_header(edit self, row: [Text]) {
-  if read_time(unicode.trim(row[0])) is not none { fail Mistake.no_header }
+  if has_a_time(row[..1]) or has_an_offset(unicode.trim(row[0])) {
+    _ = read_time(row[0])  // A bad time is reported as one, even here.
+    fail Mistake.no_header
+  }
+
   if row.size == 1 { fail Mistake.no_rival }
   for rival, cell in row[1..] {
     if @rival_named(cell) != rival { fail Mistake.rival_twice }
@@ -194,7 +214,7 @@ fn Reading.add_sheet_header(edit self, row: [Text]) {
 
 fn Reading.add_sheet_row(edit self, row: [Text], line: Size) {
   if row.size != 1 + @names.size { fail Mistake.uneven_cells }
-  (at, clock) = read_time(unicode.trim(row[0])) else fail Mistake.bad_time
+  (at, clock) = read_time(row[0])
   for rival, cell in row[1..] {
     points = @counted(cell, if_blank: 0) else continue
     @events.push(Event { at, clock, line, whistle: Whistle { rival, points } })

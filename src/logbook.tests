@@ -340,8 +340,13 @@ test "any log with an event looks like one" (rows: List<Row>, has_header: Bool) 
   expect looks_like_a_log(log_of(rows, has_header).join("\n")) == (rows.size > 0)
 }
 
+test "so does one with a span of hours, which is never a header" {
+  expect looks_like_a_log("2026-03-05 19:00-22:00,Ann")
+  expect read_log("2026-03-05 19:00-22:00,Player") fails :bad_row(1, :bad_time)
+}
+
 test "a sheet's first column is the time, and its other headings are rivals" {
-  time_heading = each("", "who", "\u{feff}Night")
+  time_heading = each("", "who", "\u{feff}Night", "2026-03-05 - 2026-06-04", "Start: 19:00-22:00")
   log = read_log(
     "\n{time_heading}, Ann  Lee ,points,date\r\n,,,\n2026-03-05, 5 , ,7\n",
     sheet: true,
