@@ -666,6 +666,25 @@ test "days go by the dates as they were written, and not by the order of time" w
   expect_report("--until 2026-03-31", log, expected)
 }
 
+test "a leap second is on the day that was written" with scenarios {
+  expected = """
+    Standings
+    1. Ann 5
+    2. Bo 2
+
+    Leaders
+    2016-12-30 Bo leads, 2 to 0
+    2016-12-31 23:59 Ann leads, 5 to 2
+
+    Longest reign: Bo rules. 1 day, from 30 Dec.
+    Worst collapse: Bo sinks. From 2 up to 3 down.
+    Decisive whistle: Ann takes the sky. 31 Dec 23:59, ahead for good.
+    """
+
+  log = "2016-12-30,Bo,2\n2017-01-01,Bo,9\n2016-12-31T23:59:60Z,Ann,5\n"
+  expect_report("--rounds --until 2016-12-31", log, expected)
+}
+
 test "a poster tells of those days alone, and spells its rivals as the whole log does"
     with scenarios {
   with_tool(() => {
