@@ -63,6 +63,38 @@ test "so is one that's badly written" {
   expect_bad_time("2026-03-05 19:00{offset}")
 }
 
+test "every time that's accepted counts on the day that was written" (year: time.Year) {
+  day = each("01-01", "03-05", "06-30", "12-31")
+  date = time.Date.parse("{year.zero_pad(4)}-{day}") else panic("it's a real day")
+  for hour in [
+    "00:00", "00:59:60", "18:59:60", "23:59:59.9999999", "23:59:60", "23:59:60.5", "24:00",
+  ] {
+    for zone in ["", "Z", "-00", "+01:00", "-05:00", "-12:00", "+14:00"] {
+      log = "{date}T{hour}{zone},Ann"
+      whole = read_log(log) catch :bad_row(1, :bad_time) { continue }
+      expect read_log(log, period: Period { from: date, until: date }) == whole
+    }
+  }
+}
+
+test "a leap second, with any fraction, is the last microsecond of its day" {
+  (date, zone) = (each("2016-12-31", "2015-06-30", "1969-12-31"), each("", "Z", "+00:00"))
+  fraction = each("", ".0", ".5", ".9999999999")
+  expect read_log("{date} 23:59:60{fraction}{zone},Ann") == read_log("{date} 23:59:59.999999,Ann")
+}
+
+test "any other 60th second is a bad time" {
+  when = each(
+    "2016-12-30T23:59:60Z",
+    "2016-12-31T12:30:60Z",
+    "2016-12-31T23:59:60.Z",
+    "2016-12-31T23:59:60+01:00",
+    "2016-12-31T18:59:60-05:00",
+    "9999-12-31T23:59:60Z",
+  )
+  expect read_log("{when},Ann") fails :bad_row(1, :bad_time)
+}
+
 test "a header can reorder the columns, and others are ignored" {
   expect scorers("\u{feff}Player,Note,Date,Score\r\n\"Lee, Jr\",lucky,2026-03-05,2\r\n")
     == "Lee, Jr+2"
