@@ -25,6 +25,7 @@ None.
 
 ## Other rules
 - Times are read to the microsecond, and events at the same time count in the order of the log. A time with no offset is taken as UTC, and dates are shown as they were written.
+- A leap second is only accepted as 23:59:60 on 30 June or 31 December, with no offset or one of 0. Several on one day are one instant.
 - Time is elastic, so that one busy night or a scramble for the lead still has room. Dates are marked along the far shore.
 - Printing the poster into the log, as with `>> log.csv`, is refused too. A pipe hides where the log came from, so neither the poster nor the report is written to any file that begins as CSV with a dated row. That holds even if it begins as a report does, as one can whose rival has a date between two commas in their name.
 - A file begins as a poster does if it has a poster's whole `<svg …>` tag, so other pictures are kept. A report begins with the line "Standings" and then "1. ". A file that isn't empty and can't be read is kept.

@@ -127,7 +127,11 @@ fn parse_time(text: Str) -> (Moment, Moment)? {
   (hour, zone) = (rest[..zone_at], rest[zone_at..])
   local = "{date_text}T{hour}{if hour.size == "21:30".size { ":00" } else { "" }}"
   clock = try time.parse("{local}Z")
-  if zone.is_empty() { (clock, clock) } else { (try time.parse(local + zone), clock) }
+  at = if zone.is_empty() { clock } else { try time.parse(local + zone) }
+
+  // A leap second is parsed as the next day's first, and only if it's written in UTC.
+  end_of_day = date.start_of_day() + 24h - 1us
+  if clock > end_of_day { (end_of_day, end_of_day) } else { (at, clock) }
 }
 
 type Reading {
