@@ -1,7 +1,7 @@
 # Notes
 
 ## Open questions about the spec
-None.
+- Should a leap second be accepted in another time zone, as in `2016-12-31T18:59:60-05:00`? It's a bad time, since the owner asked that whatever was refused stay refused.
 
 ## Rules that must always hold
 1. Each column divides its tiles by the true scores so far, as closely as whole tiles allow.
@@ -27,7 +27,7 @@ None.
 - Times are read to the microsecond, and events at the same time count in the order of the log. A time with no offset is taken as UTC, and dates are shown as they were written.
 - A leap second is only accepted as 23:59:60 on 30 June or 31 December, with no offset or one of 0. Several on one day are one instant.
 - Time is elastic, so that one busy night or a scramble for the lead still has room. Dates are marked along the far shore.
-- Printing the poster into the log, as with `>> log.csv`, is refused too. A pipe hides where the log came from, so neither the poster nor the report is written to any file that begins as CSV with a dated row. That holds even if it begins as a report does, as one can whose rival has a date between two commas in their name.
+- Printing the poster into the log, as with `>> log.csv`, is refused too. A pipe hides where the log came from, so neither the poster nor the report is written to any file that begins as CSV with a dated row. That goes even for a file that begins as a report does, such as a report on a rival called `A, 2026-03-05, B`.
 - A file begins as a poster does if it has a poster's whole `<svg …>` tag, so other pictures are kept. A report begins with the line "Standings" and then "1. ". A file that isn't empty and can't be read is kept.
 - `-o /dev/stdout` and `-o /dev/stderr` count as printing, and so does a link straight to either. A mistake in the log is reported before an output is refused, unless that's the very file being read.
 - Points are whole numbers. A row with 0 adds a rival but no whistle, and a negative or fractional score is refused. So is a log with no points at all.
