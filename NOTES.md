@@ -1,31 +1,23 @@
 # Notes
 
-## Open questions about the spec
-- Should a leap second be accepted in another time zone, as in `2016-12-31T18:59:60-05:00`? It's a bad time, since the owner asked that whatever was refused stay refused.
-
 ## Rules that must always hold
 1. Each column divides its tiles by the true scores so far, as closely as whole tiles allow.
 2. Time runs left to right. No point in the days that are told is lost or counted twice, and the last column shows their final score.
 3. No two tiles overlap.
 4. Every change of leader folds the curtain over at a gold seam, and there's no seam without one.
 5. A chip has the color of a rival who really did just lose that tile.
-6. The captions tell the truth.
-7. A log with a mistake is refused and never half drawn, and neither the poster nor the report ever overwrites the log.
-8. If a header's columns leave every row counting 1 while some column goes unread, the user is told.
-9. How a name's spaces and apostrophes were typed never changes anyone's score.
-10. No two rivals on the lake are lettered alike.
-11. With rounds, nothing on the poster or in the report rests on part of a round.
-12. The report and the poster agree on every score, change of leader and caption.
-13. `--rounds`, `--sheet` and `--report` change nothing for a poster that's made without them.
-14. A rival's points until one day and their points from the next add up to their points in the whole log.
-15. Without `--from` and `--until`, or with days that cover the whole log, every poster and report is that of the whole log.
-16. `-o` never replaces a file that begins as anything but a poster or a report.
-17. A blank points cell never scores without a warning.
-18. A name in capitals or in small letters is the same rival, in Turkish too.
+6. The captions tell the truth, and the report and the poster agree on every score, change of leader and caption.
+7. A log with a mistake is refused and never half drawn.
+8. Neither the poster nor the report ever overwrites the log, and `-o` never replaces a file that begins as anything but a poster or a report.
+9. The user is told whenever a blank points cell scores, or a header leaves every row counting 1 while some column goes unread.
+10. How a name's case, spaces and apostrophes were typed never changes anyone's score, in Turkish too.
+11. No two rivals on the lake are lettered alike.
+12. With rounds, nothing on the poster or in the report rests on part of a round.
+13. A rival's points until one day and their points from the next add up to their points in the whole log. Days that cover the whole log give its own poster and report.
 
 ## Other rules
 - Times are read to the microsecond, and events at the same time count in the order of the log. A time with no offset is taken as UTC, and dates are shown as they were written.
-- A leap second is only accepted as 23:59:60 on 30 June or 31 December, with no offset or one of 0. Several on one day are one instant.
+- A leap second is only accepted as 23:59:60 on 30 June or 31 December, with no offset or one of 0, so `18:59:60-05:00` is a bad time. Several on one day are one instant.
 - Time is elastic, so that one busy night or a scramble for the lead still has room. Dates are marked along the far shore.
 - Printing the poster into the log, as with `>> log.csv`, is refused too. A pipe hides where the log came from, so neither the poster nor the report is written to any file that begins as CSV with a dated row. That goes even for a file that begins as a report does, such as a report on a rival called `A, 2026-03-05, B`.
 - A file begins as a poster does if it has a poster's whole `<svg …>` tag, so other pictures are kept. A report begins with the line "Standings" and then "1. ". A file that isn't empty and can't be read is kept.
@@ -70,7 +62,7 @@
 
 ### Choosing days
 - `--from DAY` and `--until DAY` tell the story of those days alone, both in full, with everyone starting from 0. Days go by the dates as they were written.
-- A round is kept or left out whole, by its own date, which is its first whistle's. That matters only where one instant was written with two dates, in different time zones (rule 11).
+- A round is kept or left out whole, by its own date, which is its first whistle's. That matters only where one instant was written with two dates, in different time zones (rule 12).
 - The subtitle gives the first and last dates that count, and not the days that were asked for. Whistles and rounds are counted and numbered from the first that counts, and the last reign ends at the last.
 - The rivals, their spellings and their order come from the whole log, and someone who didn't score in those days has 0. Past ten rivals, the top ten go by those days' scores, so colors can change from season to season.
 - A mistake in the log is refused even if it's outside those days, and the warnings are the whole log's.
