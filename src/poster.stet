@@ -15,12 +15,14 @@ import ./sky
 import ./story { story_of }
 import ./svg
 
-// Every poster begins with this, and another program's SVG is very unlikely to.
-pub const opening = `<svg xmlns="http://www.w3.org/2000/svg" width="2400" height="1920" `
-  + `viewBox="0 0 24000 19200" role="img">`
+const width = units(layout.width)
+const height = units(layout.height)
+
+// Every poster begins with this, and another program's SVG is very unlikely to. If it changes, -o
+// no longer replaces the posters that were saved before.
+pub const opening = svg.opening_tag(width, height)
 
 pub fn draw(rivalry: Rivalry, title: Str) -> Text {
-  (width, height) = (units(layout.width), units(layout.height))
   names = names_of(rivalry)
   svg.svg_of(mosaic_of(rivalry, names, title), width, height, title, description(rivalry, names))
 }

@@ -5,8 +5,12 @@ import ./naming { Name }
 import ./rivalry { Rival, Rivalry }
 import ./story { Standing, change_count, is_true_standing, standings_of, story_of, true_leader }
 
+const heading = "Standings\n"
+
+fn place_label(place: Size) -> Text { "{place}. " }
+
 // Every report begins with this. The heading alone could be the title of a log.
-pub const opening = "Standings\n1. "
+pub const opening = heading + place_label(1)
 
 pub fn write(rivalry: Rivalry) -> Text {
   names = List.filled_by(rivalry.names.size, rival => Name {
@@ -14,9 +18,9 @@ pub fn write(rivalry: Rivalry) -> Text {
     text: printable(rivalry.names[rival]),
   })
 
-  var text = "Standings\n"
+  var text: Text = heading
   for row in ranking(rivalry.final_scores()) {
-    text += "{row.place}. {names[row.rival].text} {row.score}\n"
+    text += "{place_label(row.place)}{names[row.rival].text} {row.score}\n"
   }
 
   text += "\nLeaders\n"

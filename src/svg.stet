@@ -6,16 +6,19 @@ import ./mosaic { Mosaic, Tile }
 // `width` and `height` are in the mosaic's own units, of which there are ten to a pixel.
 pub fn svg_of(mosaic: Mosaic, width: Int, height: Int, title: Str, description: Str) -> Text {
   polygons = mosaic.tiles.map(tile => polygon_of(tile))
-  page: Html = """
-    <svg xmlns="http://www.w3.org/2000/svg" width="{width / 10}" height="{height / 10}" viewBox="0 0 {width} {height}" role="img">
+  contents: Html = """
     <title>{title}</title>
     <desc>{description}</desc>
     <rect width="{width}" height="{height}" fill="{mortar.hex()}"/>
-    {polygons}</svg>
-
+    {polygons}
     """
 
-  page.xml()
+  "{opening_tag(width, height)}\n{contents.xml()}</svg>\n"
+}
+
+pub fn opening_tag(width: Int, height: Int) -> Text {
+  size = "width=\"{width / 10}\" height=\"{height / 10}\" viewBox=\"0 0 {width} {height}\""
+  "<svg xmlns=\"http://www.w3.org/2000/svg\" {size} role=\"img\">"
 }
 
 fn polygon_of(tile: Tile) -> Html {
