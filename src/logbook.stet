@@ -1,10 +1,10 @@
 // Reads a log: CSV with a row for each event, as in `2026-03-05,Ingrid,2`. Or it's a score
 // sheet, with a column for each rival and a row for each round.
 import csv
-import time
 import unicode
 import ./period { Period }
 import ./rivalry { Event, Grouping, Points, Rival, Rivalry, Whistle }
+import ./timestamp { TimeCell, Timestamp }
 
 pub table Mistake | message: Str {
   bad_header      | "the header needs one column called when and one called who"
@@ -98,40 +98,15 @@ fn read_header(row: [Text]) -> Columns? {
   }
 }
 
-fn has_a_time(row: [Text]) -> Bool { row.any(cell => parse_time(unicode.trim(cell)) is not none) }
-
-// Whether a date and an hour are followed by a sign or a dash, however the rest is written.
-fn has_an_offset(text: Str) -> Bool {
-  (start, some(rest)) = text.cut(':') else return false
-  (minutes, offset) =
-    unicode.split_prefix_where(rest, letter => letter is not '+' | '-' | '–' | '−')
-  not offset.is_empty() and parse_time("{start}:{unicode.trim(minutes)}") is not none
+// A span of hours counts, so that a row with one is never taken for a header, or its log for some
+// other file.
+fn has_a_time(row: [Text]) -> Bool {
+  row.any(cell => TimeCell.of(cell) is :valid(_) | :no_such_zone)
 }
 
-// An offset that no time zone has is likely the end of a span of hours, as in 19:00-22:00.
-fn read_time(cell: Str) -> (Moment, Moment) {
-  (at, clock) = parse_time(unicode.trim(cell)) else fail Mistake.bad_time
-  if at - clock > 12h or clock - at > 14h { fail Mistake.bad_time }
-  (at, clock)
-}
-
-// Returns the true time and the time on the writer's clock. They differ only if there's an offset,
-// which needn't be a time zone's.
-fn parse_time(text: Str) -> (Moment, Moment)? {
-  stamp = text.replace(" ", "T")
-  (date_text, time_text) = stamp.cut('T')
-  date = try time.Date.parse(date_text)
-  rest = time_text else return (date.start_of_day(), date.start_of_day())
-
-  zone_at = rest.bytes.find_where(byte => byte is 'Z' | '+' | '-') else rest.size
-  (hour, zone) = (rest[..zone_at], rest[zone_at..])
-  local = "{date_text}T{hour}{if hour.size == "21:30".size { ":00" } else { "" }}"
-  clock = try time.parse("{local}Z")
-  at = if zone.is_empty() { clock } else { try time.parse(local + zone) }
-
-  // A leap second is parsed as the next day's first, and only if it's written in UTC.
-  end_of_day = date.start_of_day() + 24h - 1us
-  if clock > end_of_day { (end_of_day, end_of_day) } else { (at, clock) }
+fn read_time(cell: Str) -> Timestamp {
+  :valid(stamp) = TimeCell.of(cell) else fail Mistake.bad_time
+  stamp
 }
 
 type Reading {
@@ -185,7 +160,7 @@ fn Reading.add_row(edit self, row: [Text], line: Size, columns: Columns) {
     none => if row.size < 2 or row.size > 3 { fail Mistake.wrong_cells }
   }
 
-  (at, clock) = read_time(row[columns.when])
+  Timestamp { at, clock } = read_time(row[columns.when])
   rival = @rival_named(row[columns.who])
   cell: Str = if columns.points is some(column) and column < row.size { row[column] } else { "1" }
   if cell.is_blank() { @blank_lines.push(line) }
@@ -205,9 +180,10 @@ fn Reading.counted(edit self, cell: Str, if_blank: Size) -> Points? {
 }
 
 fn Reading.add_sheet_header(edit self, row: [Text]) {
-  if has_a_time(row[..1]) or has_an_offset(unicode.trim(row[0])) {
-    _ = read_time(row[0])  // A bad time is reported as one, even here.
-    fail Mistake.no_header
+  match TimeCell.of(row[0]) {
+    :valid(_) => fail Mistake.no_header
+    :no_such_zone | :bad_offset => fail Mistake.bad_time
+    :not_a_time => {}
   }
 
   if row.size == 1 { fail Mistake.no_rival }
@@ -218,7 +194,7 @@ fn Reading.add_sheet_header(edit self, row: [Text]) {
 
 fn Reading.add_sheet_row(edit self, row: [Text], line: Size) {
   if row.size != 1 + @names.size { fail Mistake.uneven_cells }
-  (at, clock) = read_time(row[0])
+  Timestamp { at, clock } = read_time(row[0])
   for rival, cell in row[1..] {
     points = @counted(cell, if_blank: 0) else continue
     @events.push(Event { at, clock, line, whistle: Whistle { rival, points } })

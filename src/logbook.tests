@@ -1,3 +1,4 @@
+import time
 import ./examples { Few }
 
 fn scorers(log: Str) -> Text {
