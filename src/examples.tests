@@ -1,6 +1,6 @@
 // Makes rivalries for tests.
 import random
-import ./logbook { read_log }
+import ./logbook { ReadOptions, read_log }
 import ./rivalry { Event, Grouping, Points, Rivalry, Whistle }
 
 // A generated event. It has few choices, so that ties and changes of leader are common.
@@ -56,7 +56,9 @@ pub fn daily(initials: Str) -> Rivalry {
   rivalry_of(initials.bytes.map(letter => Turn { rival: letter - 'A', points: 1, days_later: 1 }))
 }
 
-pub fn logged(log: [u8], rounds: Bool = false) -> Rivalry { read_log(log, rounds).rivalry }
+pub fn logged(log: [u8], rounds: Bool = false) -> Rivalry {
+  read_log(log, ReadOptions { rounds }).rivalry
+}
 
 // Bo leads after every night, but Ann does for part of each.
 pub const card_nights = """

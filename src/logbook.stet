@@ -7,7 +7,7 @@ import ./rivalry { Event, Grouping, Points, Rival, Rivalry, Whistle }
 import ./timestamp { TimeCell, Timestamp }
 
 pub table Mistake | message: Str {
-  bad_header      | "the header needs one column called when and one called who"
+  no_when         | "the header needs one column called when and one called who"
   no_who          | "the header needs one column called when and one called who. If each rival has a column, use --sheet"
   when_twice      | "the header gives when twice"
   who_twice       | "the header gives who twice"
@@ -54,6 +54,9 @@ data Columns {
   ignored: List<Text> = [],
 }
 
+// It's none if the header has no such column, or a row without a header stops short of it.
+fn Columns.points_cell(self, row: [Text]) -> Str? { row.get(try @points) }
+
 // No list of headings is complete, so any ignored column could be the one with the points.
 fn Columns.warning(self) -> Text? {
   if @points is not none or @ignored.is_empty() { return none }
@@ -90,7 +93,7 @@ fn read_header(row: [Text]) -> Columns? {
 
   who = headings.find(:who) else fail Mistake.no_who
   Columns {
-    when: headings.find(:when) else fail Mistake.bad_header,
+    when: headings.find(:when) else fail Mistake.no_when,
     who,
     points: headings.find(:points),
     width: row.size,
@@ -116,14 +119,15 @@ type Reading {
   events: List<Event> = [],
   total: Int = 0,
   blank_lines: List<Size> = [],  // These rows have a points cell, with nothing in it.
+  warning: Text? = none,
 }
 
-fn Reading.warning(self) -> Text? {
-  first = try @blank_lines.first()
-  rows = if @blank_lines.size == 1 {
+fn warning_of_blanks(lines: [Size]) -> Text? {
+  first = try lines.first()
+  rows = if lines.size == 1 {
     "1 row, at line {first}, and it counts 1"
   } else {
-    "{@blank_lines.size} rows, starting at line {first}, and each counts 1"
+    "{lines.size} rows, starting at line {first}, and each counts 1"
   }
 
   "the points are blank in {rows}. For no score, write 0."
@@ -154,29 +158,38 @@ fn Reading.rival_named(edit self, cell: Str) -> Rival {
   rival
 }
 
+fn read_points(cell: Str) -> Int {
+  count = cell.trim().to_int() else fail Mistake.bad_points
+  if count < 0 { fail Mistake.bad_points }
+  count
+}
+
+// A score of 0 makes no whistle.
+fn Reading.add_score(edit self, rival: Rival, count: Int, when: Timestamp, line: Size) {
+  // No score can overflow later, since all of them together fit.
+  @total = @total.checked_add(count) else fail Mistake.too_many
+  points = Points.of(count) else return
+  @events.push(Event { at: when.at, clock: when.clock, line, whistle: Whistle { rival, points } })
+}
+
 fn Reading.add_row(edit self, row: [Text], line: Size, columns: Columns) {
   match columns.width {
     some(width) => if row.size != width { fail Mistake.uneven_cells }
     none => if row.size < 2 or row.size > 3 { fail Mistake.wrong_cells }
   }
 
-  Timestamp { at, clock } = read_time(row[columns.when])
+  when = read_time(row[columns.when])
   rival = @rival_named(row[columns.who])
-  cell: Str = if columns.points is some(column) and column < row.size { row[column] } else { "1" }
-  if cell.is_blank() { @blank_lines.push(line) }
-  if @counted(cell, if_blank: 1) is some(points) {
-    @events.push(Event { at, clock, line, whistle: Whistle { rival, points } })
+  count = match columns.points_cell(row) {
+    none => 1
+    some(cell) if cell.is_blank() => {
+      @blank_lines.push(line)
+      1
+    }
+    some(cell) => read_points(cell)
   }
-}
 
-// Reads a score, and adds it to the total. It's none for 0, which makes no whistle.
-fn Reading.counted(edit self, cell: Str, if_blank: Size) -> Points? {
-  count = if cell.is_blank() { if_blank } else { cell.trim().to_int() else fail Mistake.bad_points }
-  if count < 0 { fail Mistake.bad_points }
-
-  // No score can overflow later, since all of them together fit.
-  @total = @total.checked_add(count) else fail Mistake.too_many
-  Points.of(count)
+  @add_score(rival, count, when, line)
 }
 
 fn Reading.add_sheet_header(edit self, row: [Text]) {
@@ -194,56 +207,66 @@ fn Reading.add_sheet_header(edit self, row: [Text]) {
 
 fn Reading.add_sheet_row(edit self, row: [Text], line: Size) {
   if row.size != 1 + @names.size { fail Mistake.uneven_cells }
-  Timestamp { at, clock } = read_time(row[0])
+  when = read_time(row[0])
   for rival, cell in row[1..] {
-    points = @counted(cell, if_blank: 0) else continue
-    @events.push(Event { at, clock, line, whistle: Whistle { rival, points } })
+    if not cell.is_blank() { @add_score(rival, read_points(cell), when, line) }
   }
 }
 
-// With `rounds`, all the whistles at one instant make a round. The whole log is read whatever the
-// period, for its rivals and for its mistakes.
-pub fn read_log(
-  bytes: [u8],
-  rounds: Bool = false,
-  sheet: Bool = false,
-  period: Period = Period {},
-) -> Logbook {
-  text = bytes.utf8() else fail LogError.not_utf8
-  var reader = csv.reader(text, ','), reading = Reading {}, columns: Columns? = none
+// Moves to the next row that has anything in it, and returns false if there's none.
+fn next_row(edit reader: csv.Reader) -> Bool {
   while (reader.next() catch e { fail LogError.bad_csv(e) }) {
-    if reader.row.all(cell => cell.is_blank()) { continue }
-    {
-      if sheet {
-        if reading.names.is_empty() {
-          reading.add_sheet_header(reader.row)
-        } else {
-          reading.add_sheet_row(reader.row, reader.line)
-        }
-
-        continue
-      }
-
-      if columns is none {
-        columns = read_header(reader.row)
-        if columns is not none { continue }
-        columns = Columns {}
-      }
-
-      some(known) = columns else panic("the first row settles the columns")
-      reading.add_row(reader.row, reader.line, known)
-    } catch mistake {
-      fail LogError.bad_row(reader.line, mistake)
-    }
+    if not reader.row.all(cell => cell.is_blank()) { return true }
   }
 
+  false
+}
+
+// Reads a log that has a row for each event. Its first row is either a header or an event.
+fn read_events(edit reader: csv.Reader) -> Reading {
+  var reading = Reading {}
+  if not next_row(edit reader) { return reading }
+  header = read_header(reader.row)
+  columns = header else Columns {}
+  if header is none { reading.add_row(reader.row, reader.line, columns) }
+  while next_row(edit reader) { reading.add_row(reader.row, reader.line, columns) }
+
+  reading.warning = columns.warning() else warning_of_blanks(reading.blank_lines)
+  reading
+}
+
+fn read_sheet(edit reader: csv.Reader) -> Reading {
+  var reading = Reading {}
+  if not next_row(edit reader) { return reading }
+  reading.add_sheet_header(reader.row)
+  while next_row(edit reader) { reading.add_sheet_row(reader.row, reader.line) }
+
+  reading
+}
+
+// How to read a log. With `rounds`, all the whistles at one instant make a round.
+pub data ReadOptions { sheet: Bool = false, rounds: Bool = false, period: Period = Period {} }
+
+fn ReadOptions.grouping(self) -> Grouping {
+  if @rounds { :by_instant } else if @sheet { :by_row } else { :singly }
+}
+
+// The whole log is read whatever the period, for its rivals and for its mistakes.
+pub fn read_log(bytes: [u8], options: ReadOptions = ReadOptions {}) -> Logbook {
+  text = bytes.utf8() else fail LogError.not_utf8
+  var reader = csv.reader(text, ',')
+  reading = {
+    if options.sheet { read_sheet(edit reader) } else { read_events(edit reader) }
+  } catch Mistake(mistake) {
+    fail LogError.bad_row(reader.line, mistake)
+  }
+
+  period = options.period
   nobody_scored: LogError = if period.is_all_time() { :no_points } else { :no_points_in_period }
   if reading.events.is_empty() { fail nobody_scored }
-  grouping: Grouping = if rounds { :by_instant } else if sheet { :by_row } else { :singly }
-  warning = columns?.warning() else reading.warning()
-  whole = Rivalry.of(take reading.names, take reading.events, grouping)
+  whole = Rivalry.of(take reading.names, take reading.events, options.grouping())
   rivalry = period.cut_from(whole) else fail nobody_scored
-  Logbook { rivalry, warning }
+  Logbook { rivalry, warning: reading.warning }
 }
 
 // Whether the start of some file has a dated row, as a log has even if it has mistakes too.

@@ -1,6 +1,8 @@
 import time
 import ./examples { Few }
 
+const as_a_sheet = ReadOptions { sheet: true }
+
 fn scorers(log: Str) -> Text {
   rivalry = read_log(log).rivalry
   rivalry.whistles.map(whistle => "{rivalry.names[whistle.rival]}+{whistle.points}").join(" ")
@@ -35,8 +37,8 @@ fn expect_bad_time(when: Str) {
   expect read_log("{when},Ann") fails :bad_row(1, :bad_time)
   expect read_log("2026-03-05,Bo\n{when},Ann,0") fails :bad_row(2, :bad_time)
   expect read_log("who,when\nAnn,{when}") fails :bad_row(2, :bad_time)
-  expect read_log("date,Ann\n{when},1", sheet: true) fails :bad_row(2, :bad_time)
-  expect read_log("{when},5,7\n2026-03-06,1,2", sheet: true) fails :bad_row(1, :bad_time)
+  expect read_log("date,Ann\n{when},1", as_a_sheet) fails :bad_row(2, :bad_time)
+  expect read_log("{when},5,7\n2026-03-06,1,2", as_a_sheet) fails :bad_row(1, :bad_time)
 }
 
 test "an offset is a time zone from -12:00 to +14:00, and otherwise a bad time" {
@@ -53,8 +55,8 @@ test "an offset is a time zone from -12:00 to +14:00, and otherwise a bad time" 
 
       round = read_log("{when},Ann").rivalry.rounds[0]
       expect round.at == if sign == "-" { round.clock + size } else { round.clock - size }
-      expect read_log("date,Ann\n{when},1", sheet: true).rivalry.rounds == [round]
-      expect read_log("{when},5,7", sheet: true) fails :bad_row(1, :no_header)
+      expect read_log("date,Ann\n{when},1", as_a_sheet).rivalry.rounds == [round]
+      expect read_log("{when},5,7", as_a_sheet) fails :bad_row(1, :no_header)
     }
   }
 }
@@ -73,7 +75,7 @@ test "every time that's accepted counts on the day that was written" (year: time
     for zone in ["", "Z", "-00", "+01:00", "-05:00", "-12:00", "+14:00"] {
       log = "{date}T{hour}{zone},Ann"
       whole = read_log(log) catch :bad_row(1, :bad_time) { continue }
-      expect read_log(log, period: Period { from: date, until: date }) == whole
+      expect read_log(log, ReadOptions { period: Period { from: date, until: date } }) == whole
     }
   }
 }
@@ -113,7 +115,7 @@ test "a header only gets a warning if it has no points and an ignored column" {
 test "a single blank gets a warning too, but none does in a sheet" {
   expect read_log("when,who,Pts,note\n2026-03-05,Ann,,2").warning
     == "the points are blank in 1 row, at line 2, and it counts 1. For no score, write 0."
-  expect read_log("date,Ann,Bo\n2026-03-05,1,", sheet: true).warning is none
+  expect read_log("date,Ann,Bo\n2026-03-05,1,", as_a_sheet).warning is none
 }
 
 test "a rival who is called Player isn't taken for a header" {
@@ -155,7 +157,7 @@ test "so is a whole name, in a log or in a sheet's header" (spelling: List<Lette
   names = cases_of("A" + spelling.map(at => letters[at]).join(""))
   expect rivals_among(names) == [names[0]]
   for other in names {
-    expect read_log("date,{names[0]},{other}", sheet: true) fails :bad_row(1, :rival_twice)
+    expect read_log("date,{names[0]},{other}", as_a_sheet) fails :bad_row(1, :rival_twice)
   }
 }
 
@@ -190,7 +192,7 @@ test "a mistake is reported with its line" {
   expect read_log("2026-03-05,Ann,0.5") fails :bad_row(1, :bad_points)
   expect read_log("2026-03-05,A,9223372036854775807\n2026-03-05,B") fails :bad_row(2, :too_many)
   expect read_log("when,points\n2026-03-05,1") fails :bad_row(1, :no_who)
-  expect read_log("who,points\nAnn,1") fails :bad_row(1, :bad_header)
+  expect read_log("who,points\nAnn,1") fails :bad_row(1, :no_when)
   expect read_log("date,time,who\n2026-03-05,21:30,A") fails :bad_row(1, :when_twice)
   expect read_log("when,who\n2026-03-05,Ann,2") fails :bad_row(2, :uneven_cells)
   expect read_log("2026-03-05,\"Ann") fails :bad_csv(_)
@@ -380,10 +382,7 @@ test "so does one with a span of hours, which is never a header" {
 
 test "a sheet's first column is the time, and its other headings are rivals" {
   time_heading = each("", "who", "\u{feff}Night", "2026-03-05 - 2026-06-04", "Start: 19:00-22:00")
-  log = read_log(
-    "\n{time_heading}, Ann  Lee ,points,date\r\n,,,\n2026-03-05, 5 , ,7\n",
-    sheet: true,
-  )
+  log = read_log("\n{time_heading}, Ann  Lee ,points,date\r\n,,,\n2026-03-05, 5 , ,7\n", as_a_sheet)
   expect log.rivalry.names == ["Ann Lee", "points", "date"] and log.warning is none
   expect log.rivalry.final_scores() == [5, 0, 7]
 }
@@ -406,12 +405,10 @@ test "a mistake in a sheet is reported with its line" {
     ("date,Ann,Bo\n2026-03-05,0.5,1", 2, :bad_points),
     ("date,Ann,Bo\n2026-03-05,9223372036854775807,1", 2, :too_many),
   ] {
-    expect read_log(sheet, sheet: true) fails :bad_row(at, found)
-      and at == line
-      and found == mistake
+    expect read_log(sheet, as_a_sheet) fails :bad_row(at, found) and at == line and found == mistake
   }
 
-  expect read_log(each("", "date,Ann", "date,Ann\n2026-03-05,0"), sheet: true) fails :no_points
+  expect read_log(each("", "date,Ann", "date,Ann\n2026-03-05,0"), as_a_sheet) fails :no_points
 }
 
 type Score = Int where 0 <= it <= 2
@@ -430,9 +427,10 @@ test "a sheet says what its retyped log would, and each row with points is a rou
 
   played = rows.filter(row => row.scores.any(score => (score else 0) > 0))
   if played.is_empty() { return }
-  expect read_log(sheet, rounds: true, sheet: true).rivalry == read_log(log, rounds: true).rivalry
+  expect read_log(sheet, ReadOptions { ..as_a_sheet, rounds: true }).rivalry
+    == read_log(log, ReadOptions { rounds: true }).rivalry
 
-  rivalry = read_log(sheet, sheet: true).rivalry
+  rivalry = read_log(sheet, as_a_sheet).rivalry
   expect rivalry.rounds.size == played.size
   var totals = List.filled(3, 0)
   for round, row in played.sorted_by(each => each.minutes) {

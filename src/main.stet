@@ -4,7 +4,7 @@ import io
 import system
 import time
 import ./alphabet
-import ./logbook
+import ./logbook { ReadOptions }
 import ./naming
 import ./output
 import ./period { Period }
@@ -16,7 +16,7 @@ import ./source { Source }
 // The output is left alone until the log has been read without a mistake, and its poster drawn or
 // its report written.
 claim before io.save_or_print(_, _) {
-  any logbook.read_log(_, _, _, _) returned log {
+  any logbook.read_log(_, _) returned log {
     (any poster.draw(drawn, _) returned _ { drawn == log.rivalry })
       or (any report.write(told) returned _ { told == log.rivalry })
   }
@@ -101,7 +101,12 @@ fn run(options: Options) {
   out = options.out?.path()
   input = read_input(options) catch io.Error(error) { fail Unreadable { error } }
   period = Period { from: options.from, until: options.until }
-  log = logbook.read_log(input, options.rounds, options.sheet, period)
+  log = logbook.read_log(input, ReadOptions {
+    sheet: options.sheet,
+    rounds: options.rounds,
+    period,
+  })
+
   output.check_contents(out, input.size)
 
   if log.warning is some(warning) { Log.line("whistle: {system.unquoted_line(warning)}") }

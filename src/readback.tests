@@ -6,7 +6,7 @@ import ./color { Color, gold, ivory, rgb }
 import ./emblem { Emblem }
 import ./examples { Season, daily, five_nights, five_on_a_sheet, logged, nightly, ten_lookalikes }
 import ./lettering { width_of }
-import ./logbook { read_log }
+import ./logbook { ReadOptions, read_log }
 import ./palette
 import ./period { Period }
 import ./poster
@@ -405,7 +405,7 @@ test "so is that of a single round, of a lead that's shared, and of a hundred ni
 
 test "so is that of a score sheet, which shows only the shares after whole rows" {
   set_time_limit(120s)
-  rivalry = read_log(five_on_a_sheet, sheet: true).rivalry
+  rivalry = read_log(five_on_a_sheet, ReadOptions { sheet: true }).rivalry
   expect_a_true_poster(rivalry)
   expect captions.subtitle(rivalry) == "5 Mar 2026 – 2 Apr 2026 · 4 rounds"
 
@@ -420,7 +420,7 @@ test "so is that of a score sheet, which shows only the shares after whole rows"
 test "so is that of three nights out of five, with a rival who only scored later" {
   set_time_limit(120s)
   period = Period { from: Date.of(2026, 3, 5), until: Date.of(2026, 3, 22) }
-  rivalry = read_log(five_nights, rounds: true, period: period).rivalry
+  rivalry = read_log(five_nights, ReadOptions { rounds: true, period }).rivalry
   expect_a_true_poster(rivalry)
   expect captions.subtitle(rivalry) == "5 Mar 2026 – 19 Mar 2026 · 3 rounds"
 
