@@ -1,4 +1,6 @@
-import ./examples { Nights, daily, logged, rivalry_over }
+import server/scenarios
+import ./examples { Nights, card_nights, daily, five_on_a_sheet, logged, rivalry_over }
+import ./main { expect_report }
 import ./referee
 
 test "a rival who plays alone leads nobody, and only the captions have commas in their numbers" {
@@ -51,4 +53,124 @@ test "the standings and the leaders are the referee's" (nights: Nights) {
   }
 
   expect write(rivalry).starts_with("{lines.join("\n")}\n\nLongest reign: ")
+}
+
+// The rest run the real main on a simulated machine.
+
+test "the report of card nights has one leader with --rounds" with scenarios {
+  expected = """
+    Standings
+    1. Bo 21
+    2. Ann 19
+
+    Leaders
+    2026-03-05 Bo leads, 7 to 5
+
+    Longest reign: Bo rules. 14 days, from 5 Mar.
+    Worst collapse: Nobody cracks. No lead ever shrank.
+    Decisive whistle: Bo strikes first. 5 Mar, never caught.
+    """
+
+  expect_report("--rounds", card_nights, expected)
+}
+
+test "without it, the report goes row by row" with scenarios {
+  expected = """
+    Standings
+    1. Bo 21
+    2. Ann 19
+
+    Leaders
+    2026-03-05 Ann leads, 5 to 0
+    2026-03-05 Bo leads, 7 to 5
+    2026-03-12 Ann leads, 10 to 7
+    2026-03-12 Bo leads, 12 to 10
+    2026-03-20 Ann leads, 19 to 12
+    2026-03-20 Bo leads, 21 to 19
+
+    Longest reign: Bo rules. 8 days, from 12 Mar.
+    Worst collapse: Ann sinks. From 7 up to 2 down.
+    Decisive whistle: Bo takes the sky. 20 Mar, ahead for good.
+    """
+
+  expect_report("", card_nights.replace("03-19", "03-20"), expected)
+}
+
+test "the report of a sheet shares places, and gives a shared lead to whoever is first"
+    with scenarios {
+  expected = """
+    Standings
+    1. Ann 10
+    2. Bo 9
+    2. Cy 9
+    2. Di 9
+    5. Ed 0
+
+    Leaders
+    2026-03-05 Ann leads, 6 to 2
+    2026-03-12 Bo leads, 8 to 8
+    2026-03-26 Ann leads, 10 to 9
+
+    Longest reign: Bo rules. 14 days, from 12 Mar.
+    Worst collapse: Ann sinks. From 4 up to 2 down.
+    Decisive whistle: Ann takes the sky. 26 Mar, ahead for good.
+    """
+
+  expect_report("--sheet", five_on_a_sheet, expected)
+}
+
+test "a sheet's rows on one date are rounds of their own" with scenarios {
+  sheet = """
+    date,Ann,Bo
+    2026-03-05,4,1
+    2026-03-05,0,0
+    2026-03-05,,5
+    2026-03-05,3,1
+    2026-03-05,2,2
+    """
+
+  expected = """
+    Standings
+    1. Ann 9
+    1. Bo 9
+
+    Leaders
+    2026-03-05 Ann leads, 4 to 1
+    2026-03-05 Bo leads, 6 to 4
+
+    Longest reign: Bo rules. 3 rounds, from round 2.
+    Worst collapse: Ann sinks. From 3 up to 2 down.
+    Decisive whistle: Ann draws level. round 3, a dead heat.
+    """
+
+  expect_report("--sheet", sheet, expected)
+}
+
+test "--rounds joins them, and the report keeps names that can't be tiled" with scenarios {
+  sheet = """
+    when,Team 🔥,Team 💧,李雷
+    2026-03-05 21:30,1500,,
+    2026-03-05T22:30+01:00,,1500,200
+    2026-03-06 20:00,900,,
+    2026-03-06 20:00,,1000,
+    2026-03-07,,,2500
+    """
+
+  expected = """
+    Standings
+    1. 李雷 2700
+    2. Team 💧 2500
+    3. Team 🔥 2400
+
+    Leaders
+    2026-03-05 21:30 Team 🔥 leads, 1500 to 1500
+    2026-03-06 20:00 Team 💧 leads, 2500 to 2400
+    2026-03-07 李雷 leads, 2700 to 2500
+
+    Longest reign: Team 🔥 rules. 22 hours, from 5 Mar 21:30.
+    Worst collapse: Team 💧 sinks. From 100 up to 200 down.
+    Decisive whistle: 李雷 takes the sky. 7 Mar, ahead for good.
+    """
+
+  expect_report("--sheet --rounds", sheet, expected)
 }
