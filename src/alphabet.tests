@@ -51,7 +51,7 @@ test "two letters have one look just when they're drawn the same" {
   expect_true_looks((chars_in(0x21, 0x24f) + chars_in(0x2010, 0x2026)).filter(it => can_spell(it)))
 }
 
-test "so do two pairs of accents" {
+test "two pairs of accents have one look just when they're drawn the same" {
   set_time_limit(120s)
   marks = chars_in(0x300, 0x30c) + chars_in(0x326, 0x328)
   expect_true_looks(marks.flat_map(first => marks.map(second => "I{first}{second}")))

@@ -38,7 +38,7 @@ test "the curtain of any rivalry can be laid" (turns: Turns) {
   expect_true_tiles(rivalry_of(turns))
 }
 
-test "so can that of a crowd, with points of any size" (season: Season) {
+test "the curtain of a crowd can be laid, with points of any size" (season: Season) {
   set_time_limit(120s)
   expect_true_tiles(season.rivalry())
 }

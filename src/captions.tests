@@ -7,7 +7,7 @@ fn told(rivalry: Rivalry) -> List<Text> {
     .map(caption => "{caption.headline()}: {caption.detail}")
 }
 
-test "a comeback" {
+test "the captions tell of a comeback" {
   expect told(daily("AAABBBBBCCA")) == [
     "Ann rules: 6 days, from 2 Jan",
     "Ann sinks: From 3 up to 2 down",
@@ -15,7 +15,7 @@ test "a comeback" {
   ]
 }
 
-test "a dead heat" {
+test "the captions tell of a dead heat" {
   expect told(daily("AB")) == [
     "Ann rules: 1 day, from 2 Jan",
     "Ann slips: From 1 up to level",
@@ -41,7 +41,7 @@ test "a collapse keeps its exact numbers for as long as they fit" {
     == "Ann sinks: From 865,722,837,700 up to 1 down"
 }
 
-test "and it fits whatever its numbers are" (digits: u8, other_digits: u8) {
+test "a collapse's caption fits whatever its numbers are" (digits: u8, other_digits: u8) {
   (lead, reply) = (4 * (10).pow(Int(digits) % 19), 4 * (10).pow(Int(other_digits) % 19))
   rivalry = logged("2026-03-05,Ann,{lead}\n2026-03-06,Bo,{reply}")
   expect lettering.fits(
@@ -73,7 +73,7 @@ test "a log with one date is told in whistles" {
   ]
 }
 
-test "with rounds, it's told in rounds" {
+test "with rounds, a log with one date is told in rounds" {
   rivalry = logged("2026-03-05,Ann\n2026-03-05,Bo\n2026-03-05T00:00:00.5,Bo", rounds: true)
   expect subtitle(rivalry) == "5 Mar 2026 · 2 rounds"
   expect told(rivalry) == [

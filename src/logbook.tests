@@ -17,7 +17,7 @@ test "events are put in order of time, and those at one time keep the log's orde
     == "D+1 B+1 C+1 A+1"
 }
 
-test "events a microsecond apart are put in order too" {
+test "events a microsecond apart are put in order of time" {
   (later, earlier) = each(
     ("12:00:00.000002", "12:00:00.000001"),
     ("12:00:00.0009Z", "12:00:00.0001Z"),
@@ -61,7 +61,7 @@ test "an offset is a time zone from -12:00 to +14:00, and otherwise a bad time" 
   }
 }
 
-test "so is one that's badly written" {
+test "an offset that's badly written is a bad time" {
   offset = each(" - 22:00", " -2200", "–22:00", "−22:00", "-22:00:00", "-1:00", "+05:60", "-")
   expect_bad_time("2026-03-05 19:00{offset}")
 }
@@ -86,7 +86,7 @@ test "a leap second, with any fraction, is the last microsecond of its day" {
   expect read_log("{date} 23:59:60{fraction}{zone},Ann") == read_log("{date} 23:59:59.999999,Ann")
 }
 
-test "any other 60th second is a bad time" {
+test "a 60th second that isn't a leap second written in UTC is a bad time" {
   when = each(
     "2016-12-30T23:59:60Z",
     "2016-12-31T12:30:60Z",
@@ -112,7 +112,7 @@ test "a header only gets a warning if it has no points and an ignored column" {
   ).warning is none
 }
 
-test "a single blank gets a warning too, but none does in a sheet" {
+test "a single blank points cell gets a warning, but a blank in a sheet gets none" {
   expect read_log("when,who,Pts,note\n2026-03-05,Ann,,2").warning
     == "the points are blank in 1 row, at line 2, and it counts 1. For no score, write 0."
   expect read_log("date,Ann,Bo\n2026-03-05,1,", as_a_sheet).warning is none
@@ -153,7 +153,9 @@ test "every letter that has a case is the same in capitals and in small letters"
 const letters = ["I", "i", "İ", "ı", "ş", "ß", "Σ", "z", " z", "\u{301}", "\u{307}", "\u{323}"]
 type Letter = Int where 0 <= it < letters.size
 
-test "so is a whole name, in a log or in a sheet's header" (spelling: List<Letter>) {
+test "a whole name is the same in any case, in a log or in a sheet's header" (
+  spelling: List<Letter>,
+) {
   names = cases_of("A" + spelling.map(at => letters[at]).join(""))
   expect rivals_among(names) == [names[0]]
   for other in names {
@@ -173,7 +175,7 @@ test "a name is the same with any spaces, and with either apostrophe" {
   expect scorers("2026-03-05,O’Neil\t\u{a0}Jr\n2026-03-06,o'neil jr") == "O’Neil Jr+1 O’Neil Jr+1"
 }
 
-test "but ‘ or a zero-width space makes another name" {
+test "a ‘ or a zero-width space makes another name" {
   log = "2026-03-05,O'Neil\n2026-03-05,O‘Neil\n2026-03-05,O'\u{200b}Neil"
   expect read_log(log).rivalry.final_scores() == [1, 1, 1]
 }
@@ -375,7 +377,7 @@ test "any log with an event looks like one" (rows: List<Row>, has_header: Bool) 
   expect looks_like_a_log(log_of(rows, has_header).join("\n")) == (rows.size > 0)
 }
 
-test "so does one with a span of hours, which is never a header" {
+test "a row with a span of hours looks like a log, and is never a header" {
   expect looks_like_a_log("2026-03-05 19:00-22:00,Ann")
   expect read_log("2026-03-05 19:00-22:00,Player") fails :bad_row(1, :bad_time)
 }

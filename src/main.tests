@@ -156,7 +156,7 @@ test "a span of hours isn't taken for a time zone" with scenarios {
   })
 }
 
-test "the furthest time zones are still read" with scenarios {
+test "the furthest time zones, -12:00 and +14:00, are read" with scenarios {
   expected = """
     Standings
     1. Ann 3
@@ -255,7 +255,7 @@ test "a warning says how each numbered rival appears, and the final score has no
   })
 }
 
-test "a number that's only on the lake gets no warning" with scenarios {
+test "a name that's only numbered on the lake gets no warning" with scenarios {
   with_tool(() => {
     drawn = run_command("", input: ten_lookalikes)
     expect drawn.exit_code == 0 and drawn.stdout.contains("Thị #1 strikes first")

@@ -71,14 +71,15 @@ test "the log is never overwritten, and a bad log leaves the output alone" with 
   })
 }
 
-test "nor is a log that came through a pipe" with scenarios {
+test "a log that came through a pipe isn't overwritten" with scenarios {
   with_tool(() => {
     expect run_command("-o log.csv", input: small_log).exit_code == 2
     expect read_file("log.csv") == small_log
   })
 }
 
-test "nor is one that had to be converted, or that wasn't read at all" with scenarios {
+test "a log that had to be converted, or that wasn't read at all, isn't overwritten"
+    with scenarios {
   log = each(
     "2026-03-05;Ann;2\n2026-03-06;Bo;3\n",
     "05/03/2026,Ann,2\n06/03/2026,Bo,3\n",
@@ -95,7 +96,7 @@ test "nor is one that had to be converted, or that wasn't read at all" with scen
 
 // Keeping other files
 
-test "another picture is kept, and so is a log that begins like a report" with scenarios {
+test "saving keeps another program's picture, and a log that begins like a report" with scenarios {
   contents = each(
     `<svg xmlns="http://www.w3.org/2000/svg" width="2400" height="1920"></svg>`,
     "Standings\n2026-03-05;Ann;2\n",
@@ -109,7 +110,7 @@ test "another picture is kept, and so is a log that begins like a report" with s
   })
 }
 
-test "a file that can't be read is kept too" with scenarios {
+test "saving keeps a file that can't be read" with scenarios {
   with_tool(() => {
     main_host().edit_disk(disk => {
       with Fs, Disk, FileInfo, FileControl = edit disk { file_details.chmod("log.csv", 0o200) }

@@ -54,7 +54,7 @@ fn log_of(rows: [Row]) -> Text {
 
 fn in_march(limit: Limit) -> Date { day("2026-03-0{limit}") }
 
-test "it's the same as cutting the other rows out by hand, but for keeping the rivals" (
+test "choosing days is like cutting the other rows out by hand, but keeps the rivals" (
   rows: Rows,
   from: Limit?,
   until: Limit?,
@@ -218,7 +218,7 @@ test "a leap second is on the day that was written" with scenarios {
   expect_report("--rounds --until 2016-12-31", log, expected)
 }
 
-test "a poster tells of those days alone, and spells its rivals as the whole log does"
+test "a poster tells of the chosen days alone, and spells its rivals as the whole log does"
     with scenarios {
   with_tool(() => {
     log = five_nights.replace("02-26,Bo", "02-26,BO")
@@ -253,7 +253,7 @@ test "days that cover the whole log change neither the poster nor the report" wi
   })
 }
 
-test "with no points in those days, nothing is written" with scenarios {
+test "with no points in the chosen days, nothing is written" with scenarios {
   log = each(over_new_year, "2026-01-08,Ann\n2026-01-09,Bo,0", "2026-01-09,Bo,0", "")
   way_out = each("", "-o poster.svg", "--report -o poster.svg")
   with_tool(() => {
@@ -263,14 +263,14 @@ test "with no points in those days, nothing is written" with scenarios {
   })
 }
 
-test "a mistake outside those days still spoils the log" with scenarios {
+test "a mistake outside the chosen days still spoils the log" with scenarios {
   with_tool(() => {
     expect run_command("--until 2026-03-06", input: small_log + "2026-03-07,\n")
       == CommandResult { exit_code: 1, stderr: "whistle: line 3: the name is blank\n" }
   })
 }
 
-test "a value that isn't a real day is a wrong option, which is named" with scenarios {
+test "a --from or --until that isn't a real day is a wrong option, which is named" with scenarios {
   (option, other) = each(("--from", "--until"), ("--until", "--from"))
   value = each("2026-02-30", "2026-03-05T00:00", "2026-03-05 21:30", "2026-3-5", "2026-03", "")
   with_tool(() => {
@@ -280,7 +280,7 @@ test "a value that isn't a real day is a wrong option, which is named" with scen
   })
 }
 
-test "so is a --from that's later than --until" with scenarios {
+test "a --from that's later than --until is a wrong option" with scenarios {
   with_tool(() => {
     refused = run_command("--from 2026-02-01 --until 2026-01-31", input: over_new_year)
     expect refused.exit_code == 2 and refused.stdout == ""

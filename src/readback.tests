@@ -368,14 +368,14 @@ test "the sample's poster is true to its log" {
   expect_a_true_poster(logged(sample_log))
 }
 
-test "so is that of one whistle, of a dead heat, and of three dozen changes of leader or a thousand" {
+test "a poster is true to one whistle, a dead heat, and three dozen or a thousand changes of leader" {
   set_time_limit(120s)
   expect_a_true_poster(
     daily(each("A", "ABBCCAD", "AB" + "BAAB".repeat(18), "AB" + "BAAB".repeat(500)))
   )
 }
 
-test "so is that of more rivals than the lake holds, or than a column has tiles" {
+test "a poster is true to more rivals than the lake holds, or than a column has tiles" {
   set_time_limit(120s)
   expect_a_true_poster(
     each(
@@ -386,24 +386,24 @@ test "so is that of more rivals than the lake holds, or than a column has tiles"
   )
 }
 
-test "so is that of any season" (season: Season) {
+test "a poster is true to any season" (season: Season) {
   set_time_limit(120s)
   expect_a_true_poster(season.rivalry())
 }
 
-test "so is that of any season that's played in rounds" (season: Season, seats: Seats) {
+test "a poster is true to any season that's played in rounds" (season: Season, seats: Seats) {
   set_time_limit(120s)
   expect_a_true_poster(season.rivalry(seats))
 }
 
 type Seats = Int where 2 <= it <= 9
 
-test "so is that of a single round, of a lead that's shared, and of a hundred nights' changes" {
+test "a poster is true to a single round, a lead that's shared, and a hundred nights' changes" {
   set_time_limit(120s)
   expect_a_true_poster(nightly(each("AB", "A DDCC ABCD", "A " + "ABBB AAAB ".repeat(50))))
 }
 
-test "so is that of a score sheet, which shows only the shares after whole rows" {
+test "a poster is true to a score sheet, and shows only the shares after whole rows" {
   set_time_limit(120s)
   rivalry = read_log(five_on_a_sheet, ReadOptions { sheet: true }).rivalry
   expect_a_true_poster(rivalry)
@@ -417,7 +417,7 @@ test "so is that of a score sheet, which shows only the shares after whole rows"
     == ["[32, 11, 5, 0, 0]", "[12, 15, 15, 6, 0]", "[16, 12, 14, 6, 0]", "[13, 12, 12, 11, 0]"]
 }
 
-test "so is that of three nights out of five, with a rival who only scored later" {
+test "a poster is true to three nights out of five, with a rival who only scored later" {
   set_time_limit(120s)
   period = Period { from: Date.of(2026, 3, 5), until: Date.of(2026, 3, 22) }
   rivalry = read_log(five_nights, ReadOptions { rounds: true, period }).rivalry
@@ -431,13 +431,13 @@ test "so is that of three nights out of five, with a rival who only scored later
   expect shares == ["[24, 24, 0]", "[20, 28, 0]", "[16, 32, 0]"]
 }
 
-test "so is that of a dozen winners with long names" {
+test "a poster is true to a dozen winners with long names" {
   set_time_limit(120s)
   log = List.filled_by(12, i => "2026-03-05,Wolfgang {i} Amadeus Theophilus Mozart the Younger,7\n")
   expect_a_true_poster(logged(log.join("")))
 }
 
-test "so is that of a hundred thousand changes of leader" {
+test "a poster is true to a hundred thousand changes of leader" {
   set_time_limit(120s)
   expect_a_true_poster(daily("AB" + "BAAB".repeat(each(50_000, 120_000))))
 }

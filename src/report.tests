@@ -74,7 +74,7 @@ test "the report of card nights has one leader with --rounds" with scenarios {
   expect_report("--rounds", card_nights, expected)
 }
 
-test "without it, the report goes row by row" with scenarios {
+test "without --rounds, the report of card nights goes row by row" with scenarios {
   expected = """
     Standings
     1. Bo 21
@@ -146,7 +146,8 @@ test "a sheet's rows on one date are rounds of their own" with scenarios {
   expect_report("--sheet", sheet, expected)
 }
 
-test "--rounds joins them, and the report keeps names that can't be tiled" with scenarios {
+test "--rounds joins a sheet's rows at one instant, and the report keeps names that can't be tiled"
+    with scenarios {
   sheet = """
     when,Team 🔥,Team 💧,李雷
     2026-03-05 21:30,1500,,
