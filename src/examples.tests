@@ -14,14 +14,28 @@ fn event_of(at: Moment, line: Size, rival: Size, points: Points) -> Event {
   Event { at, clock: at, line, whistle: Whistle { rival, points } }
 }
 
-pub fn rivalry_of(turns: [Turn]) -> Rivalry {
+// A row of a log, some days after the one before.
+data Row { days_later: Int, whistles: List<Whistle> }
+
+fn rivalry_from(rows: [Row], grouping: Grouping) -> Rivalry {
   var events = List<Event>(), at = Moment.epoch()
-  for line, turn in turns {
-    at += 24h * turn.days_later
-    events.push(event_of(at, line, turn.rival, turn.points))
+  for line, row in rows {
+    at += 24h * row.days_later
+    for whistle in row.whistles {
+      events.push(event_of(at, line, whistle.rival, whistle.points))
+    }
   }
 
-  Rivalry.of(["Ann", "Bo", "Cy", "Di"], events, :singly)
+  Rivalry.of(["Ann", "Bo", "Cy", "Di"], events, grouping)
+}
+
+pub fn rivalry_of(turns: [Turn]) -> Rivalry {
+  rows = turns.map(turn => Row {
+    days_later: turn.days_later,
+    whistles: [Whistle { rival: turn.rival, points: turn.points }],
+  })
+
+  rivalry_from(rows, :singly)
 }
 
 // A generated card night, at which somebody scores. A rival may be written down more than once.
@@ -31,24 +45,22 @@ pub type Wait = Int where 0 <= it <= 2
 pub type Nights = List<Night> where it.size > 0
 
 pub fn rivalry_over(nights: [Night], grouping: Grouping = :by_row) -> Rivalry {
-  var events = List<Event>(), at = Moment.epoch()
-  for line, night in nights {
-    at += 24h * night.days_later
-    for (rival, points) in night.hands { events.push(event_of(at, line, rival, points)) }
-  }
+  rows = nights.map(night => Row {
+    days_later: night.days_later,
+    whistles: night.hands.map(((rival, points)) => Whistle { rival, points }),
+  })
 
-  Rivalry.of(["Ann", "Bo", "Cy", "Di"], events, grouping)
+  rivalry_from(rows, grouping)
 }
 
 // A round a day, with a point for each initial, as in "AAB BC".
 pub fn nightly(rounds: Str) -> Rivalry {
-  var events = List<Event>()
-  for line, initials in rounds.words().list() {
-    at = Moment.epoch() + 24h * (line + 1)
-    for letter in initials.bytes { events.push(event_of(at, line, letter - 'A', 1)) }
-  }
+  rows = rounds.words().map(initials => Row {
+    days_later: 1,
+    whistles: initials.bytes.map(letter => Whistle { rival: letter - 'A', points: 1 }),
+  })
 
-  Rivalry.of(["Ann", "Bo", "Cy", "Di"], events, :by_row)
+  rivalry_from(rows, :by_row)
 }
 
 // One point a day, to the rival whose initial is next in `initials`, as in "ABBA".

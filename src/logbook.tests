@@ -226,12 +226,17 @@ type Minutes = Int where 0 <= it <= 5
 type Zone = Int where -1 <= it <= 1
 data Row { spelling: Spelling, minutes: Minutes, zone: Zone, points: u8? }
 
+// Some minutes past noon in UTC, as it's written in this zone.
+fn zoned_time(minutes: Minutes, zone: Zone) -> Text {
+  "2026-03-05T{12 + zone}:0{minutes}{["-01:00", "", "+01:00"][zone + 1]}"
+}
+
 // There are few names and times, so that rows often share them.
 const spellings = [("Åse", 0), ("åSE", 0), ("Ase", 1), ("Lee, Jr", 2), ("LEE, JR", 2)]
 
 fn log_of(rows: [Row], has_header: Bool) -> List<Text> {
   lines = rows.map(row => {
-    when = "2026-03-05T{12 + row.zone}:0{row.minutes}{["-01:00", "", "+01:00"][row.zone + 1]}"
+    when = zoned_time(row.minutes, row.zone)
     (who, points) = ("\"{spellings[row.spelling].0}\"", row.points.map(n => "{n}") else "")
     if has_header { "{points},{who},note,{when}" } else { "{when},{who},{points}" }
   })
@@ -275,6 +280,11 @@ test "every point in a log goes to its scorer once, in order of time" (
 const white_space = " \t\n\u{b}\u{c}\r\u{85}\u{a0}\u{1680}\u{2000}\u{2001}\u{2002}\u{2003}\u{2004}"
   + "\u{2005}\u{2006}\u{2007}\u{2008}\u{2009}\u{200a}\u{2028}\u{2029}\u{202f}\u{205f}\u{3000}"
 
+type Space = Int where 0 <= it < 25
+type Spaces = List<Space> where it.size > 0
+
+fn run_of(spaces: Spaces) -> Text { spaces.map(at => "{white_space.char_list()[at]}").join("") }
+
 // These are all different people.
 table Person | plain_name: Str {
   spaced     | "Ann O'Neil d'Or"
@@ -285,8 +295,6 @@ table Person | plain_name: Str {
 
 // One row, with the keys that were pressed for its spaces and apostrophes.
 data Typed { person: Person, points: Few, spaces: Spaces, curls: u8 }
-type Spaces = List<Space> where it.size > 0
-type Space = Int where 0 <= it < 25
 type TypedLog = List<Typed> where it.size > 0
 
 fn Typed.name(self, space: Str) -> Text {
@@ -305,7 +313,7 @@ fn Typed.name(self, space: Str) -> Text {
 test "how spaces and apostrophes were typed never changes anyone's score" (rows: TypedLog) {
   var log = "", names = Map<Person, Text>(), scores = Map<Person, Int>()
   for row in rows {
-    space = row.spaces.map(at => "{white_space.char_list()[at]}").join("")
+    space = run_of(row.spaces)
     log += "2026-03-05,\"{space}{row.name(space)}{space}\",{row.points}\n"
     _ = names.get_or_insert(row.person, row.name(" "))
     scores.get_or_insert(row.person, 0) += row.points
@@ -330,7 +338,7 @@ test "a blank points cell never scores without a warning, and nothing else gets 
     cell: Text = match entry {
       :written(points) => "{points}"
       :empty => ""
-      :spaces(spaces) => "\"{spaces.map(at => "{white_space.char_list()[at]}").join("")}\""
+      :spaces(spaces) => "\"{run_of(spaces)}\""
       :zero_width => "\u{200b}"
       :no_cell if not has_header => {
         log += "2026-03-06,Bo\n"
@@ -422,7 +430,7 @@ test "a sheet says what its retyped log would, and each row with points is a rou
   names = ["Cy", "Ann", "Bo"]
   var sheet = "date,Cy,Ann,Bo\n", log = names.map(name => "2026-01-01,{name},0\n").join("")
   for row in rows {
-    when = "2026-03-05T{12 + row.zone}:0{row.minutes}{["-01:00", "", "+01:00"][row.zone + 1]}"
+    when = zoned_time(row.minutes, row.zone)
     sheet += "{when},{row.scores.map(score => score.map(n => "{n}") else "").join(",")}\n"
     for i, score in reverse row.scores { log += "{when},{names[i]},{score else 0}\n" }
   }
