@@ -3,7 +3,7 @@ import time
 import ./captions
 import ./naming { Name }
 import ./rivalry { Rival, Rivalry }
-import ./story { Standing, change_count, is_true_standing, standings_of, story_of, true_leader }
+import ./story { Lead, change_count, is_true_lead, leads_of, story_of, true_leader }
 
 const heading = "Standings\n"
 
@@ -24,9 +24,9 @@ pub fn write(rivalry: Rivalry) -> Text {
   }
 
   text += "\nLeaders\n"
-  for lead in leads_of(rivalry) {
-    (when, now) = (as_written(rivalry.rounds[lead.round].clock), lead.standing)
-    text += "{when} {names[now.leader].text} leads, {now.top} to {now.second}\n"
+  for takeover in takeovers_of(rivalry) {
+    (when, lead) = (as_written(rivalry.rounds[takeover.round].clock), takeover.lead)
+    text += "{when} {names[lead.leader].text} leads, {lead.top} to {lead.second}\n"
   }
 
   text += "\n"
@@ -92,32 +92,32 @@ fn ranking(scores: [Int]) -> List<Placing> {
   rows
 }
 
-data Lead { round: Size, standing: Standing }
+data Takeover { round: Size, lead: Lead }
 
 // The first leader, and then every change. They're the same changes that fold the poster's curtain.
-fn leads_of(rivalry: Rivalry) -> List<Lead> {
+fn takeovers_of(rivalry: Rivalry) -> List<Takeover> {
   claim result.size == 1 + change_count(rivalry, rivalry.rounds.size)
-  claim every i, lead in result { is_lead(rivalry, lead, i) }
+  claim every i, takeover in result { is_takeover(rivalry, takeover, i) }
 
-  standings = standings_of(rivalry)
-  var leads: List<Lead> = [Lead { round: 0, standing: standings[0] }]
-  for round in 1..standings.size {
-    invariant leads.size == 1 + change_count(rivalry, round)
+  leads = leads_of(rivalry)
+  var takeovers: List<Takeover> = [Takeover { round: 0, lead: leads[0] }]
+  for round in 1..leads.size {
+    invariant takeovers.size == 1 + change_count(rivalry, round)
 
-    standing = standings[round]
-    if standing.leader != standings[round - 1].leader { leads.push(Lead { round, standing }) }
+    lead = leads[round]
+    if lead.leader != leads[round - 1].leader { takeovers.push(Takeover { round, lead }) }
   }
 
-  leads
+  takeovers
 }
 
-// This is the first round by whose end the leader had changed so often, with its true standing.
-spec fn is_lead(rivalry: Rivalry, lead: Lead, changes: Int) -> Bool {
-  lead.round < rivalry.rounds.size
-    and change_count(rivalry, lead.round + 1) == changes
-    and (lead.round == 0 or change_count(rivalry, lead.round) < changes)
-    and lead.standing.leader == true_leader(rivalry, lead.round + 1)
-    and is_true_standing(rivalry.played(lead.round + 1), lead.standing)
+// This is the first round by whose end the leader had changed so often, with the lead as it stood.
+spec fn is_takeover(rivalry: Rivalry, takeover: Takeover, changes: Int) -> Bool {
+  takeover.round < rivalry.rounds.size
+    and change_count(rivalry, takeover.round + 1) == changes
+    and (takeover.round == 0 or change_count(rivalry, takeover.round) < changes)
+    and takeover.lead.leader == true_leader(rivalry, takeover.round + 1)
+    and is_true_lead(rivalry.played(takeover.round + 1), takeover.lead)
 }
 
 fn as_written(clock: Moment) -> Text {

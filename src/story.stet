@@ -3,11 +3,11 @@ part proofs/story
 
 import ./rivalry { Rival, Rivalry, Round, Whistle, add_points, true_score }
 
-// The top of the table after a round. `second` is the best score apart from the leader's.
-pub data Standing { leader: Rival, top: Int, second: Int }
+// Who leads after a round, and by how much. `second` is the best score apart from the leader's.
+pub data Lead { leader: Rival, top: Int, second: Int }
 
 // How far a rival with this score is ahead of the best of the others. It's negative if they trail.
-fn Standing.margin(self, rival: Rival, score: Int) -> Int {
+fn Lead.margin(self, rival: Rival, score: Int) -> Int {
   score - (if rival == @leader { @second } else { @top })
 }
 
@@ -76,39 +76,37 @@ spec fn true_margin(rivalry: Rivalry, rival: Int, at: Int) -> Int {
   true_score(rivalry.played(at + 1), rival) - best_of_others(rivalry.played(at + 1), rival)
 }
 
-pub spec fn is_true_standing(whistles: [Whistle], standing: Standing) -> Bool {
-  standing.top == true_score(whistles, standing.leader)
-    and standing.second <= standing.top
-    and standing.second == best_of_others(whistles, standing.leader)
+pub spec fn is_true_lead(whistles: [Whistle], lead: Lead) -> Bool {
+  lead.top == true_score(whistles, lead.leader)
+    and lead.second <= lead.top
+    and lead.second == best_of_others(whistles, lead.leader)
     and every rival: Size {
-      rival == standing.leader or best_of_others(whistles, rival) == standing.top
+      rival == lead.leader or best_of_others(whistles, rival) == lead.top
     }
 }
 
-spec fn are_true_standings(rivalry: Rivalry, standings: [Standing]) -> Bool {
-  standings.size == rivalry.rounds.size and every i, standing in standings {
-    standing.leader == true_leader(rivalry, i + 1)
-      and is_true_standing(rivalry.played(i + 1), standing)
+spec fn are_true_leads(rivalry: Rivalry, leads: [Lead]) -> Bool {
+  leads.size == rivalry.rounds.size and every i, lead in leads {
+    lead.leader == true_leader(rivalry, i + 1) and is_true_lead(rivalry.played(i + 1), lead)
   }
 }
 
-// Returns the standing after each round.
-pub fn standings_of(rivalry: Rivalry) -> List<Standing> {
+// Returns the lead as it stood after each round.
+pub fn leads_of(rivalry: Rivalry) -> List<Lead> {
   claim result.size == rivalry.rounds.size
-  claim are_true_standings(rivalry, result)
-  claim every i, standing in result { is_ahead(rivalry.played(i + 1), standing.leader) }
+  claim are_true_leads(rivalry, result)
+  claim every i, lead in result { is_ahead(rivalry.played(i + 1), lead.leader) }
   claim every i in 1..result.size {
     kept_or_passed(rivalry.played(i + 1), result[i - 1].leader, result[i].leader)
   }
 
-  var scores = List.filled(rivalry.names.size, 0), standings = List<Standing>()
-  var front = Standing { leader: 0, top: 0, second: 0 }
+  var scores = List.filled(rivalry.names.size, 0), leads = List<Lead>()
+  var front = Lead { leader: 0, top: 0, second: 0 }
   for round in 0..rivalry.rounds.size {
-    invariant standings.size == round and rivalry.has_scores(round, scores)
+    invariant leads.size == round and rivalry.has_scores(round, scores)
     invariant is_front(rivalry.played(round), front) and front.leader < rivalry.names.size
-    invariant every i, standing in standings {
-      standing.leader == true_leader(rivalry, i + 1)
-        and is_true_standing(rivalry.played(i + 1), standing)
+    invariant every i, lead in leads {
+      lead.leader == true_leader(rivalry, i + 1) and is_true_lead(rivalry.played(i + 1), lead)
     }
 
     spec before = rivalry.played(round)
@@ -124,27 +122,27 @@ pub fn standings_of(rivalry: Rivalry) -> List<Standing> {
     }
 
     prove front.leader == first_at_top(rivalry.played(round + 1), rivalry.names.size)
-    leader = standings.last()?.leader else front.leader
-    standings.push(if scores[leader] == front.top { Standing { ..front, leader } } else { front })
+    leader = leads.last()?.leader else front.leader
+    leads.push(if scores[leader] == front.top { Lead { ..front, leader } } else { front })
   }
 
-  standings
+  leads
 }
 
-spec fn is_front(whistles: [Whistle], front: Standing) -> Bool {
-  is_true_standing(whistles, front)
+spec fn is_front(whistles: [Whistle], front: Lead) -> Bool {
+  is_true_lead(whistles, front)
     and every rival in 0..front.leader { true_score(whistles, rival) < front.top }
 }
 
 // The top of the table once a rival's score has risen to this. Its leader is just the first to
 // appear of those with the top score, whoever led before.
-fn front_with(front: Standing, rival: Rival, score: Int) -> Standing {
+fn front_with(front: Lead, rival: Rival, score: Int) -> Lead {
   if rival == front.leader {
-    Standing { ..front, top: score }
+    Lead { ..front, top: score }
   } else if score > front.top or (score == front.top and rival < front.leader) {
-    Standing { leader: rival, top: score, second: front.top }
+    Lead { leader: rival, top: score, second: front.top }
   } else {
-    Standing { ..front, second: max(front.second, score) }
+    Lead { ..front, second: max(front.second, score) }
   }
 }
 
@@ -158,8 +156,8 @@ spec fn kept_or_passed(whistles: [Whistle], before: Int, after: Int) -> Bool {
 }
 
 // Returns whether each round changed the leader. The first one only starts the race.
-pub fn lead_changes(standings: [Standing]) -> List<Bool> {
-  List.filled_by(standings.size, i => i > 0 and standings[i].leader != standings[i - 1].leader)
+pub fn lead_changes(leads: [Lead]) -> List<Bool> {
+  List.filled_by(leads.size, i => i > 0 and leads[i].leader != leads[i - 1].leader)
 }
 
 // `first` and `last` are positions in the list of rounds, here and below. A reign lasts from the
@@ -184,12 +182,12 @@ pub fn story_of(rivalry: Rivalry) -> Story {
   claim is_worst_collapse(rivalry, result.collapse)
   claim is_decisive(rivalry, result.decider)
 
-  standings = standings_of(rivalry)
+  leads = leads_of(rivalry)
   Story {
-    changes: lead_changes(standings),
-    reign: longest_reign(rivalry, standings),
-    collapse: worst_collapse(rivalry, standings),
-    decider: decisive_whistle(rivalry, standings),
+    changes: lead_changes(leads),
+    reign: longest_reign(rivalry, leads),
+    collapse: worst_collapse(rivalry, leads),
+    decider: decisive_whistle(rivalry, leads),
   }
 }
 
@@ -229,12 +227,12 @@ spec fn is_longest_reign(rivalry: Rivalry, reign: Reign) -> Bool {
 }
 
 // Longest in time, and then in rounds, which settles a log whose events all have one date.
-fn longest_reign(rivalry: Rivalry, standings: [Standing]) -> Reign {
-  proved require are_true_standings(rivalry, standings)
+fn longest_reign(rivalry: Rivalry, leads: [Lead]) -> Reign {
+  proved require are_true_leads(rivalry, leads)
   claim is_longest_reign(rivalry, result)
 
   var longest: Reign? = none, first: Size = 0
-  for at, standing in standings {
+  for at, lead in leads {
     invariant if at == rivalry.rounds.size {
       first == at
     } else {
@@ -242,7 +240,7 @@ fn longest_reign(rivalry: Rivalry, standings: [Standing]) -> Reign {
     }
 
     invariant at == rivalry.rounds.size or is_unbroken(rivalry, first, at + 1)
-    invariant at == rivalry.rounds.size or standings[at].leader == standings[first].leader
+    invariant at == rivalry.rounds.size or leads[at].leader == leads[first].leader
     invariant if longest is some(best) {
       is_reign(rivalry, best) and outlasts_all(rivalry, best, first)
     } else {
@@ -250,11 +248,11 @@ fn longest_reign(rivalry: Rivalry, standings: [Standing]) -> Reign {
     }
 
     end = at + 1
-    if standings.get(end)?.leader == standing.leader { continue }
+    if leads.get(end)?.leader == lead.leader { continue }
 
     last = min(end, rivalry.rounds.size - 1)
     length = rivalry.rounds[last].at - rivalry.rounds[first].at
-    reign = Reign { rival: standing.leader, first, last, length, rounds: end - first }
+    reign = Reign { rival: lead.leader, first, last, length, rounds: end - first }
     proof time_runs_on(rivalry.rounds)
     best = longest else reign
     longest = if (length, reign.rounds) > (best.length, best.rounds) { reign } else { best }
@@ -301,13 +299,13 @@ data Peak { margin: Int, round: Size, latest: Size }
 // A rival's margin only rises when they score. So its peaks come at rounds in which they do, and
 // its troughs just before those or at the end, and one pass finds them all however many rivals
 // there are.
-fn worst_collapse(rivalry: Rivalry, standings: [Standing]) -> Collapse? {
-  proved require are_true_standings(rivalry, standings)
+fn worst_collapse(rivalry: Rivalry, leads: [Lead]) -> Collapse? {
+  proved require are_true_leads(rivalry, leads)
   claim is_worst_collapse(rivalry, result)
 
   var scores = List.filled(rivalry.names.size, 0), peaks = Map<Rival, Peak>()
   var worst: Collapse? = none
-  for i, standing in standings {
+  for i, lead in leads {
     invariant if worst is some(fall) { is_collapse(rivalry, fall) }
     invariant rivalry.has_scores(i, scores)
     invariant every each in 0..rivalry.names.size {
@@ -328,11 +326,11 @@ fn worst_collapse(rivalry: Rivalry, standings: [Standing]) -> Collapse? {
       rival = whistle.rival
       peak = peaks.get(rival) else continue
       worst =
-        worse_of(worst, fall_from(proof_only(rivalry), peak, rival, scores[rival], standings[..i]))
+        worse_of(worst, fall_from(proof_only(rivalry), peak, rival, scores[rival], leads[..i]))
     }
 
     add_points(edit scores, whistles)
-    note_peaks(edit peaks, whistles, i, scores, standing)
+    note_peaks(edit peaks, whistles, i, scores, lead)
     prove every each in 0..rivalry.names.size {
       is_followed(rivalry, i + 1, each, peaks.get(each), worst)
     } by {
@@ -342,20 +340,19 @@ fn worst_collapse(rivalry: Rivalry, standings: [Standing]) -> Collapse? {
 
   for rival, peak in peaks {
     invariant every each in 0..rivalry.names.size {
-      is_followed(rivalry, standings.size, each, peaks.get(each), worst)
+      is_followed(rivalry, leads.size, each, peaks.get(each), worst)
     }
 
     invariant every each, best in peaks {
-      _rest.has(each)
-        or is_no_worse(best.margin, true_margin(rivalry, each, standings.size - 1), worst)
+      _rest.has(each) or is_no_worse(best.margin, true_margin(rivalry, each, leads.size - 1), worst)
     }
 
     spec worst_before = worst
-    worst = worse_of(worst, fall_from(proof_only(rivalry), peak, rival, scores[rival], standings))
+    worst = worse_of(worst, fall_from(proof_only(rivalry), peak, rival, scores[rival], leads))
     prove every each in 0..rivalry.names.size {
-      is_followed(rivalry, standings.size, each, peaks.get(each), worst)
+      is_followed(rivalry, leads.size, each, peaks.get(each), worst)
     } by {
-      still_followed(rivalry, standings.size, each, peaks.get(each), worst_before, worst)
+      still_followed(rivalry, leads.size, each, peaks.get(each), worst_before, worst)
     }
   }
 
@@ -386,15 +383,15 @@ fn note_peaks(
   whistles: [Whistle],
   round: Size,
   scores: [Int],
-  standing: Standing,
+  lead: Lead,
 ) {
-  claim are_noted(old peaks, peaks, whistles, round, scores, standing)
+  claim are_noted(old peaks, peaks, whistles, round, scores, lead)
 
   for done, whistle in whistles {
-    invariant are_noted(old peaks, peaks, whistles[..done], round, scores, standing)
+    invariant are_noted(old peaks, peaks, whistles[..done], round, scores, lead)
 
     rival = whistle.rival
-    margin = standing.margin(rival, scores[rival])
+    margin = lead.margin(rival, scores[rival])
     if margin >= (peaks.get(rival)?.margin else 1) {
       peaks[rival] = Peak { margin, round, latest: round }
     } else if edit peaks.get(rival) is some(peak) {
@@ -409,11 +406,11 @@ spec fn are_noted(
   whistles: [Whistle],
   round: Int,
   scores: [Int],
-  standing: Standing,
+  lead: Lead,
 ) -> Bool {
   every rival, score in scores {
     if true_score(whistles, rival) > 0 {
-      margin = score - (if rival == standing.leader { standing.second } else { standing.top })
+      margin = score - (if rival == lead.leader { lead.second } else { lead.top })
       is_noted(before.get(rival), after.get(rival), round, margin)
     } else {
       after.get(rival) == before.get(rival)
@@ -431,32 +428,28 @@ fn worse_of(worst: Collapse?, fall: Collapse) -> Collapse? {
   if fall.severity() > (worst?.severity() else (0, 0)) { fall } else { worst }
 }
 
-// The fall from a peak to the last of these standings.
+// The fall from a peak to the last of the rounds that `leads` covers.
 fn fall_from(
   rivalry: ProofOnly<Rivalry>,
   peak: Peak,
   rival: Rival,
   score: Int,
-  standings: [Standing],
+  leads: [Lead],
 ) -> Collapse {
-  proved require standings.size <= rivalry.rounds.size
-    and is_peak(rivalry, standings.size, rival, peak)
-  proved require every i, standing in standings {
-    is_true_standing(rivalry.played(i + 1), standing)
-  }
+  proved require leads.size <= rivalry.rounds.size and is_peak(rivalry, leads.size, rival, peak)
+  proved require every i, lead in leads { is_true_lead(rivalry.played(i + 1), lead) }
 
-  proved require score == true_score(rivalry.played(standings.size), rival)
-  claim result.peak == peak.margin
-    and result.trough == true_margin(rivalry, rival, standings.size - 1)
+  proved require score == true_score(rivalry.played(leads.size), rival)
+  claim result.peak == peak.margin and result.trough == true_margin(rivalry, rival, leads.size - 1)
   claim if result.trough < result.peak { is_collapse(rivalry, result) }
 
-  trough = standings[standings.size - 1].margin(rival, score)
+  trough = leads[leads.size - 1].margin(rival, score)
 
   // The best of the others' scores never drops, so a search finds when it got there.
-  since_scoring = standings[peak.latest..]
+  since_scoring = leads[peak.latest..]
   last = peak.latest + since_scoring.partition_point(each => each.margin(rival, score) > trough)
-  prove last < standings.size and standings[last].margin(rival, score) <= trough
-  proof nothing_drops(rivalry, rival, last + 1, standings.size)
+  prove last < leads.size and leads[last].margin(rival, score) <= trough
+  proof nothing_drops(rivalry, rival, last + 1, leads.size)
   Collapse { rival, first: peak.round, last, peak: peak.margin, trough }
 }
 
@@ -493,19 +486,18 @@ spec fn is_decisive(rivalry: Rivalry, decider: Decider) -> Bool {
 }
 
 // The round after which the winner was never caught, or the one that made the final tie.
-fn decisive_whistle(rivalry: Rivalry, standings: [Standing]) -> Decider {
-  proved require are_true_standings(rivalry, standings)
+fn decisive_whistle(rivalry: Rivalry, leads: [Lead]) -> Decider {
+  proved require are_true_leads(rivalry, leads)
   claim is_decisive(rivalry, result)
 
-  end = standings[standings.size - 1]
-  if end.top == end.second { return first_to_draw_level(rivalry, standings) }
+  end = leads[leads.size - 1]
+  if end.top == end.second { return first_to_draw_level(rivalry, leads) }
 
-  undecided = standings.find_last_where(standing => {
-    standing.leader != end.leader or standing.top == standing.second
-  })
+  undecided =
+    leads.find_last_where(lead => { lead.leader != end.leader or lead.top == lead.second })
 
   round = undecided.map(before => before + 1) else 0
-  prove every at in round..standings.size { true_margin(rivalry, end.leader, at) > 0 }
+  prove every at in round..leads.size { true_margin(rivalry, end.leader, at) > 0 }
   proof scores_to_arrive(rivalry, end.leader, round)
   Decider {
     rival: end.leader,
@@ -516,12 +508,12 @@ fn decisive_whistle(rivalry: Rivalry, standings: [Standing]) -> Decider {
 
 // A tie can last while those who share it come and go. But a winner has been at the top ever since
 // the last round that they began behind, and they scored in that one.
-fn first_to_draw_level(rivalry: Rivalry, standings: [Standing]) -> Decider {
-  proved require are_true_standings(rivalry, standings)
+fn first_to_draw_level(rivalry: Rivalry, leads: [Lead]) -> Decider {
+  proved require are_true_leads(rivalry, leads)
   claim is_decisive(rivalry, result)
 
-  since = rounds_begun_behind(rivalry, standings)
-  end = standings[standings.size - 1]
+  since = rounds_begun_behind(rivalry, leads)
+  end = leads[leads.size - 1]
   scores = rivalry.final_scores()
   var first: Rival? = none
   for rival, score in scores {
@@ -542,20 +534,20 @@ fn first_to_draw_level(rivalry: Rivalry, standings: [Standing]) -> Decider {
   }
 
   rival = first else panic("a dead heat has two winners")
-  proof level_from(rivalry, standings, rival, since[rival])
+  proof level_from(rivalry, leads, rival, since[rival])
   proof scores_to_arrive(rivalry, rival, since[rival])
   Decider { rival, round: since[rival], ending: :dead_heat }
 }
 
 // For each rival, the last round that they began behind the leader and scored in, or else the first
 // round.
-fn rounds_begun_behind(rivalry: Rivalry, standings: [Standing]) -> List<Size> {
-  proved require are_true_standings(rivalry, standings)
+fn rounds_begun_behind(rivalry: Rivalry, leads: [Lead]) -> List<Size> {
+  proved require are_true_leads(rivalry, leads)
   claim result.size == rivalry.names.size
-  claim every rival, round in result { is_since(rivalry, standings.size, rival, round) }
+  claim every rival, round in result { is_since(rivalry, leads.size, rival, round) }
 
   var scores = List.filled(rivalry.names.size, 0), since = List.filled(rivalry.names.size, Size(0))
-  for round in 1..standings.size {
+  for round in 1..leads.size {
     invariant rivalry.has_scores(round - 1, scores)
     invariant every rival, from in since { is_since(rivalry, round, rival, from) }
 
@@ -565,15 +557,14 @@ fn rounds_begun_behind(rivalry: Rivalry, standings: [Standing]) -> List<Size> {
     for done, whistle in whistles {
       invariant every rival, from in since {
         from
-          == if true_score(whistles[..done], rival) > 0
-              and scores[rival] < standings[round - 1].top {
-                round
-              } else {
-                before[rival]
-              }
+          == if true_score(whistles[..done], rival) > 0 and scores[rival] < leads[round - 1].top {
+            round
+          } else {
+            before[rival]
+          }
       }
 
-      if scores[whistle.rival] < standings[round - 1].top { since[whistle.rival] = round }
+      if scores[whistle.rival] < leads[round - 1].top { since[whistle.rival] = round }
     }
 
     prove every rival, from in since { is_since(rivalry, round + 1, rival, from) } by {

@@ -8,9 +8,7 @@ test "drawing level doesn't change the leader, but passing does" {
 }
 
 fn leaders(rounds: Str) -> Text {
-  standings_of(nightly(rounds))
-    .map(standing => "ABCD"[standing.leader..standing.leader + 1])
-    .join("")
+  leads_of(nightly(rounds)).map(lead => "ABCD"[lead.leader..lead.leader + 1]).join("")
 }
 
 test leaders {
@@ -84,10 +82,10 @@ fn margin_after(rivalry: Rivalry, rival: Size, round: Size) -> Int {
 
 test "the leaders and their margins are the referee's" (nights: Nights) {
   rivalry = rivalry_over(nights)
-  standings = standings_of(rivalry)
-  expect standings.map(standing => Int(standing.leader)) == referee.leaders_of(rivalry)
-  for i, standing in standings {
-    expect standing.top - standing.second == margin_after(rivalry, standing.leader, i)
+  leads = leads_of(rivalry)
+  expect leads.map(lead => Int(lead.leader)) == referee.leaders_of(rivalry)
+  for i, lead in leads {
+    expect lead.top - lead.second == margin_after(rivalry, lead.leader, i)
   }
 }
 

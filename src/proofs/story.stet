@@ -170,12 +170,12 @@ proof fn scores_to_arrive(rivalry: Rivalry, rival: Int, at: Int) {
 }
 
 // A rival who stays at the top and doesn't end as the leader was never passed, so never led.
-proof fn level_from(rivalry: Rivalry, standings: [Standing], rival: Size, from: Int) {
-  require are_true_standings(rivalry, standings), 0 <= from < standings.size
-  require rival != standings[standings.size - 1].leader
-  require every at in from..standings.size { true_margin(rivalry, rival, at) >= 0 }
-  claim standings[from].leader != rival and stays_level(rivalry, rival, from)
-  decreases standings.size - from
+proof fn level_from(rivalry: Rivalry, leads: [Lead], rival: Size, from: Int) {
+  require are_true_leads(rivalry, leads), 0 <= from < leads.size
+  require rival != leads[leads.size - 1].leader
+  require every at in from..leads.size { true_margin(rivalry, rival, at) >= 0 }
+  claim leads[from].leader != rival and stays_level(rivalry, rival, from)
+  decreases leads.size - from
 
-  if from + 1 < standings.size { level_from(rivalry, standings, rival, from + 1) }
+  if from + 1 < leads.size { level_from(rivalry, leads, rival, from + 1) }
 }
