@@ -3,11 +3,12 @@ import ./color { Color, gold }
 import ./contour { Contour }
 import ./curtain { Chip, Column, chip_life, row_count, weave }
 import ./drape { Drape, are_strips_of, hang }
+import ./lead { are_true_changes }
 import ./mason { Mason }
 import ./palette
 import ./rivalry { Rivalry }
 import ./shape { Point, Shape, respaced, row_along }
-import ./story { Story, are_true_changes }
+import ./story { Story }
 
 pub data Aurora { columns: List<Column>, drape: Drape, colors: List<Color> }
 

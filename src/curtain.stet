@@ -1,7 +1,7 @@
 // The curtain as plain facts: who owns each tile, which are chipped, and where it folds.
+import ./lead { are_true_changes, change_count, changes_add_up, true_leader }
 import ./rivalry { Rival, Rivalry }
 import ./shares
-import ./story { are_true_changes, change_count, changes_add_up, true_leader }
 import ./timeline
 
 pub const row_count = 48  // Two, three, four or six rivals who are level get equal bands.

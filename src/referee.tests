@@ -11,6 +11,13 @@ pub fn scores_at(rivalry: Rivalry, heard: Int) -> List<Int> {
   scores
 }
 
+// How far a rival was ahead of the best of the others after a round.
+pub fn margin_after(rivalry: Rivalry, rival: Size, round: Size) -> Int {
+  var scores = scores_at(rivalry, round + 1)
+  own = scores.remove(rival)
+  own - (scores.max() else 0)
+}
+
 // Each rival gets the whole part of their share, and the rest go to the largest remainders.
 fn tiles_for(scores: [Int]) -> List<Int> {
   total = scores.sum()

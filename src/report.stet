@@ -1,9 +1,10 @@
 // Tells in plain text what the poster shows: the standings, who led, and the three captions.
 import time
 import ./captions
+import ./lead { Lead, change_count, is_true_lead, leads_of, true_leader }
 import ./naming { Name }
 import ./rivalry { Rival, Rivalry }
-import ./story { Lead, change_count, is_true_lead, leads_of, story_of, true_leader }
+import ./story { story_of }
 
 const heading = "Standings\n"
 

@@ -1,24 +1,7 @@
 import ./examples {
   Few, Night, Nights, Seat, Turn, Turns, daily, nightly, rivalry_of, rivalry_over,
 }
-import ./referee
-
-test "drawing level doesn't change the leader, but passing does" {
-  expect story_of(daily("ABBAA")).changes == [false, false, true, false, true]
-}
-
-fn leaders(rounds: Str) -> Text {
-  leads_of(nightly(rounds)).map(lead => "ABCD"[lead.leader..lead.leader + 1]).join("")
-}
-
-test leaders {
-  "ABB AB AB"    => "BBB"  // Nobody leads for part of a round.
-  "DCB"          => "B"
-  "B A"          => "BB"
-  "B ABC AC"     => "BBB"
-  "A DDCC"       => "AC"
-  "C BBDD AAABD" => "CBB"
-}
+import ./referee { margin_after }
 
 test "a lead can shrink in a round in which the leader scores, but not for part of one" {
   expect story_of(nightly("AAA ABBB AB")).collapse
@@ -71,22 +54,6 @@ test decided {
   "AB A B"    => (1, 2, :dead_heat)
   "D CB"      => (1, 1, :dead_heat)
   "A CCBB"    => (2, 1, :dead_heat)  // Bo takes the lead.
-}
-
-// The rest compares the story with a slow model, which recounts the scores for every question.
-fn margin_after(rivalry: Rivalry, rival: Size, round: Size) -> Int {
-  var scores = referee.scores_at(rivalry, round + 1)
-  own = scores.remove(rival)
-  own - (scores.max() else 0)
-}
-
-test "the leaders and their margins are the referee's" (nights: Nights) {
-  rivalry = rivalry_over(nights)
-  leads = leads_of(rivalry)
-  expect leads.map(lead => Int(lead.leader)) == referee.leaders_of(rivalry)
-  for i, lead in leads {
-    expect lead.top - lead.second == margin_after(rivalry, lead.leader, i)
-  }
 }
 
 test "no fall is worse than the worst collapse" (turns: Turns, nights: Nights) {
