@@ -6,8 +6,9 @@ import ./layout
 import ./lettering
 import ./naming { Name }
 import ./palette
+import ./reign { Reign }
 import ./rivalry { Rival, Rivalry }
-import ./story { Collapse, Decider, Reign, Story }
+import ./story { Collapse, Decider, Story }
 
 // `rival` gives the caption its color, and is none if it isn't about anybody.
 pub data Caption {

@@ -9,18 +9,6 @@ test "a lead can shrink in a round in which the leader scores, but not for part 
   expect story_of(nightly("ABB AAABBB AB")).collapse is none
 }
 
-test "the longest reign is measured in time" {
-  turns = [
-    Turn { rival: 0, points: 1, days_later: 0 },
-    Turn { rival: 1, points: 2, days_later: 30 },
-    Turn { rival: 1, points: 1, days_later: 1 },
-    Turn { rival: 1, points: 1, days_later: 1 },
-  ]
-
-  expect story_of(rivalry_of(turns)).reign
-    == Reign { rival: 0, first: 0, last: 1, length: 720h, rounds: 1 }
-}
-
 test "the worst collapse runs from the peak of a lead to the bottom of the fall" {
   expect story_of(daily("AAABBBBBCCA")).collapse
     == Collapse { rival: 0, first: 2, last: 7, peak: 3, trough: -2 }
@@ -77,36 +65,6 @@ test "no fall is worse than the worst collapse" (turns: Turns, nights: Nights) {
   expect fall.severity() == worst and fall.first < fall.last
   expect fall.peak == margin_after(rivalry, fall.rival, fall.first)
   expect fall.trough == margin_after(rivalry, fall.rival, fall.last)
-}
-
-test "nobody stayed on top for longer than the longest reign" (turns: Turns) {
-  rivalry = rivalry_of(turns)
-  reign = story_of(rivalry).reign
-  expect margin_after(rivalry, reign.rival, reign.first) > 0
-  for i in reign.first..reign.last { expect margin_after(rivalry, reign.rival, i) >= 0 }
-  expect reign.length == rivalry.rounds[reign.last].at - rivalry.rounds[reign.first].at
-
-  for rival in 0..4 {
-    var since: Moment? = none
-    for i, round in rivalry.rounds {
-      if since is some(start) { expect round.at - start <= reign.length }
-      margin = margin_after(rivalry, rival, i)
-      if margin < 0 { since = none } else if margin > 0 and since is none { since = round.at }
-    }
-  }
-}
-
-test "nobody led for longer, or for as long and more rounds" (nights: Nights) {
-  rivalry = rivalry_over(nights)
-  var reigns = List<Reign>(), first = 0
-  for spell in referee.leaders_of(rivalry).chunks_by(leader => leader) {
-    last = min(first + spell.size, nights.size - 1)
-    length = rivalry.rounds[last].at - rivalry.rounds[first].at
-    reigns.push(Reign { rival: spell[0], first, last, length, rounds: spell.size })
-    first += spell.size
-  }
-
-  expect story_of(rivalry).reign == reigns.max_by(reign => (reign.length, reign.rounds))
 }
 
 test "the result never changes after the decisive whistle" (turns: Turns) {

@@ -1,15 +1,6 @@
 // Lemmas for the claims in story.stet.
 part of story
 
-proof fn time_runs_on(rounds: [Round]) {
-  require every i in 1..rounds.size { rounds[i - 1].at <= rounds[i].at }
-  claim every j in 0..rounds.size {
-    every i in 0..=j { rounds[i].at <= rounds[j].at }
-  }
-
-  if rounds.size > 0 { time_runs_on(rounds[..rounds.size - 1]) }
-}
-
 spec fn is_as_bad(worst: Collapse?, earlier: Collapse?) -> Bool {
   fall = earlier else return true
   fall.peak > 0 and fall.trough < fall.peak and is_no_worse(fall.peak, fall.trough, worst)
