@@ -1,5 +1,6 @@
 // The poster's words.
 import time
+import ./collapse { Collapse }
 import ./emblem { Emblem }
 import ./figures
 import ./layout
@@ -8,7 +9,7 @@ import ./naming { Name }
 import ./palette
 import ./reign { Reign }
 import ./rivalry { Rival, Rivalry }
-import ./story { Collapse, Decider, Story }
+import ./story { Decider, Story }
 
 // `rival` gives the caption its color, and is none if it isn't about anybody.
 pub data Caption {

@@ -76,6 +76,10 @@ pub spec fn true_margin(rivalry: Rivalry, rival: Int, at: Int) -> Int {
   true_score(rivalry.played(at + 1), rival) - best_of_others(rivalry.played(at + 1), rival)
 }
 
+pub spec fn scores_in(rivalry: Rivalry, rival: Int, at: Int) -> Bool {
+  true_score(rivalry.played(at + 1), rival) > true_score(rivalry.played(at), rival)
+}
+
 pub spec fn is_true_lead(whistles: [Whistle], lead: Lead) -> Bool {
   lead.top == true_score(whistles, lead.leader)
     and lead.second <= lead.top
