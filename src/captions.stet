@@ -1,6 +1,7 @@
 // The poster's words.
 import time
 import ./collapse { Collapse }
+import ./decider { Decider }
 import ./emblem { Emblem }
 import ./figures
 import ./layout
@@ -9,7 +10,7 @@ import ./naming { Name }
 import ./palette
 import ./reign { Reign }
 import ./rivalry { Rival, Rivalry }
-import ./story { Decider, Story }
+import ./story { Story }
 
 // `rival` gives the caption its color, and is none if it isn't about anybody.
 pub data Caption {

@@ -4,8 +4,8 @@ part proofs/reign
 import ./lead { Lead, are_true_leads, changes_leader, true_leader }
 import ./rivalry { Rival, Rivalry, Round }
 
-// `first` and `last` are positions in the list of rounds. A reign lasts from the
-// round that took the lead until the one that took it away, or the end of the log.
+// `first` and `last` are positions in the list of rounds. A reign lasts from the round that took
+// the lead until the one that took it away, or the end of the log.
 pub data Reign { rival: Rival, first: Size, last: Size, length: Duration, rounds: Size }
 
 // Nobody took the lead after round `first` and before round `end`.

@@ -1,15 +1,5 @@
-// Lemmas for the claims in story.stet.
-part of story
-
-// The rival was behind just before round `from`. If they're at the top after `done` rounds, they
-// have been since that one.
-spec fn is_since(rivalry: Rivalry, done: Int, rival: Int, from: Int) -> Bool {
-  0 <= from < done
-    and (from == 0 or true_margin(rivalry, rival, from - 1) < 0)
-    and if true_margin(rivalry, rival, done - 1) >= 0 {
-      every at in from..done { true_margin(rivalry, rival, at) >= 0 }
-    }
-}
+// Lemmas for the claims in decider.stet.
+part of decider
 
 proof fn since_goes_on(rivalry: Rivalry, at: Int, rival: Int, before: Int, after: Int) {
   require 0 < at < rivalry.rounds.size, is_since(rivalry, at, rival, before)

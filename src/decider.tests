@@ -1,7 +1,6 @@
-import ./examples {
-  Few, Night, Nights, Seat, Turn, Turns, daily, nightly, rivalry_of, rivalry_over,
-}
+import ./examples { Few, Night, Nights, Seat, Turns, daily, nightly, rivalry_of, rivalry_over }
 import ./referee { margin_after }
+import ./story { story_of }
 
 test "the decisive whistle is the one after which the winner was never caught" {
   expect story_of(daily("AAB")).decider == Decider { rival: 0, round: 0, ending: :wire_to_wire }
@@ -27,6 +26,7 @@ test decided {
   "A CCBB"    => (2, 1, :dead_heat)  // Bo takes the lead.
 }
 
+// The rest compares it with a slow model, which recounts the scores for every question.
 test "the result never changes after the decisive whistle" (turns: Turns) {
   rivalry = rivalry_of(turns)
   decider = story_of(rivalry).decider
