@@ -1,6 +1,6 @@
 // Puts the poster together. What's laid first stays whole, and the rest is cut to fit around it.
 import ./aurora { aurora_of }
-import ./captions
+import ./captions { Caption }
 import ./cast
 import ./frame
 import ./land
@@ -8,7 +8,7 @@ import ./layout
 import ./marks
 import ./mason { Mason, units }
 import ./mosaic { Mosaic }
-import ./naming { Name, names_of }
+import ./naming { names_of }
 import ./plaque
 import ./rivalry { Rivalry }
 import ./sky
@@ -23,19 +23,22 @@ const height = units(layout.height)
 pub const opening = svg.opening_tag(width, height)
 
 pub fn draw(rivalry: Rivalry, title: Str) -> Text {
-  names = names_of(rivalry)
-  svg.svg_of(mosaic_of(rivalry, names, title), width, height, title, description(rivalry, names))
+  poster = poster_of(rivalry, title)
+  svg.svg_of(poster.mosaic, width, height, title, poster.description)
 }
 
-fn mosaic_of(rivalry: Rivalry, names: [Name], title: Str) -> Mosaic {
-  story = story_of(rivalry)
+data Poster { mosaic: Mosaic, description: Text }
+
+fn poster_of(rivalry: Rivalry, title: Str) -> Poster {
+  (names, story) = (names_of(rivalry), story_of(rivalry))
+  told = captions.captions_of(rivalry, names, story)
   aurora = aurora_of(rivalry, story)
   var mason = Mason.new()
   aurora.lay(edit mason)
   frame.lay(edit mason)
 
   plaque.lay_heading(edit mason, title, captions.subtitle(rivalry))
-  plaque.lay_captions(edit mason, captions.captions_of(rivalry, names, story), aurora.colors)
+  plaque.lay_captions(edit mason, told, aurora.colors)
   marks.lay_dates(edit mason, aurora, rivalry)
   marks.lay_fold_counts(edit mason, aurora)
   marks.lay_emblems(edit mason, aurora, story)
@@ -44,14 +47,14 @@ fn mosaic_of(rivalry: Rivalry, names: [Name], title: Str) -> Mosaic {
   cast.lay(edit mason, rivalry, names, aurora.colors, aurora.hem())
   land.lay(edit mason, aurora)
   sky.lay(edit mason, aurora)
-  mason.mosaic
+  Poster { mosaic: mason.mosaic, description: description_of(rivalry, told) }
 }
 
 // For those who can't see the picture.
-fn description(rivalry: Rivalry, names: [Name]) -> Text {
+fn description_of(rivalry: Rivalry, told: [Caption]) -> Text {
   scores = rivalry.final_scores()
   results = List.filled_by(scores.size, rival => "{rivalry.names[rival]} {scores[rival]}")
-  told = captions.captions_of(rivalry, names, story_of(rivalry)).map(caption => caption.in_words())
+  sentences = told.map(caption => caption.in_words())
 
-  "A mosaic of northern lights. Final score: {results.join(", ")}. {told.join(" ")}"
+  "A mosaic of northern lights. Final score: {results.join(", ")}. {sentences.join(" ")}"
 }

@@ -15,7 +15,7 @@ fn coverage(mosaic: Mosaic, x: Int, y: Int, side: Int) -> F64 {
 test "the poster has no bare patch, and no tile is off its edge" {
   set_time_limit(120s)
   rivalry = daily(each("A", "ABBCCCDDDDAAAA", "AB" + "BAAB".repeat(300)))
-  mosaic = mosaic_of(rivalry, names_of(rivalry), "Dishes")
+  mosaic = poster_of(rivalry, "Dishes").mosaic
   for x in 20..2360 by 20 {
     for y in 20..1880 by 20 { expect coverage(mosaic, x, y, 20) > 0.45 }
   }
