@@ -1,6 +1,6 @@
 // The curtain as plain facts: who owns each tile, which are chipped, and where it folds.
 import ./lead { are_true_changes, change_count, changes_add_up, true_leader }
-import ./rivalry { Rival, Rivalry }
+import ./rivalry { Rival, Rivalry, Whistle }
 import ./shares
 import ./timeline
 
@@ -12,11 +12,17 @@ pub data Chip { victim: Rival, age: Size }
 pub data Stone { owner: Rival, chip: Chip? = none }
 
 pub data Column {
-  heard: Size,  // how many rounds have sounded
-  folds: Size,  // how many changes of leader there have been since the column before
+  heard_before: Size,  // how many rounds had sounded by the column before
+  heard: Size,         // how many rounds have sounded
+  folds: Size,         // how many changes of leader there have been since the column before
   is_flipped: Bool,
   counts: List<Int>,    // each rival's number of tiles
   stones: List<Stone>,  // in the order of their owners
+}
+
+// The whistles that this column is the first to show.
+pub fn Column.new_whistles(self, rivalry: Rivalry) -> [Whistle] {
+  rivalry.whistles_in(@heard_before, @heard)
 }
 
 // Rows count up from the hem. Each fold turns the curtain over, and so reverses its bands.
@@ -78,6 +84,8 @@ pub fn weave(rivalry: Rivalry, changes: [Bool]) -> List<Column> {
   claim result.size == timeline.column_count
   claim result[result.size - 1].heard == rivalry.rounds.size
   claim every i in 1..result.size { result[i - 1].heard <= result[i].heard }
+  claim result[0].heard_before == 0
+  claim every i in 1..result.size { result[i].heard_before == result[i - 1].heard }
   claim every column in result {
     shares.is_closest(rivalry.scores_after(column.heard), column.counts, row_count)
   }
@@ -127,7 +135,14 @@ pub fn weave(rivalry: Rivalry, changes: [Bool]) -> List<Column> {
     counts = shares.divide(rivalry.scores_after(heard), row_count)
     column = match columns.last() {
       some(previous) => next_column(previous, heard, counts, changes)
-      none => Column { heard, folds: 0, is_flipped: false, counts, stones: fresh_stones(counts) }
+      none => Column {
+        heard_before: 0,
+        heard,
+        folds: 0,
+        is_flipped: false,
+        counts,
+        stones: fresh_stones(counts),
+      }
     }
 
     columns.push(column)
@@ -170,7 +185,7 @@ fn next_column(previous: Column, heard: Size, counts: [Int], changes: [Bool]) ->
   proved require holds(previous.stones, previous.counts) and is_banded(previous.stones)
   claim is_banded(result.stones) and shows_thefts(result.stones, previous.counts, counts)
   claim every stone in result.stones { follows(stone, previous, counts) }
-  claim result.heard == heard and result.counts == counts
+  claim result.heard_before == previous.heard and result.heard == heard and result.counts == counts
   claim result.folds == changes[previous.heard..heard].count(changed => changed)
   claim result.is_flipped == (previous.is_flipped != (result.folds % 2 == 1))
   claim holds(result.stones, counts) and result.stones.size == previous.stones.size
@@ -194,7 +209,14 @@ fn next_column(previous: Column, heard: Size, counts: [Int], changes: [Bool]) ->
     held[victim] -= 1
   }
 
-  Column { heard, folds, is_flipped: previous.is_flipped != (folds % 2 == 1), counts, stones }
+  Column {
+    heard_before: previous.heard,
+    heard,
+    folds,
+    is_flipped: previous.is_flipped != (folds % 2 == 1),
+    counts,
+    stones,
+  }
 }
 
 fn worn(chip: Chip?) -> Chip? {

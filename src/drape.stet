@@ -112,11 +112,10 @@ fn hang_edge(x: F64, fullness: F64, lift: fn(F64) -> F64) -> List<Point> {
 // would cancel out, so each is damped by a stronger neighbor, and chance breaks the ties.
 // A ripple that has the sky to itself can be larger.
 fn ripple_strengths(columns: [Column], rivalry: Rivalry) -> List<F64> {
-  var rng = random.new(2), raw = List<F64>(), heard = 0
+  var rng = random.new(2), raw = List<F64>()
   for column in columns {
-    points = rivalry.whistles_in(heard, column.heard).sum(whistle => whistle.points)
+    points = column.new_whistles(rivalry).sum(whistle => whistle.points)
     raw.push(F64(points).pow(0.35) * (0.75 + 0.25 * rng.float()))
-    heard = column.heard
   }
 
   strongest = largest(raw)

@@ -25,17 +25,14 @@ fn x_of(aurora: Aurora, round: Size, row: Size) -> F64 {
 // A bead hangs below each column in which somebody scored, in the color of whoever scored most.
 pub fn lay_beads(edit mason: Mason, aurora: Aurora, rivalry: Rivalry) {
   below = aurora.hem().offset(20)
-  var heard = 0
   for i, column in aurora.columns {
-    if top_scorer(rivalry.whistles_in(heard, column.heard)) is some(rival) {
+    if top_scorer(column.new_whistles(rivalry)) is some(rival) {
       x = aurora.drape.middle_of(i, 0).x
       bead = [(0.0, -9.0), (6.5, 0.0), (0.0, 9.0), (-6.5, 0.0)].map(
         ((dx, dy)) => point(x + dx, below.at(x) + dy)
       )
       mason.fit(Shape.of(bead), aurora.colors[rival].lit(1.2))
     }
-
-    heard = column.heard
   }
 }
 
@@ -156,11 +153,10 @@ data DateMark { text: Text, tick: F64, middle: F64 }
 
 // Works from left to right, and marks a round whenever there's room to say something new.
 fn date_marks(aurora: Aurora, rivalry: Rivalry) -> List<DateMark> {
-  var marks = List<DateMark>(), free_from = 0.0, heard = 0
+  var marks = List<DateMark>(), free_from = 0.0
   for i, column in aurora.columns {
-    if column.heard == heard { continue }
-    text = captions.stamp(rivalry, heard)
-    heard = column.heard
+    if column.heard == column.heard_before { continue }
+    text = captions.stamp(rivalry, column.heard_before)
     half_width = width_of(text, date_height) / 2
     tick = aurora.drape.middle_of(i, 0).x
     middle = inside_frame(tick, half_width)
