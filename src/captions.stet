@@ -9,24 +9,18 @@ import ./lettering
 import ./naming { Name }
 import ./palette
 import ./reign { Reign }
-import ./rivalry { Rival, Rivalry }
+import ./rivalry { Rivalry }
 import ./story { Story }
 
-// `rival` gives the caption its color, and is none if it isn't about anybody.
-pub data Caption {
-  emblem: Emblem,
-  rival: Rival?,
-  heading: Text,
-  subject: Text,
-  number: Text = "",
-  verb: Text,
-  detail: Text,
-}
+// `about` is none if the caption isn't about anybody.
+pub data Caption { emblem: Emblem, heading: Text, about: Name?, verb: Text, detail: Text }
+
+pub fn Caption.subject(self) -> Text { @about?.text else "Nobody" }
 
 // What follows the subject, and stays whole even if that's cut short.
-pub fn Caption.ending(self) -> Text { "{@number} {@verb}" }
+pub fn Caption.ending(self) -> Text { "{@about?.number() else ""} {@verb}" }
 
-pub fn Caption.headline(self) -> Text { @subject + @ending() }
+pub fn Caption.headline(self) -> Text { @subject() + @ending() }
 
 // As it's given in the poster's description and in the report.
 pub fn Caption.in_words(self) -> Text { "{@heading}: {@headline()}. {@detail}." }
@@ -48,10 +42,8 @@ fn reign_caption(rivalry: Rivalry, names: [Name], reign: Reign) -> Caption {
 
   Caption {
     emblem: :crown,
-    rival: reign.rival,
     heading: "Longest reign",
-    subject: names[reign.rival].text,
-    number: names[reign.rival].number(),
+    about: names[reign.rival],
     verb: "rules",
     detail: "{length}, from {stamp(rivalry, reign.first)}",
   }
@@ -61,9 +53,8 @@ fn collapse_caption(names: [Name], collapse: Collapse?) -> Caption {
   heading = "Worst collapse"
   fall = collapse else return Caption {
     emblem: :arrow,
-    rival: none,
     heading,
-    subject: "Nobody",
+    about: none,
     verb: "cracks",
     detail: "No lead ever shrank",
   }
@@ -72,10 +63,8 @@ fn collapse_caption(names: [Name], collapse: Collapse?) -> Caption {
   exact = fall_text(fall, points => points.with_commas())
   Caption {
     emblem: :arrow,
-    rival: fall.rival,
     heading,
-    subject: names[fall.rival].text,
-    number: names[fall.rival].number(),
+    about: names[fall.rival],
     verb,
     detail: if lettering.fits(exact, layout.caption_width) {
       exact
@@ -103,10 +92,8 @@ fn decider_caption(rivalry: Rivalry, names: [Name], decider: Decider) -> Caption
 
   Caption {
     emblem: :star,
-    rival: decider.rival,
     heading: "Decisive whistle",
-    subject: names[decider.rival].text,
-    number: names[decider.rival].number(),
+    about: names[decider.rival],
     verb,
     detail: "{stamp(rivalry, decider.round)}, {outcome}",
   }

@@ -27,11 +27,11 @@ pub fn lay_captions(edit mason: Mason, captions: [Caption], colors: [Color]) {
   width = (layout.right - layout.left) / F64(captions.size)
   for i, caption in captions {
     left = layout.left + width * F64(i)
-    color = if caption.rival is some(rival) { colors[rival].lit(1.2) } else { pale_blue }
+    color = if caption.about?.rival is some(rival) { colors[rival].lit(1.2) } else { pale_blue }
     caption.emblem.lay(edit mason, point(left + 82, panel_top + 110), 76, color)
     for (text, ending, y, height, shade) in [
       (caption.heading, "", 48.0, 22.0, pale_blue),
-      (caption.subject, caption.ending(), 110.0, 40.0, color),
+      (caption.subject(), caption.ending(), 110.0, 40.0, color),
       (caption.detail, "", 172.0, 25.0, ivory),
     ] {
       style = Style { height, max_width: layout.caption_width, color: shade }
