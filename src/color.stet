@@ -5,7 +5,6 @@ pub data Color { red: F64, green: F64, blue: F64 }
 pub const white = rgb(0xffffff)
 pub const gold = rgb(0xffc93c)
 pub const ivory = rgb(0xf4eedc)
-pub const night = rgb(0x0c1433)
 pub const mortar = rgb(0x05070f)
 
 pub fn rgb(hex: u32) -> Color {

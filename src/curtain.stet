@@ -4,6 +4,8 @@ import ./rivalry { Rival, Rivalry, Whistle }
 import ./shares
 import ./timeline
 
+// The claims below write out 48 and 12 on purpose. They're the numbers that README.md promises, so
+// changing one of these constants has to break a proof.
 pub const row_count = 48  // Two, three, four or six rivals who are level get equal bands.
 pub const chip_life = 12  // A stolen tile keeps its chip for this many columns.
 

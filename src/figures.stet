@@ -16,3 +16,16 @@ test rounded {
   1_000_000_000_000         => "1,000B"
   9_223_372_036_854_775_807 => "9,223,372T"
 }
+
+// Rounds down to thousands or millions from 10,000 on, for the narrow place above a seam.
+pub fn brief(count: Int) -> Text {
+  if count < 10_000 {
+    "{count}"
+  } else if count < 1_000_000 {
+    "{count / 1000}K"
+  } else {
+    "{count / 1_000_000}M"
+  }
+}
+
+expect [2, 9999, 12_345, 2_500_000].map(count => brief(count)).join(" ") == "2 9999 12K 2M"

@@ -5,6 +5,7 @@ import ./color { Color, gold, ivory }
 import ./contour { Contour }
 import ./curtain { row_count }
 import ./emblem { Emblem }
+import ./figures
 import ./layout
 import ./lettering { Style, width_of, write }
 import ./mason { Mason }
@@ -55,7 +56,7 @@ fn fold_counts(aurora: Aurora) -> List<FoldCount> {
     folds = aurora.columns[strip.column].folds
     if not strip.is_seam or folds == 1 { continue }
     x = inside_frame(top[i].x, 40)
-    counts.push(FoldCount { text: "×{brief(folds)}", center: point(x, above.at(x)) })
+    counts.push(FoldCount { text: "×{figures.brief(folds)}", center: point(x, above.at(x)) })
   }
 
   counts
@@ -63,16 +64,6 @@ fn fold_counts(aurora: Aurora) -> List<FoldCount> {
 
 pub fn lay_fold_counts(edit mason: Mason, aurora: Aurora) {
   for count in fold_counts(aurora) { write(edit mason, count.text, count.center, count_style) }
-}
-
-fn brief(count: Int) -> Text {
-  if count < 10_000 {
-    "{count}"
-  } else if count < 1_000_000 {
-    "{count / 1000}K"
-  } else {
-    "{count / 1_000_000}M"
-  }
 }
 
 fn inside_frame(x: F64, half_width: F64) -> F64 {

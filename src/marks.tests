@@ -12,8 +12,6 @@ test "there's a bead for each of a dozen whistles" {
   expect mason.mosaic.tiles.size == 12
 }
 
-expect [2, 9999, 12_345, 2_500_000].map(count => brief(count)).join(" ") == "2 9999 12K 2M"
-
 test "dates run from left to right, starting with the first" {
   rivalry = daily("ABCABC")
   marks = date_marks(aurora_of(rivalry, story.story_of(rivalry)), rivalry)
