@@ -1,7 +1,7 @@
 // These tests run the real main on a simulated machine. Those of saving are in output.tests, of
 // whole reports in report.tests, and of --from and --until in period.tests.
 import unicode
-import server/scenarios { CommandResult, read_file, run_command }
+import server/scenarios { CommandResult, read_file, run_command, write_file }
 import ./examples { card_nights, five_on_a_sheet, ten_lookalikes }
 
 pub const small_log = "2026-03-05,Ann\n2026-03-06,Bo,2\n"
@@ -153,6 +153,20 @@ test "a span of hours isn't taken for a time zone" with scenarios {
     refused =
       run_command("--report", input: "2026-03-05 19:00-22:00,Ann,3\n2026-03-06 09:00,Bo,2\n")
     expect refused.exit_code == 1 and refused.stdout == "" and refused.stderr.contains("line 1")
+  })
+}
+
+test "a span of hours at the top of a sheet, or a leap second in another zone, is a bad time"
+    with scenarios {
+  (options, log, line) = each(
+    ("--sheet", "2026-03-05 19:00 - 24:00,5,7\n2026-03-12,3,2\n", 1),
+    ("", "2016-12-30,Bo,2\n2016-12-31T18:59:60-05:00,Ann,5\n", 2),
+  )
+  with_tool(() => {
+    write_file("log.csv", log)
+    refused = run_command("log.csv {options} --report")
+    expect refused.exit_code == 1 and refused.stdout == ""
+    expect refused.stderr.contains("line {line}: expected a date")
   })
 }
 

@@ -28,6 +28,15 @@ test "a poster that can't be saved exits with 3" with scenarios {
   })
 }
 
+test "a report that can't be saved exits with 3, and names the place" with scenarios {
+  with_tool(() => {
+    write_file("log.csv", ann_and_bo)
+    refused = run_command("log.csv --report -o nowhere/report.txt")
+    expect refused.exit_code == 3 and refused.stdout == "" and refused.stderr.contains("nowhere")
+    expect read_file("nowhere/report.txt") is none
+  })
+}
+
 test "the report can be saved, over an earlier one but never over the log" with scenarios {
   with_tool(() => {
     expect run_command("--sample --rounds --report -o who.txt") == CommandResult {}
@@ -156,5 +165,34 @@ test "whatever a file holds, it's only replaced if it's empty or begins as a pos
       expect saved.stderr.contains("won't overwrite \"old\"")
         and saved.stderr.contains("delete it or choose another name")
     }
+  })
+}
+
+// Which complaint comes first
+
+const bad_log = "2026-03-05,Ann,2\n2026-03-06,Bo,x\n"
+
+test "a mistake in the log is reported before an output is refused, unless that's the log itself"
+    with scenarios {
+  (out, exit_code, complaint) = each(("notes.txt", 1, "line 2"), ("log.csv", 2, "holds the log"))
+  with_tool(() => {
+    write_file("log.csv", bad_log)
+    write_file("notes.txt", "Buy soap.\n")
+    refused = run_command("log.csv -o {out}")
+    expect refused.exit_code == u8(exit_code) and refused.stdout == ""
+    expect refused.stderr.contains(complaint)
+    expect read_file("log.csv") == bad_log and read_file("notes.txt") == "Buy soap.\n"
+  })
+}
+
+test "a log that begins like a report is refused as a log" with scenarios {
+  contents = "Standings\n1. Ann\n2026-03-05,Ann,2\n"
+  with_tool(() => {
+    write_file("old.txt", contents)
+    refused = run_command("--report -o old.txt", input: ann_and_bo)
+    expect refused.exit_code == 2
+      and refused.stdout == ""
+      and refused.stderr.contains("holds a log")
+    expect read_file("old.txt") == contents
   })
 }

@@ -57,6 +57,50 @@ test "the standings and the leaders are the referee's" (nights: Nights) {
 
 // The rest run the real main on a simulated machine.
 
+test "the sample's report lists every change of leader" with scenarios {
+  expected = """
+    Standings
+    1. Aputi 50
+    2. Maja 43
+    3. Ingrid 27
+    4. Tomás 20
+
+    Leaders
+    2026-01-04 Aputi leads, 3 to 0
+    2026-02-05 Ingrid leads, 6 to 4
+    2026-04-06 Tomás leads, 12 to 11
+    2026-06-29 Maja leads, 20 to 18
+    2026-11-12 Aputi leads, 44 to 43
+
+    Longest reign: Maja rules. 136 days, from 29 Jun.
+    Worst collapse: Maja sinks. From 23 up to 7 down.
+    Decisive whistle: Aputi takes the sky. 12 Nov, ahead for good.
+    """
+
+  expect_report("--sample", "", expected)
+}
+
+test "the report of a spreadsheet's log gives the years, if it runs over two" with scenarios {
+  log = "Player,Note,Date,Score\r\n\"Lee, Jr\",lucky,2025-12-31 21:30,12000\r\n"
+    + "Bo,,2025-12-31,7000\r\nBo,\"late, again\",2026-02-01,20000\r\n"
+  expected = """
+    Standings
+    1. Bo 27000
+    2. Lee, Jr 12000
+
+    Leaders
+    2025-12-31 Bo leads, 7000 to 0
+    2025-12-31 21:30 Lee, Jr leads, 12000 to 7000
+    2026-02-01 Bo leads, 27000 to 12000
+
+    Longest reign: Lee, Jr rules. 31 days, from 31 Dec 2025.
+    Worst collapse: Bo sinks. From 7,000 up to 5,000 down.
+    Decisive whistle: Bo takes the sky. 1 Feb 2026, ahead for good.
+    """
+
+  expect_report("", log, expected)
+}
+
 test "the report of card nights has one leader with --rounds" with scenarios {
   expected = """
     Standings
